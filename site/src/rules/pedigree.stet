@@ -21,7 +21,7 @@ pub type Pedigree { pub readonly animals: List<Animal> = [], ids: Map<Text, Id> 
   claim every id, animal in @animals { @ids.get(animal.name) == id }
   claim every name, id in @ids { id < @animals.size and @animals[id].name == name }
 
-pub spec fn is_before(parent: Id?, id: Int) -> Bool {
+pub fn is_before(parent: Id?, id: Int) -> Bool {
   if parent is some(known) { known < id } else { true }
 }
 

@@ -1,4 +1,5 @@
 // Herds and pedigrees for the other tests.
+import random
 import ./herd { Herd, Parents }
 import ./pedigree { Pedigree, ancestry }
 
@@ -23,3 +24,35 @@ pub fn pedigree_of(herd: Herd, name: Str) -> Pedigree {
 
 // The pedigree of X.
 pub fn family(shorthand: Str) -> Pedigree { pedigree_of(herd_of(shorthand), "X") }
+
+// Brother is bred to sister for this many generations, of which X is the last.
+pub fn sibling_matings(count: Int) -> Pedigree {
+  var herd = Herd {}
+  for generation in 0..count {
+    parents = Parents { sire: "B{generation}", dam: "C{generation}" }
+    herd.records["B{generation + 1}"] = parents
+    herd.records["C{generation + 1}"] = parents
+  }
+
+  herd.records["X"] = Parents { sire: "B{count}", dam: "C{count}" }
+  pedigree_of(herd, "X")
+}
+
+// A closed herd in which each parent is one of the six animals before, or now and then unknown.
+// Bulls have even numbers.
+pub fn tangle(seed: u32, size: Size) -> Pedigree {
+  var rng = random.new(seed), herd = Herd {}
+  for n in 2..size {
+    recent = List.filled_by(min(n, 6), back => n - 1 - back)
+    herd.records["{n}"] = Parents {
+      sire: pick(edit rng, recent.filter(other => other % 2 == 0)),
+      dam: pick(edit rng, recent.filter(other => other % 2 == 1)),
+    }
+  }
+
+  pedigree_of(herd, "{size - 1}")
+}
+
+fn pick(edit rng: random.Rng, choices: [Int]) -> Text? {
+  if rng.below(10) == 0 { none } else { "{choices[rng.below(choices.size)]}" }
+}
