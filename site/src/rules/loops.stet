@@ -1,0 +1,138 @@
+// Takes an inbreeding coefficient apart into the loops that produce it.
+import ./distances { Distances }
+import ./fraction { Fraction }
+import ./kinship { Kinships, is_kinship, matches }
+import ./pedigree { Id, Pedigree }
+import ./trail { Trail }
+
+// A trail whose lines have met, and what it adds to the coefficient.
+pub data Loop { trail: Trail, contribution: Fraction }
+
+pub fn Loop.ancestor(self) -> Id { @trail.sire_end() }
+
+// The animals from the sire round to the dam.
+pub fn Loop.path(self) -> List<Id> { @trail.by_sire + @trail.by_dam.reversed()[1..] }
+
+spec fn Loop.is_right(self, pedigree: Pedigree, sire: Id, dam: Id) -> Bool {
+  tosses = sire + dam + 1
+  @trail.runs_from(pedigree, sire, dam)
+    and @trail.has_met()
+    and @contribution.halvings <= tosses
+    and @contribution.scaled(tosses) == @trail.by_wright(pedigree, tosses)
+}
+
+// A deep pedigree can have billions of loops, so those past a limit are added up as `unlisted`.
+pub data Breakdown {
+  coefficient: Fraction = Fraction.zero(),
+  loops: List<Loop> = [],
+  unlisted: Fraction = Fraction.zero(),
+}
+
+// Lists the loops through a sire and a dam, from the largest contribution down.
+pub fn take_apart(kinships: Kinships, sire: Id, dam: Id, limit: Size) -> Breakdown {
+  require max(sire, dam) < kinships.pedigree.animals.size
+  spec tosses = sire + dam + 1
+  claim is_kinship(kinships.pedigree, sire, dam, result.coefficient)
+  claim every found in result.loops { found.is_right(kinships.pedigree, sire, dam) }
+
+  // The contributions add up to the coefficient.
+  claim result.unlisted.halvings <= tosses
+  claim result.loops.sum(found => found.contribution.scaled(tosses))
+      + result.unlisted.scaled(tosses)
+    == result.coefficient.scaled(tosses)
+
+  // Nothing is left unexplained while there's room in the list.
+  claim result.loops.size == limit or result.unlisted.is_zero()
+
+  var (loops, unfinished) = search(kinships, sire, dam, limit)
+  loops.sort_with((a, b) => is_listed_before(a, b))
+  Breakdown {
+    coefficient: kinships.between(sire, dam),
+    loops,
+    unlisted: total_chance(kinships, unfinished, sire, dam),
+  }
+}
+
+fn is_listed_before(a: Loop, b: Loop) -> Bool {
+  if a.contribution != b.contribution { return b.contribution.is_less_than(a.contribution) }
+  (a.ancestor(), a.path()) < (b.ancestor(), b.path())
+}
+
+// Finds the shortest loops, and returns them with the trails that lead to all the others.
+fn search(kinships: Kinships, sire: Id, dam: Id, limit: Size) -> (List<Loop>, List<Trail>) {
+  spec pedigree = kinships.pedigree
+  proved require max(sire, dam) < pedigree.animals.size
+  claim accounts_for(pedigree, sire, dam, result.0, result.1)
+  claim result.0.size == limit or result.1.is_empty()
+
+  distances = Distances(kinships.pedigree)
+  var loops = List<Loop>(), waiting = Heap<Trail>()
+  waiting.push(Trail { by_sire: [sire], by_dam: [dam] }, (a, b) => is_sooner(distances, a, b))
+  while loops.size < limit {
+    invariant loops.size <= limit and accounts_for(pedigree, sire, dam, loops, waiting.items())
+
+    trail = waiting.pop((a, b) => is_sooner(distances, a, b)) else break
+    chance = trail.chance(kinships)
+    if trail.has_met() {
+      loops.push(Loop { trail, contribution: chance })
+    } else if not chance.is_zero() {
+      add_all(edit waiting, trail.branches(kinships.pedigree), distances)
+    }
+  }
+
+  (loops, waiting.into_list())
+}
+
+spec fn accounts_for(
+  pedigree: Pedigree,
+  sire: Id,
+  dam: Id,
+  loops: [Loop],
+  waiting: [Trail],
+) -> Bool {
+  tosses = sire + dam + 1
+  every found in loops { found.is_right(pedigree, sire, dam) }
+    and every trail in waiting { trail.is_sound(pedigree, sire, dam) }
+    and loops.sum(found => found.contribution.scaled(tosses))
+        + waiting.sum(trail => trail.ways(pedigree, tosses))
+      == matches(pedigree, sire, dam, tosses)
+}
+
+fn add_all(edit waiting: Heap<Trail>, trails: [Trail], distances: Distances) {
+  claim is_permutation(waiting.items(), old waiting.items() + trails)
+
+  for at, trail in trails {
+    invariant is_permutation(waiting.items(), old waiting.items() + trails[..at])
+
+    waiting.push(trail, (a, b) => is_sooner(distances, a, b))
+  }
+}
+
+fn is_sooner(distances: Distances, a: Trail, b: Trail) -> Bool {
+  rank(distances, a) < rank(distances, b)
+}
+
+// Trails are tried by the shortest loop that they lead to. In a tie the one that has gone furthest
+// is first, so that loops get finished. A dead end comes before them all, to be thrown away.
+fn rank(distances: Distances, trail: Trail) -> (Int, Int) {
+  left = distances.between(trail.sire_end(), trail.dam_end()) else return (-1, 0)
+  (trail.steps() + left, left)
+}
+
+fn total_chance(kinships: Kinships, trails: [Trail], sire: Id, dam: Id) -> Fraction {
+  spec tosses = sire + dam + 1
+  proved require every trail in trails { trail.is_sound(kinships.pedigree, sire, dam) }
+  claim result.halvings <= tosses
+  claim result.scaled(tosses) == trails.sum(trail => trail.ways(kinships.pedigree, tosses))
+  claim if trails.is_empty() { result.is_zero() }
+
+  var total = Fraction.zero()
+  for at, trail in trails {
+    invariant total.halvings <= tosses and (at > 0 or total.is_zero())
+    invariant total.scaled(tosses) == trails[..at].sum(done => done.ways(kinships.pedigree, tosses))
+
+    total = total.plus(trail.chance(kinships))
+  }
+
+  total
+}
