@@ -79,6 +79,10 @@ pub fn Fraction.halved(self, times: Size = 1) -> Fraction {
   Fraction(@numerator, @halvings + times)
 }
 
+pub fn Fraction.times(self, other: Fraction) -> Fraction {
+  Fraction(@numerator.mul(other.numerator), @halvings + other.halvings)
+}
+
 pub fn Fraction.is_less_than(self, other: Fraction) -> Bool {
   halvings = max(@halvings, other.halvings)
   @numerator_over(halvings).compare(other.numerator_over(halvings)) < 0

@@ -1,0 +1,53 @@
+// Everything that's worked out about one animal's inbreeding.
+import big { Nat }
+import ./herd { Herd }
+import ./kinship { Kinships, is_kinship }
+import ./loops { Breakdown, take_apart }
+import ./pedigree { Id, Pedigree, ancestry }
+import ./sources { Source, sources }
+
+pub const most_listed_loops = 1000
+
+pub type Analysis {
+  pub readonly pedigree: Pedigree,
+  pub readonly subject: Id,
+  pub readonly breakdown: Breakdown = Breakdown {},
+  pub readonly sources: List<Source> = [],
+}
+  claim @subject < @pedigree.animals.size
+  claim is_kinship(
+    @pedigree,
+    @pedigree.animals[@subject].sire,
+    @pedigree.animals[@subject].dam,
+    @breakdown.coefficient,
+  )
+
+pub fn analyze(herd: Herd, name: Str) -> Analysis {
+  claim result.pedigree.follows(herd) and result.name(result.subject) == name
+
+  :sound(pedigree) = ancestry(herd, [name]) else panic("a herd with a circle is never accepted")
+  subject = pedigree.find(name) else panic("an animal is in its own pedigree")
+  animal = pedigree.animals[subject]
+  (some(sire), some(dam)) = (animal.sire, animal.dam) else return Analysis { pedigree, subject }
+
+  kinships = Kinships(pedigree)
+  Analysis {
+    pedigree,
+    subject,
+    breakdown: take_apart(kinships, sire, dam, most_listed_loops),
+    sources: sources(kinships, sire, dam),
+  }
+}
+
+pub fn Analysis.name(self, id: Id) -> Str { @pedigree.animals[id].name }
+
+pub fn Analysis.names(self, ids: [Id]) -> List<Text> {
+  ids.map(id => copy @pedigree.animals[id].name)
+}
+
+// This includes the loops that aren't listed.
+pub fn Analysis.loop_count(self) -> Nat {
+  var count = Nat.zero()
+  for source in @sources { count = count.add(source.loop_count) }
+  count
+}
