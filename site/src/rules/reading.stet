@@ -17,6 +17,14 @@ pub data Accepted {
 
 pub type Reading = blank | unreadable(List<Problem>) | circular(List<Link>) | accepted(Accepted)
 
+pub fn Reading.faulty_lines(self) -> List<Size> {
+  match self {
+    :unreadable(problems) => problems.map(problem => problem.line)
+    :circular(links) => links.map(link => link.line)
+    else => []
+  }
+}
+
 pub fn read(text: Str) -> Reading {
   (found, problems) = rows.read(text)
   var reader = Reader { problems }

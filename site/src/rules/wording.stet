@@ -1,0 +1,23 @@
+// Puts the figures into words.
+import ./fraction { Fraction }
+
+// From the closest down. Each gives a calf a coefficient of one half to this power.
+table Mating    | halvings: Size | pair: Str {
+  parent        | 2              | "a sire and his daughter"
+  half_siblings | 3              | "half siblings"
+  cousins       | 4              | "first cousins"
+}
+
+pub fn comparison(coefficient: Fraction) -> Text {
+  if coefficient.is_zero() { return "These records show no ancestor on both sides." }
+  for mating in Mating.all {
+    benchmark = Fraction.one().halved(times: mating.halvings)
+    if coefficient.is_less_than(benchmark) { continue }
+    relation = if coefficient == benchmark { "The same as" } else { "More than" }
+    return "{relation} for a calf of {mating.pair} ({benchmark.percent()})."
+  }
+
+  "Less than for a calf of first cousins (6.25%)."
+}
+
+expect comparison(Fraction.one().halved(times: 5)).starts_with("Less than")
