@@ -8,7 +8,18 @@
   --sheet: light-dark(#fffdf9, #211d1a);
 }
 
-body { background: var(--paper) }
+/* The common ancestors' colors, from the one that contributes most (see hues.stet). */
+.kin-1 { --hue: light-dark(#a8401c, #f09a76) }
+.kin-2 { --hue: light-dark(#1b6a86, #72c3e0) }
+.kin-3 { --hue: light-dark(#876000, #e3b94f) }
+.kin-4 { --hue: light-dark(#41702a, #9bcf7f) }
+.kin-5 { --hue: light-dark(#7b4596, #cda0e6) }
+.kin-6 { --hue: light-dark(#a83464, #f294ba) }
+.kin-7 { --hue: light-dark(#5a6470, #aeb8c4) }
+[class*="kin-"] { --tint: color-mix(in oklab, var(--hue) 14%, var(--sheet)) }
+
+html, body { background: var(--paper) }
+main :is(h1, h2, p) { margin-block: 0 }
 
 main {
   display: grid;
@@ -51,11 +62,12 @@ main {
   min-height: 2rem;
 }
 
-.panel h2 { margin-inline-end: auto; font-size: 1.2rem }
+.panel h2 { margin-inline-end: auto; font: 700 1.2rem/1.25 var(--font-heading) }
 .hint { font-size: 0.8125rem; color: var(--muted-foreground) }
 
 .editor { grid-column: span 4; --code-min-height: 13.5rem; --code-max-height: 13.5rem }
 .headline { grid-column: span 4 }
+.chart { grid-column: 1 / span 8 }
 .notice { grid-column: span 8 }
 
 /* With no results beside it, the box has room to show more of what needs mending. */

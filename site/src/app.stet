@@ -1,4 +1,5 @@
 import ./session
+import ./views/chart { Chart }
 import ./views/editor { Editor }
 import ./views/headline { Headline }
 import ./views/refusals { Blank, Circular, Unreadable }
@@ -25,4 +26,5 @@ view Results() {
   analysis = session.results else return
 
   <Headline analysis={analysis}/>
+  <Chart analysis={analysis}/>
 }

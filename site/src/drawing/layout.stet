@@ -6,8 +6,8 @@ import ./layers { Layers }
 
 pub const card_width = 104.0
 pub const card_height = 42.0
-const column_gap = 44.0
-const row_gap = 34.0
+const column_gap = 54.0
+const row_gap = 46.0
 const lane_height = 22.0
 
 pub data Point { x: F64, y: F64 }
@@ -56,7 +56,7 @@ pub fn Layout.new(pedigree: Pedigree) -> Layout {
   }
 
   height = (heights.max() else 0.0) + (card_height + row_gap) / 2.0
-  Layout { cards, links, width: left_of(column_count), height }
+  Layout { cards, links, width: left_of(column_count) - column_gap, height }
 }
 
 fn left_of(column: Int) -> F64 { F64(column) * (card_width + column_gap) }

@@ -1,0 +1,22 @@
+.frame { height: clamp(24rem, 100vh - 27rem, 44rem) }
+.frame :global(.zoomable-frame) { background: none }
+svg { display: block; width: 100%; height: 100%; text-anchor: middle }
+
+.descent { fill: none; stroke: var(--input); stroke-width: 1.25 }
+
+.animal rect { fill: var(--sheet); stroke: var(--input); stroke-width: 1.25 }
+.name { font-size: 14px; fill: var(--foreground) }
+.own { font-size: 11.5px; fill: var(--hue) }
+.common rect { fill: var(--tint); stroke: var(--hue); stroke-width: 2 }
+.subject rect { fill: var(--foreground); stroke: none }
+.subject .name { fill: var(--sheet) }
+
+.unknown { stroke: var(--input); stroke-dasharray: 2 2; fill: var(--sheet) }
+.unknown text { font-size: 11px; stroke: none; fill: var(--muted-foreground) }
+
+.legend { display: flex; flex-wrap: wrap; gap: 0 0.875rem; padding: 0; list-style: none }
+.legend li { display: flex; align-items: center; gap: 0.3rem; margin: 0 }
+.legend i { width: 1.125rem; height: 0.75rem; border: 1px solid var(--input) }
+.legend .round { border-radius: 1rem }
+.legend .tinted { border: 2px solid var(--primary-text); background: var(--selected) }
+.legend .dashed { width: 0.75rem; border-style: dashed; border-radius: 1rem }
