@@ -1,11 +1,13 @@
+import widgets/tooltips
 import ./session
 import ./views/chart { Chart }
 import ./views/editor { Editor }
 import ./views/headline { Headline }
+import ./views/loop_list { LoopList }
 import ./views/refusals { Blank, Circular, Unreadable }
 
 view Page() {
-  <main>
+  <main on.keydown.escape={session.clear_loop()}>
     <header class="masthead">
       <hgroup>
         <h1>"Bull Pedigree Taken Apart"</h1>
@@ -19,6 +21,7 @@ view Page() {
       :circular(links) => <Circular links={links}/>
       :accepted(_) => <Results/>
     }
+    <tooltips.Tooltips/>
   </main>
 }
 
@@ -27,4 +30,5 @@ view Results() {
 
   <Headline analysis={analysis}/>
   <Chart analysis={analysis}/>
+  <LoopList analysis={analysis}/>
 }

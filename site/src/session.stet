@@ -1,6 +1,7 @@
 // What the vet has pasted and chosen, and what follows from it.
 import ./examples { Example }
 import ./rules/analysis { Analysis, analyze }
+import ./rules/loops { Loop }
 import ./rules/reading { read }
 
 pub var text: Text = Example.linebred.text
@@ -13,3 +14,19 @@ pub live results: Analysis? = match @outcome {
 }
 
 pub fn set_text(written: Str) { @text = written }
+
+// The chosen loop is kept by its names, so that it stays lit while other lines are edited.
+var chosen_path: List<Text> = []
+
+pub live lit_loop: Loop? = if @results is some(analysis) {
+  analysis.loop_along(@chosen_path)
+} else {
+  none
+}
+
+pub fn toggle_loop(found: Loop) {
+  analysis = @results else return
+  @chosen_path = if @lit_loop == found { [] } else { analysis.names(found.path()) }
+}
+
+pub fn clear_loop() { @chosen_path = [] }

@@ -59,6 +59,11 @@ pub fn Layout.new(pedigree: Pedigree) -> Layout {
   Layout { cards, links, width: left_of(column_count) - column_gap, height }
 }
 
+// The links that join a line of animals, each of which is a child of the next.
+pub fn Layout.links_along(self, line: [Id]) -> List<Link> {
+  @links.filter(link => line.find(link.child) is some(at) and line.get(at + 1) == link.parent)
+}
+
 fn left_of(column: Int) -> F64 { F64(column) * (card_width + column_gap) }
 
 fn parentage(pedigree: Pedigree) -> List<(Id, Role, Id)> {

@@ -2,7 +2,7 @@
 import big { Nat }
 import ./herd { Herd }
 import ./kinship { Kinships, is_kinship }
-import ./loops { Breakdown, take_apart }
+import ./loops { Breakdown, Loop, take_apart }
 import ./pedigree { Id, Pedigree, ancestry }
 import ./sources { Source, sources }
 
@@ -50,4 +50,12 @@ pub fn Analysis.loop_count(self) -> Nat {
   var count = Nat.zero()
   for source in @sources { count = count.add(source.loop_count) }
   count
+}
+
+pub fn Analysis.source(self, ancestor: Id) -> Source? {
+  @sources.first_where(source => source.ancestor == ancestor)
+}
+
+pub fn Analysis.loop_along(self, names: [Text]) -> Loop? {
+  @breakdown.loops.first_where(found => @names(found.path()) == names)
 }

@@ -1,4 +1,6 @@
 // Puts the figures into words.
+import big { Nat }
+import ./analysis { Analysis }
 import ./fraction { Fraction }
 
 // From the closest down. Each gives a calf a coefficient of one half to this power.
@@ -18,6 +20,21 @@ pub fn comparison(coefficient: Fraction) -> Text {
   }
 
   "Less than for a calf of first cousins (6.25%)."
+}
+
+pub fn loops(count: Nat) -> Text {
+  if count.is_zero() { return "No loops" }
+  if count.to_integer().to_int() is some(few) {
+    few.with_noun("loop", "loops")
+  } else {
+    "{count} loops"
+  }
+}
+
+pub fn unlisted(analysis: Analysis) -> Text {
+  count = analysis.loop_count().checked_sub(Nat.from_u64(u64(analysis.breakdown.loops.size)))
+    else panic("the listed loops are among those counted")
+  "{loops(count)} not listed"
 }
 
 expect comparison(Fraction.one().halved(times: 5)).starts_with("Less than")

@@ -14,6 +14,23 @@ svg { display: block; width: 100%; height: 100%; text-anchor: middle }
 .unknown { stroke: var(--input); stroke-dasharray: 2 2; fill: var(--sheet) }
 .unknown text { font-size: 11px; stroke: none; fill: var(--muted-foreground) }
 
+.has-lit .descent { opacity: 0.25 }
+.has-lit .animal:not(.lit, .subject) { opacity: 0.35 }
+.lit rect { stroke: var(--hue, var(--foreground)); stroke-width: 2.5 }
+.glow { fill: none; stroke: var(--hue); stroke-width: 7 }
+.beads { fill: none; stroke: var(--sheet); stroke-width: 3; stroke-linecap: round; stroke-dasharray: 0 14 }
+.place circle { fill: var(--foreground) }
+.place text { font-size: 12px; font-weight: 700; fill: var(--sheet) }
+
+@media (prefers-reduced-motion: no-preference) {
+  .animal, .descent { transition: opacity 150ms }
+  .beads { animation: descend 600ms linear 8 }
+}
+
+@keyframes descend {
+  to { stroke-dashoffset: 14 }
+}
+
 .legend { display: flex; flex-wrap: wrap; gap: 0 0.875rem; padding: 0; list-style: none }
 .legend li { display: flex; align-items: center; gap: 0.3rem; margin: 0 }
 .legend i { width: 1.125rem; height: 0.75rem; border: 1px solid var(--input) }

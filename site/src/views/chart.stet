@@ -4,7 +4,10 @@ import ../drawing/labels { label_lines }
 import ../drawing/layout { Card, Layout, card_height, card_width }
 import ../rules/analysis { Analysis }
 import ../rules/herd { Role }
+import ../rules/loops { Loop }
+import ../session
 import ./hues { hue_of }
+import ./working { Working }
 
 const margin = 12.0
 
@@ -32,6 +35,7 @@ pub view Chart(analysis: Analysis) {
         most={@most_zoom}
       >
         <svg
+          class.has-lit={session.lit_loop is not none}
           viewBox="{-margin} 0 {@plan.width + 2.0 * margin} {@plan.height}"
           role="img"
           aria-label="The ancestors of {analysis.name(analysis.subject)}"
@@ -39,22 +43,41 @@ pub view Chart(analysis: Analysis) {
           for link in @plan.links key (link.child, link.parent) {
             <path class="descent" d={link.path()}/>
           }
+          if session.lit_loop is some(found) {
+            <LitLinks analysis={analysis} plan={@plan} found={found}/>
+          }
           for card in @plan.cards { <AnimalCard analysis={analysis} card={card}/> }
         </svg>
       </Zoomable>
     </div>
+    <Working analysis={analysis}/>
   </section>
+}
+
+// Beads run down both sides of the loop, as copies of the ancestor's gene would.
+view LitLinks(analysis: Analysis, plan: Layout, found: Loop) {
+  links = plan.links_along([analysis.subject] + found.trail.by_sire)
+    + plan.links_along([analysis.subject] + found.trail.by_dam)
+
+  <g class="kin-{hue_of(analysis, found.ancestor())}">
+    for link in links key (link.child, link.parent) {
+      <path class="glow" d={link.path()}/>
+      <path class="beads" d={link.path()}/>
+    }
+  </g>
 }
 
 view AnimalCard(analysis: Analysis, card: Card) {
   animal = analysis.pedigree.animals[card.animal]
   lines = label_lines(animal.name)
-  source = analysis.sources.first_where(found => found.ancestor == card.animal)
+  source = analysis.source(card.animal)
+  place = session.lit_loop?.path().find(card.animal)
 
   <g
     class="animal kin-{hue_of(analysis, card.animal)}"
     class.subject={card.role is none}
     class.common={source is not none}
+    class.lit={place is not none}
     transform="translate({card.at.x} {card.at.y})"
   >
     <title>{animal.name}</title>
@@ -74,6 +97,12 @@ view AnimalCard(analysis: Analysis, card: Card) {
       <text class="own" x={card_width / 2.0} y={card_height / 2.0 + 14.0}>
         "{found.own_inbreeding.percent()} inbred"
       </text>
+    }
+    if place is some(at) {
+      <g class="place" transform="translate(14 {-card_height / 2.0 - 3.0})">
+        <circle r="10"/>
+        <text y="4">"{at + 1}"</text>
+      </g>
     }
   </g>
 }

@@ -1,6 +1,7 @@
 // The coefficient, and how it compares with matings that a breeder knows.
 import ../rules/analysis { Analysis }
 import ../rules/wording
+import ./share_bar { ShareBar }
 
 pub view Headline(analysis: Analysis) {
   coefficient = analysis.breakdown.coefficient
@@ -17,5 +18,6 @@ pub view Headline(analysis: Analysis) {
       "The chance that both copies of a gene descend from the same ancestral copy."
     </p>
     <p class="comparison">{wording.comparison(coefficient)}</p>
+    <ShareBar analysis={analysis}/>
   </section>
 }

@@ -1,0 +1,105 @@
+import test_tabs { BoundingBox, BrowserTab, css, open_tab }
+import ./examples { Example }
+import ./visit { enter, open_with }
+
+with test_tabs
+
+fn select(tab: BrowserTab, row: Int) { tab.click(css("#loops li:nth-child({row}) button")) }
+
+// The lit animals, in the order of the numbers on them.
+fn lit(tab: BrowserTab) -> List<Text> {
+  (places, names) = (tab.texts(css(".lit .place")), tab.texts(css(".lit .name")))
+  List.filled_by(names.size, at => "{places[at]} {names[at]}").sorted()
+}
+
+test "each loop is listed with its fraction, largest first" {
+  tab = open_tab("/")
+  expect tab.is_visible("7 loops")
+  expect tab.texts(css("#loops .path, #loops b")) == [
+    "Sundance – Domino – Cody – Juniper",
+    "5/64",
+    "Sundance – Clementine – Big Timber – Sage – Juniper",
+    "1/32",
+    "Sundance – Domino – Old Prince – Big Timber – Sage – Juniper",
+    "1/64",
+    "Sundance – Clementine – Opal – Willow – Cody – Juniper",
+    "1/64",
+    "Sundance – Domino – Belle – Old Prince – Big Timber – Sage – Juniper",
+    "1/128",
+    "Sundance – Clementine – Big Timber – Old Prince – Domino – Cody – Juniper",
+    "1/128",
+    "Sundance – Clementine – Big Timber – Old Prince – Belle – Domino – Cody – Juniper",
+    "1/256",
+  ]
+  expect tab.texts(css(".sum b")) == ["41/256"]
+}
+
+test "selecting a loop lights its animals and shows the working" {
+  tab = open_tab("/")
+  select(tab, 1)
+  expect lit(tab) == ["1 Sundance", "2 Domino", "3 Cody", "4 Juniper"]
+  expect tab.texts(css(".formula")) == ["(½)4 × (1 + 1/4) = 5/64"]
+  select(tab, 2)
+  expect lit(tab) == ["1 Sundance", "2 Clementine", "3 Big Timber", "4 Sage", "5 Juniper"]
+  expect tab.texts(css(".formula")) == ["(½)5 × (1 + 0) = 1/32"]
+  select(tab, 2)
+  expect lit(tab).is_empty()
+  select(tab, 3)
+  tab.press("escape")
+  expect lit(tab).is_empty() and tab.count(css(".glow")) == 0
+}
+
+fn touches(link: BoundingBox, x: F64, y: F64) -> Bool {
+  min((link.x - x).abs(), (link.x + link.width - x).abs()) < 6.0
+    and link.y - 1.0 <= y <= link.y + link.height + 1.0
+}
+
+test "the lit links join the loop's own animals" {
+  tab = open_tab("/")
+  select(tab, 1)
+  links = tab.bounding_boxes(css(".glow"))
+  (names, boxes) = (tab.texts(css(".animal .name")), tab.bounding_boxes(css(".animal rect")))
+  cards = Map.of(List.filled_by(names.size, at => at), at => (copy names[at], boxes[at]))
+  pairs = [
+    ("Ranger", "Sundance"), ("Sundance", "Domino"), ("Ranger", "Juniper"), ("Juniper", "Cody"),
+    ("Cody", "Domino"),
+  ]
+  expect links.size == pairs.size
+  for (child_name, parent_name) in pairs {
+    (child, parent) = (cards[child_name], cards[parent_name])
+    expect links.any(link => {
+      touches(link, child.x + child.width, child.y + child.height / 2.0)
+        and touches(link, parent.x, parent.y + parent.height / 2.0)
+    })
+  }
+}
+
+test "the bar is cut in proportion, and a piece of it lights its loop" {
+  tab = open_tab("/")
+  whole = tab.bounding_box(css(".share-bar")).width
+  expect tab.bounding_boxes(css(".pieces span")).map(piece => (41.0 * piece.width / whole).round())
+    == [20.0, 4.0, 2.0, 2.0, 1.0, 8.0, 4.0]
+  tab.click(css(".part:last-child span"))
+  expect lit(tab).has("3 Opal")
+}
+
+test "a loop stays lit through edits, for as long as it exists" {
+  tab = open_tab("/")
+  select(tab, 2)
+  enter(tab, Example.linebred.text.replace("Cody, Domino", "Cody, Stranger"))
+  expect lit(tab).has("3 Big Timber")
+  enter(tab, Example.half_siblings.text)
+  expect lit(tab).is_empty() and tab.is_visible("1 loop")
+}
+
+test "loops past the first thousand are added up on one line" {
+  set_time_limit(120s)
+  var text = "X, B10, C10"
+  for n in 0..10 { text.add("\nB{n + 1}, B{n}, C{n}\nC{n + 1}, B{n}, C{n}") }
+  tab = open_with(text)
+  expect tab.texts(css(".loops h2")) == ["2,046 loops"] and tab.count(css("#loops li")) == 1000
+
+  // That leaves 22 loops of 19 animals, and 1,024 of 21.
+  expect tab.texts(css(".sum > *"))
+    == ["1,046 loops not listed", "139/262144", "Together", "1815/2048"]
+}
