@@ -66,7 +66,7 @@ main {
 .hint { font-size: 0.8125rem; color: var(--muted-foreground) }
 
 .editor { grid-column: span 4; --code-min-height: 13.5rem; --code-max-height: 13.5rem }
-.headline, .loops { grid-column: span 4 }
+.headline, .gauge, .loops { grid-column: span 4 }
 .chart { grid-column: 1 / span 8 }
 .notice { grid-column: span 8 }
 

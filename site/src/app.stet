@@ -2,6 +2,7 @@ import widgets/tooltips
 import ./session
 import ./views/chart { Chart }
 import ./views/editor { Editor }
+import ./views/gauge { Gauge }
 import ./views/headline { Headline }
 import ./views/loop_list { LoopList }
 import ./views/refusals { Blank, Circular, Unreadable }
@@ -29,6 +30,7 @@ view Results() {
   analysis = session.results else return
 
   <Headline analysis={analysis}/>
+  <Gauge analysis={analysis}/>
   <Chart analysis={analysis}/>
   <LoopList analysis={analysis}/>
 }

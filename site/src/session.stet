@@ -30,3 +30,8 @@ pub fn toggle_loop(found: Loop) {
 }
 
 pub fn clear_loop() { @chosen_path = [] }
+
+// How many generations the gauge covers. The coefficient always uses them all.
+pub var gauge_depth = 5
+
+pub fn set_gauge_depth(depth: Int) { @gauge_depth = depth }

@@ -1,6 +1,7 @@
 // Puts the figures into words.
 import big { Nat }
 import ./analysis { Analysis }
+import ./completeness { Completeness }
 import ./fraction { Fraction }
 
 // From the closest down. Each gives a calf a coefficient of one half to this power.
@@ -35,6 +36,14 @@ pub fn unlisted(analysis: Analysis) -> Text {
   count = analysis.loop_count().checked_sub(Nat.from_u64(u64(analysis.breakdown.loops.size)))
     else panic("the listed loops are among those counted")
   "{loops(count)} not listed"
+}
+
+pub fn unknown_places(measured: Completeness) -> Text {
+  places = "{measured.total()} places in {measured.generations.size} generations"
+  if measured.unknown() == 0 { return "All {places} are known." }
+  verb = if measured.unknown() == 1 { "is" } else { "are" }
+  caution = "Unknown animals count as unrelated, so the true coefficient may be higher."
+  "{measured.unknown()} of the {places} {verb} unknown. {caution}"
 }
 
 expect comparison(Fraction.one().halved(times: 5)).starts_with("Less than")
