@@ -42,6 +42,7 @@ main {
 
 .masthead hgroup { display: flex; flex-flow: row wrap; align-items: baseline; gap: 0 1rem }
 .masthead h1 { font-size: 1.75rem; color: var(--primary-text) }
+.tools input { width: 13rem }
 
 .panel {
   display: flex;
@@ -67,7 +68,7 @@ main {
 
 .editor { grid-column: span 4; --code-min-height: 13.5rem; --code-max-height: 13.5rem }
 .headline, .gauge, .loops { grid-column: span 4 }
-.chart { grid-column: 1 / span 8 }
+.chart, .ancestors { grid-column: 1 / span 8 }
 .notice { grid-column: span 8 }
 
 /* With no results beside it, the box has room to show more of what needs mending. */

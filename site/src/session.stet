@@ -2,18 +2,39 @@
 import ./examples { Example }
 import ./rules/analysis { Analysis, analyze }
 import ./rules/loops { Loop }
-import ./rules/reading { read }
+import ./rules/reading { Accepted, read }
 
 pub var text: Text = Example.linebred.text
 
 pub live outcome = read(@text)
 
+var chosen_subject: Text? = none
+
 pub live results: Analysis? = match @outcome {
-  :accepted(accepted) => analyze(accepted.herd, accepted.likely_subject)
+  :accepted(accepted) => analyze(accepted.herd, subject_in(accepted, @chosen_subject))
   else => none
 }
 
-pub fn set_text(written: Str) { @text = written }
+fn subject_in(accepted: Accepted, chosen: Text?) -> Text {
+  if chosen is some(name) and accepted.herd.records.has(name) {
+    name
+  } else {
+    accepted.likely_subject
+  }
+}
+
+pub fn choose_subject(name: Str) {
+  @chosen_subject = name
+  clear_loop()
+}
+
+pub fn set_text(written: Str) {
+  before = @outcome.likely_subject()
+  @text = written
+
+  // A choice that was made in one bull's pedigree shouldn't carry over to the next bull's.
+  if @outcome.likely_subject() != before { @chosen_subject = none }
+}
 
 // The chosen loop is kept by its names, so that it stays lit while other lines are edited.
 var chosen_path: List<Text> = []

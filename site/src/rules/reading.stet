@@ -17,6 +17,10 @@ pub data Accepted {
 
 pub type Reading = blank | unreadable(List<Problem>) | circular(List<Link>) | accepted(Accepted)
 
+pub fn Reading.likely_subject(self) -> Text? {
+  if self is :accepted(accepted) { accepted.likely_subject } else { none }
+}
+
 pub fn Reading.faulty_lines(self) -> List<Size> {
   match self {
     :unreadable(problems) => problems.map(problem => problem.line)

@@ -23,19 +23,22 @@ pub fn comparison(coefficient: Fraction) -> Text {
   "Less than for a calf of first cousins (6.25%)."
 }
 
-pub fn loops(count: Nat) -> Text {
-  if count.is_zero() { return "No loops" }
-  if count.to_integer().to_int() is some(few) {
-    few.with_noun("loop", "loops")
-  } else {
-    "{count} loops"
+pub fn both_ways(fraction: Fraction) -> Text { "{fraction.text()} ({fraction.percent()})" }
+
+pub fn count(number: Nat) -> Text { number.to_integer().to_int()?.with_commas() else "{number}" }
+
+pub fn loops(number: Nat) -> Text {
+  match number.to_u64() {
+    some(0) => "No loops"
+    some(1) => "1 loop"
+    else => "{count(number)} loops"
   }
 }
 
 pub fn unlisted(analysis: Analysis) -> Text {
-  count = analysis.loop_count().checked_sub(Nat.from_u64(u64(analysis.breakdown.loops.size)))
+  left_out = analysis.loop_count().checked_sub(Nat.from_u64(u64(analysis.breakdown.loops.size)))
     else panic("the listed loops are among those counted")
-  "{loops(count)} not listed"
+  "{loops(left_out)} not listed"
 }
 
 pub fn unknown_places(measured: Completeness) -> Text {

@@ -1,13 +1,22 @@
 // The coefficient, and how it compares with matings that a breeder knows.
 import ../rules/analysis { Analysis }
 import ../rules/wording
+import ../session
 import ./share_bar { ShareBar }
 
 pub view Headline(analysis: Analysis) {
+  name = analysis.name(analysis.subject)
   coefficient = analysis.breakdown.coefficient
 
-  <section class="panel headline">
-    <header><h2>"Inbreeding coefficient of {analysis.name(analysis.subject)}"</h2></header>
+  <section id="headline" class="panel headline" tabindex="-1">
+    <header>
+      <h2>"Inbreeding coefficient of {name}"</h2>
+      if session.outcome.likely_subject() is some(first) and first != name {
+        <button class="link screen-only" on.click={session.choose_subject(first)}>
+          "Back to {first}"
+        </button>
+      }
+    </header>
     <p class="figure" role="status">
       <strong class="percent">{coefficient.percent()}</strong>
       if not coefficient.is_zero() {

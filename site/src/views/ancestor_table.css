@@ -1,0 +1,5 @@
+.ancestor { color: var(--hue) }
+
+@media screen {
+  .scroller { max-height: 24rem }
+}
