@@ -1,3 +1,4 @@
+import widgets/toasts
 import widgets/tooltips
 import ./session
 import ./views/ancestor_table { AncestorTable }
@@ -27,6 +28,7 @@ view Page() {
       :circular(links) => <Circular links={links}/>
       :accepted(_) => <Results/>
     }
+    <toasts.ToastList/>
     <tooltips.Tooltips/>
   </main>
 }

@@ -1,10 +1,16 @@
 // What the vet has pasted and chosen, and what follows from it.
+import storage
 import ./examples { Example }
 import ./rules/analysis { Analysis, analyze }
 import ./rules/loops { Loop }
 import ./rules/reading { Accepted, read }
 
-pub var text: Text = Example.linebred.text
+live saved = storage.slot<Text>("pedigree", Example.linebred.text)
+
+// It's only read from storage as the page opens, so two tabs can show two bulls.
+pub var text: Text = @saved.value
+
+pub fn save(written: Str) { @saved.set(written) }
 
 pub live outcome = read(@text)
 
@@ -34,6 +40,12 @@ pub fn set_text(written: Str) {
 
   // A choice that was made in one bull's pedigree shouldn't carry over to the next bull's.
   if @outcome.likely_subject() != before { @chosen_subject = none }
+}
+
+pub fn start_over(written: Str) {
+  @text = written
+  @chosen_subject = none
+  clear_loop()
 }
 
 // The chosen loop is kept by its names, so that it stays lit while other lines are edited.

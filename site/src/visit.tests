@@ -2,7 +2,8 @@
 import test_tabs { BrowserTab, css, open_tab, wait }
 
 pub fn enter(tab: BrowserTab, text: Str) {
-  tab.type("Pedigree lines", text)
+  tab.type("Pedigree lines", "")
+  if not text.is_empty() { tab.paste("Pedigree lines", text) }
   wait(1s)
 }
 
