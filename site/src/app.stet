@@ -1,5 +1,6 @@
 import widgets/toasts
 import widgets/tooltips
+import ./rules/reading { Accepted }
 import ./session
 import ./views/ancestor_table { AncestorTable }
 import ./views/chart { Chart }
@@ -7,38 +8,33 @@ import ./views/editor { Editor }
 import ./views/gauge { Gauge }
 import ./views/headline { Headline }
 import ./views/loop_list { LoopList }
+import ./views/masthead { Masthead }
+import ./views/questions { Questions, Warnings }
 import ./views/refusals { Blank, Circular, Unreadable }
-import ./views/subject_picker { SubjectPicker }
 
 view Page() {
   <main on.keydown.escape={session.clear_loop()}>
-    <header class="masthead">
-      <hgroup>
-        <h1>"Bull Pedigree Taken Apart"</h1>
-        <p>"How inbred is he, and through whom?"</p>
-      </hgroup>
-      if session.outcome is :accepted(accepted) {
-        <div class="row tools screen-only"><SubjectPicker herd={accepted.herd}/></div>
-      }
-    </header>
+    <Masthead/>
     <Editor/>
     match session.outcome {
       :blank => <Blank/>
       :unreadable(problems) => <Unreadable problems={problems}/>
       :circular(links) => <Circular links={links}/>
-      :accepted(_) => <Results/>
+      :accepted(accepted) => <Results accepted={accepted}/>
     }
     <toasts.ToastList/>
     <tooltips.Tooltips/>
   </main>
 }
 
-view Results() {
+view Results(accepted: Accepted) {
   analysis = session.results else return
 
   <Headline analysis={analysis}/>
   <Gauge analysis={analysis}/>
+  <Warnings accepted={accepted} analysis={analysis}/>
   <Chart analysis={analysis}/>
   <LoopList analysis={analysis}/>
   <AncestorTable analysis={analysis}/>
+  <Questions analysis={analysis}/>
 }

@@ -1,7 +1,7 @@
 // Puts the figures into words.
 import big { Nat }
 import ./analysis { Analysis }
-import ./completeness { Completeness }
+import ./completeness { Completeness, Gap }
 import ./fraction { Fraction }
 
 // From the closest down. Each gives a calf a coefficient of one half to this power.
@@ -47,6 +47,19 @@ pub fn unknown_places(measured: Completeness) -> Text {
   verb = if measured.unknown() == 1 { "is" } else { "are" }
   caution = "Unknown animals count as unrelated, so the true coefficient may be higher."
   "{measured.unknown()} of the {places} {verb} unknown. {caution}"
+}
+
+pub fn question(analysis: Analysis, gap: Gap) -> Text {
+  "Who was {analysis.name(gap.child)}’s {gap.role.name}?"
+}
+
+pub fn relation(gap: Gap) -> Text {
+  match gap.generation {
+    1 => "{gap.role.name}"
+    2 => "grand{gap.role.name}"
+    3 => "great-grand{gap.role.name}"
+    else => "{gap.generation} generations back"
+  }
 }
 
 expect comparison(Fraction.one().halved(times: 5)).starts_with("Less than")

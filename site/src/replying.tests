@@ -1,0 +1,45 @@
+import test_tabs { css, open_tab }
+import ./examples { Example }
+import ./visit { open_with }
+
+with test_tabs
+
+test "the nearest unknown parents become questions" {
+  tab = open_tab("/")
+  expect tab.texts(css(".questions li span"))[..4]
+    == ["Who was Sage’s dam?", "great-granddam", "Who was Old Prince’s sire?", "4 generations back"]
+  expect tab.is_visible("The chart marks 4 more.") and tab.count(css(".alert.warning")) == 0
+}
+
+test "a misspelled name is pointed out" {
+  tab = open_with(Example.linebred.text.replace("\nBig Timber,", "\nBigTimber,"))
+  expect tab.texts(css(".alert.warning")) == [
+    "Spelled nearly alike, but counted as different animals: “Big Timber” and “BigTimber”.",
+    "Not among Ranger’s ancestors, so not counted: BigTimber. If that’s a surprise, check the spelling.",
+  ]
+}
+
+test "the report has the figure, its loops and what's unknown" {
+  tab = open_with(Example.comet.text)
+  tab.click("3 generations")
+  tab.click("Copy report")
+  expect tab.copied() == """
+    Inbreeding coefficient of Comet: 15/32 (46.88%)
+    More than for a calf of a sire and his daughter (25%).
+
+    4 loops, with the common ancestor in brackets:
+    19/64: [Favourite] – Young Phoenix
+    1/8: Favourite – [Phoenix] – Young Phoenix
+    1/32: Favourite – Bolingbroke – [Foljambe] – Phoenix – Young Phoenix
+    1/64: Favourite – Bolingbroke – Young Strawberry – [Lady Maynard] – Phoenix – Young Phoenix
+
+    All 14 places in 3 generations are known.
+
+    Who was Foljambe’s sire?
+    Who was Foljambe’s dam?
+    Who was Lady Maynard’s sire?
+    Who was Lady Maynard’s dam?
+    Who was Dalton Duke’s sire?
+    Who was Dalton Duke’s dam?
+    """
+}

@@ -1,0 +1,43 @@
+// The findings as plain text, to send back to the rancher.
+import ./analysis { Analysis }
+import ./completeness { Completeness }
+import ./doubts
+import ./loops { Loop }
+import ./reading { Accepted }
+import ./wording
+
+pub fn report(accepted: Accepted, analysis: Analysis, depth: Int) -> Text {
+  coefficient = analysis.breakdown.coefficient
+  paragraphs: List<List<Text>> = [
+    [
+      "Inbreeding coefficient of {analysis.name(analysis.subject)}: {wording.both_ways(coefficient)}",
+      wording.comparison(coefficient),
+    ],
+    loop_lines(analysis),
+    [wording.unknown_places(Completeness(analysis.pedigree, analysis.subject, depth))],
+    doubts.warnings(accepted, analysis),
+    doubts.nearest_gaps(analysis).0.map(gap => wording.question(analysis, gap)),
+  ]
+  paragraphs.filter(lines => not lines.is_empty()).map(lines => lines.join("\n")).join("\n\n")
+}
+
+fn loop_lines(analysis: Analysis) -> List<Text> {
+  breakdown = analysis.breakdown
+  if breakdown.loops.is_empty() { return [] }
+
+  var lines: List<Text> = [
+    "{wording.loops(analysis.loop_count())}, with the common ancestor in brackets:",
+  ]
+  for found in breakdown.loops { lines.push(loop_line(analysis, found)) }
+  if not breakdown.unlisted.is_zero() {
+    lines.push("{breakdown.unlisted.text()}: {wording.unlisted(analysis)}")
+  }
+
+  lines
+}
+
+fn loop_line(analysis: Analysis, found: Loop) -> Text {
+  names = found.path()
+    .map(id => if id == found.ancestor() { "[{analysis.name(id)}]" } else { "{analysis.name(id)}" })
+  "{found.contribution.text()}: {names.join(" – ")}"
+}

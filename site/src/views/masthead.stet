@@ -1,0 +1,39 @@
+// The page's title, and the tools for its results.
+import icons { Icon }
+import widgets/toasts
+import ../rules/report { report }
+import ../session
+import ./subject_picker { SubjectPicker }
+
+pub view Masthead() {
+  <header class="masthead">
+    <hgroup>
+      <h1>"Bull Pedigree Taken Apart"</h1>
+      <p>"How inbred is he, and through whom?"</p>
+    </hgroup>
+    if session.outcome is :accepted(accepted) and session.results is some(analysis) {
+      <div class="row tools screen-only">
+        <SubjectPicker herd={accepted.herd}/>
+        <button class="wide-only" on.click={Window.print()}>
+          <Icon name={icons.printer}/>"Print"
+        </button>
+        <button
+          class="primary"
+          on.click={copy_out(report(accepted, analysis, session.gauge_depth))}
+        >
+          <Icon name={icons.clipboard}/>"Copy report"
+        </button>
+      </div>
+    }
+  </header>
+}
+
+action copy_out(text: Text) {
+  restart if running
+
+  if await Clipboard.write(text) {
+    toasts.show("The report is copied, ready to paste into a message.", kind: :success)
+  } else {
+    toasts.show("This browser wouldn’t copy the report.", kind: :error)
+  }
+}
