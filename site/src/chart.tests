@@ -18,6 +18,6 @@ test "the chart has each animal once, and marks the common ancestors" {
 test "each unknown parent has its own mark" {
   tab = open_with(Example.patchy.text)
   expect tab.count(css(".animal")) == 6 and tab.count(css(".animal .unknown")) == 7
-  expect tab.texts(css(".animal:has(rect[rx^='21']) .name")).sorted()
+  expect tab.texts(css(".animal:has(rect:not([rx^='3'])) .name")).sorted()
     == ["Tag 114", "Tag 31", "Tag 62"]
 }

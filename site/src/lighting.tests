@@ -103,3 +103,14 @@ test "loops past the first thousand are added up on one line" {
   expect tab.texts(css(".sum > *"))
     == ["1,046 loops not listed", "139/262144", "Together", "1815/2048"]
 }
+
+test "a loop can be drawn alone, and the family comes back when it's put out" {
+  tab = open_tab("/")
+  select(tab, 1)
+  tab.click("Loop alone")
+  expect tab.texts(css(".animal .name")).sorted()
+    == ["Cody", "Domino", "Juniper", "Ranger", "Sundance"]
+  expect tab.count(css(".descent")) == 5 and tab.count(css(".animal .unknown")) == 0
+  select(tab, 1)
+  expect tab.count(css(".animal")) == 14
+}

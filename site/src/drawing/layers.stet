@@ -45,7 +45,7 @@ fn Layers.untangle(edit self) {
     for column in reverse 0..@columns.size { @settle(column, :right) }
     for column in 0..@columns.size { @settle(column, :left) }
     crossings = @crossings()
-    if crossings < fewest { (best, fewest) = (self, crossings) }
+    if crossings < fewest { (best, fewest) = (copy self, crossings) }
   }
 
   self = best

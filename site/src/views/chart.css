@@ -1,29 +1,17 @@
-.frame { height: clamp(24rem, 100vh - 27rem, 44rem) }
+.frame { height: clamp(22rem, 100vh - 36rem, 30rem) }
+.crowded { height: clamp(24rem, 100vh - 12rem, 46rem) }
 .frame :global(.zoomable-frame) { background: none }
 svg { display: block; width: 100%; height: 100%; text-anchor: middle }
 
 .descent { fill: none; stroke: var(--input); stroke-width: 1.25 }
 
-.animal rect { fill: var(--sheet); stroke: var(--input); stroke-width: 1.25 }
-.name { font-size: 14px; fill: var(--foreground) }
-.own { font-size: 11.5px; fill: var(--hue) }
-.common rect { fill: var(--tint); stroke: var(--hue); stroke-width: 2 }
-.subject rect { fill: var(--foreground); stroke: none }
-.subject .name { fill: var(--sheet) }
-
-.unknown { stroke: var(--input); stroke-dasharray: 2 2; fill: var(--sheet) }
-.unknown text { font-size: 11px; stroke: none; fill: var(--muted-foreground) }
-
 .has-lit .descent { opacity: 0.25 }
-.has-lit .animal:not(.lit, .subject) { opacity: 0.35 }
-.lit rect { stroke: var(--hue, var(--foreground)); stroke-width: 2.5 }
+.has-lit :global(.animal:not(.lit, .subject)) { opacity: 0.35 }
 .glow { fill: none; stroke: var(--hue); stroke-width: 7 }
 .beads { fill: none; stroke: var(--sheet); stroke-width: 3; stroke-linecap: round; stroke-dasharray: 0 14 }
-.place circle { fill: var(--foreground) }
-.place text { font-size: 12px; font-weight: 700; fill: var(--sheet) }
 
 @media (prefers-reduced-motion: no-preference) {
-  .animal, .descent { transition: opacity 150ms }
+  svg :global(.animal), .descent { transition: opacity 150ms }
   .beads { animation: descend 600ms linear 8 }
 }
 

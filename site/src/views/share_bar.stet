@@ -31,6 +31,7 @@ view Part(analysis: Analysis, source: Source) {
     <div class="pieces">
       for at, found in pieces key at {
         <span
+          role="presentation"
           class.lit={session.lit_loop == found}
           style.width="{percent_of(found.contribution, source.contribution)}%"
           data-tip="{found.contribution.text()} through {name}"

@@ -4,10 +4,13 @@ import ../rules/loops { Loop }
 import ../session
 import ./hues { hue_of }
 
-pub view Working(analysis: Analysis) {
+pub view Working(analysis: Analysis, edit wants_loop_alone: Bool) {
   <div class="working" aria-live="polite">
     if session.lit_loop is some(found) {
       <Formula analysis={analysis} found={found}/>
+      <label class="screen-only">
+        <input type="checkbox" role="switch" checked={edit @wants_loop_alone}/> "Loop alone"
+      </label>
     } else {
       <p class="formula">"(½)" <sup>"n"</sup> " × (1 + F)"</p>
       <p class="hint">
