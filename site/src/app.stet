@@ -1,5 +1,6 @@
 import widgets/toasts
 import widgets/tooltips
+import ./rules/analysis { Analysis }
 import ./rules/reading { Accepted }
 import ./session
 import ./views/ancestor_table { AncestorTable }
@@ -10,7 +11,7 @@ import ./views/headline { Headline }
 import ./views/loop_list { LoopList }
 import ./views/masthead { Masthead }
 import ./views/questions { Questions, Warnings }
-import ./views/refusals { Blank, Circular, Unreadable }
+import ./views/refusals { Blank, Circular, TooLarge, Unreadable }
 
 view Page() {
   <main on.keydown.escape={session.clear_loop()}>
@@ -20,16 +21,18 @@ view Page() {
       :blank => <Blank/>
       :unreadable(problems) => <Unreadable problems={problems}/>
       :circular(links) => <Circular links={links}/>
-      :accepted(accepted) => <Results accepted={accepted}/>
+      :accepted(accepted) => if session.results is some(analysis) {
+        <Results accepted={accepted} analysis={analysis}/>
+      } else {
+        <TooLarge/>
+      }
     }
     <toasts.ToastList/>
     <tooltips.Tooltips/>
   </main>
 }
 
-view Results(accepted: Accepted) {
-  analysis = session.results else return
-
+view Results(accepted: Accepted, analysis: Analysis) {
   <Headline analysis={analysis}/>
   <Gauge analysis={analysis}/>
   <Warnings accepted={accepted} analysis={analysis}/>

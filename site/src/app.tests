@@ -47,3 +47,14 @@ test "an empty box says how to begin" {
   tab = open_with("")
   expect tab.is_visible("Paste a pedigree to begin") and figure(tab).is_empty()
 }
+
+fn male_line(generations: Int) -> Text {
+  List.filled_by(generations, n => "B{n}, B{n + 1}, ?").join("\n")
+}
+
+test "a pedigree past the limit is refused, and one at the limit isn't" {
+  tab = open_with(male_line(101))
+  expect tab.is_visible("This pedigree is too large") and figure(tab).is_empty()
+  enter(tab, male_line(100))
+  expect figure(tab) == ["0%"]
+}

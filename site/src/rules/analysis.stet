@@ -8,6 +8,11 @@ import ./sources { Source, sources }
 
 pub const most_listed_loops = 1000
 
+// Time and memory grow with the square of the animals, and the fractions grow with the generations.
+// Far past these limits a browser would hang, and hang again on the saved text after a reload.
+pub const most_animals = 2500
+pub const most_generations = 100
+
 pub type Analysis {
   pub readonly pedigree: Pedigree,
   pub readonly subject: Id,
@@ -22,11 +27,18 @@ pub type Analysis {
     @breakdown.coefficient,
   )
 
-pub fn analyze(herd: Herd, name: Str) -> Analysis {
-  claim result.pedigree.follows(herd) and result.name(result.subject) == name
+// Returns none if the animal's pedigree is too large.
+pub fn analyze(herd: Herd, name: Str) -> Analysis? {
+  claim if result is some(found) {
+    found.pedigree.follows(herd) and found.name(found.subject) == name
+  }
 
   :sound(pedigree) = ancestry(herd, [name]) else panic("a herd with a circle is never accepted")
   subject = pedigree.find(name) else panic("an animal is in its own pedigree")
+  if pedigree.animals.size > most_animals or pedigree.depths()[subject] > most_generations {
+    return none
+  }
+
   animal = pedigree.animals[subject]
   (some(sire), some(dam)) = (animal.sire, animal.dam) else return Analysis { pedigree, subject }
 

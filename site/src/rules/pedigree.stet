@@ -27,6 +27,16 @@ pub fn is_before(parent: Id?, id: Int) -> Bool {
 
 pub fn Pedigree.find(self, name: Str) -> Id? { @ids.get(name) }
 
+// How many generations each animal's longest line of ancestors has.
+pub fn Pedigree.depths(self) -> List<Int> {
+  var depths = List<Int>()
+  for animal in @animals {
+    depths.push(animal.known_parents().map(parent => depths[parent] + 1).max() else 0)
+  }
+
+  depths
+}
+
 pub spec fn Pedigree.is_child(self, child: Id, parent: Id) -> Bool {
   child < @animals.size and (@animals[child].sire == parent or @animals[child].dam == parent)
 }

@@ -115,11 +115,7 @@ fn Reader.links_round(self, circle: Circle) -> List<Link> {
 }
 
 fn deepest(pedigree: Pedigree) -> Text? {
-  var depths = List<Int>()
-  for animal in pedigree.animals {
-    depths.push(animal.known_parents().map(parent => depths[parent] + 1).max() else 0)
-  }
-
+  depths = pedigree.depths()
   pedigree.animals[try depths.find(try depths.max())].name
 }
 

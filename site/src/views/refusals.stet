@@ -1,4 +1,5 @@
 // What's shown in place of results.
+import ../rules/analysis { most_animals, most_generations }
 import ../rules/reading { Link }
 import ../rules/rows { Problem }
 
@@ -17,7 +18,7 @@ pub view Unreadable(problems: [Problem]) {
   <section class="panel notice refused" role="alert">
     <h2>"This pedigree needs mending"</h2>
     <p>
-      "A line that's left out could hide a loop, so there's no figure until they can all be read."
+      "A line that’s left out could hide a loop, so there’s no figure until they can all be read."
     </p>
     <ul class="faults">
       for at, problem in problems[..min(problems.size, most_problems_shown)] key at {
@@ -34,7 +35,7 @@ pub view Circular(links: [Link]) {
   <section class="panel notice refused" role="alert">
     <h2>"Refused: {links[0].child} would be its own ancestor"</h2>
     <p>
-      "These lines can't all be right. Often two animals share a name, or a calf and its parent were swapped."
+      "These lines can’t all be right. Often two animals share a name, or a calf and its parent were swapped."
     </p>
     <ol class="circle" aria-label="The impossible loop">
       for at, link in links key at {
@@ -46,6 +47,15 @@ pub view Circular(links: [Link]) {
         <Fault line={link.line} message="{link.child}’s {link.role.name} is {link.parent}."/>
       }
     </ul>
+  </section>
+}
+
+pub view TooLarge() {
+  <section class="panel notice refused" role="alert">
+    <h2>"This pedigree is too large"</h2>
+    <p>
+      "One animal’s chart can have {most_animals.with_commas()} animals and {most_generations} generations. Leave out the oldest lines, which matter least."
+    </p>
   </section>
 }
 
