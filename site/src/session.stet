@@ -14,33 +14,30 @@ pub fn save(written: Str) { @saved.set(written) }
 
 pub live outcome = read(@text)
 
-var chosen_subject: Text? = none
+// A choice that was made within one bull's pedigree doesn't carry over to the next bull's.
+type Choice { name: Text, within: Text }
+
+var chosen_subject: Choice? = none
 
 pub live results: Analysis? = match @outcome {
   :accepted(accepted) => analyze(accepted.herd, subject_in(accepted, @chosen_subject))
   else => none
 }
 
-fn subject_in(accepted: Accepted, chosen: Text?) -> Text {
-  if chosen is some(name) and accepted.herd.records.has(name) {
-    name
-  } else {
-    accepted.likely_subject
-  }
+fn subject_in(accepted: Accepted, chosen: Choice?) -> Text {
+  choice = chosen else return accepted.likely_subject
+  still_applies =
+    choice.within == accepted.likely_subject and accepted.herd.records.has(choice.name)
+  if still_applies { choice.name } else { accepted.likely_subject }
 }
 
 pub fn choose_subject(name: Str) {
-  @chosen_subject = name
+  within = @outcome.likely_subject() else return
+  @chosen_subject = Choice { name, within }
   clear_loop()
 }
 
-pub fn set_text(written: Str) {
-  before = @outcome.likely_subject()
-  @text = written
-
-  // A choice that was made in one bull's pedigree shouldn't carry over to the next bull's.
-  if @outcome.likely_subject() != before { @chosen_subject = none }
-}
+pub fn set_text(written: Str) { @text = written }
 
 pub fn start_over(written: Str) {
   @text = written

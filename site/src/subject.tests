@@ -29,6 +29,8 @@ test "a chosen animal lasts through an edit, but not into another bull's pedigre
   tab.type("Choose another animal", "sund")
   tab.press("enter")
   expect tab.is_visible("Inbreeding coefficient of Sundance") and figure(tab) == ["9.38%", "3/32"]
+  enter(tab, "{Example.linebred.text}\nOpal, Z")
+  expect figure(tab).is_empty()
   enter(tab, "{Example.linebred.text}\nOpal, Zed, ?")
   expect tab.is_visible("Inbreeding coefficient of Sundance")
   enter(tab, "Scout, Sundance, Poppy\nSundance, Domino, ?")
