@@ -34,7 +34,14 @@ pub fn is_unknown(name: Str) -> Bool {
   whole = parts.join("")
   whole.bytes.all(byte => byte == '0')
     or placeholders.has(whole)
-    or parts.any(part => unknown_words.has(part))
+    or parts.any(part => is_unknown_word(part))
+}
+
+fn is_unknown_word(word: Str) -> Bool {
+  unknown_words.any(marker => {
+    rest = word.strip_prefix(marker) else return false
+    rest is "sire" | "dam" | "bull" | "cow" or rest.bytes.all(byte => byte.is_digit())
+  })
 }
 
 // The runs of letters and digits, in lower case.
@@ -60,5 +67,6 @@ expect is_unknown(
   each("", "?", "??", "—", "0", "000", "N/A", "Not known", "Unknown bull", "unk. 2")
 )
 
+expect is_unknown(each("Unknown1", "UnknownSire", "UNK_DAM")) and not is_unknown("Unkas")
 expect not is_unknown(each("007", "10", "X", "Nan", "Chunk", "Étoile", "牛"))
 expect tidy(" Big\u{a0} Sky\u{200b} ") == "Big Sky"
