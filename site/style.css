@@ -70,11 +70,26 @@ main {
 .headline, .gauge, .loops, .questions { grid-column: span 4 }
 .chart, .ancestors { grid-column: 1 / span 8 }
 .notice { grid-column: span 8 }
+main:not(:has(.ancestors)) .questions { grid-column: 1 / -1 }
+.ancestors :is(thead, tr, th, td) { background: var(--sheet) }
 
 /* With no results beside it, the box has room to show more of what needs mending. */
 main:has(.notice) .editor { --code-max-height: 60vh }
 
-@media (max-width: 62rem) {
+@media screen and (max-width: 62rem) {
   main { padding-inline: 0.75rem }
   main > .panel { grid-column: 1 / -1 }
+}
+
+@media screen and (42rem <= width <= 72rem) {
+  main > :is(.editor, .notice) { grid-column: 1 / -1 }
+  main > :is(.headline, .gauge) { grid-column: span 6 }
+}
+
+@media print {
+  html, body { background: none }
+  main { padding: 0; print-color-adjust: exact }
+  main > .panel { grid-column: 1 / -1; break-inside: avoid }
+  main > :is(.headline, .gauge) { grid-column: span 6 }
+  .editor, .chart button, .screen-only { display: none }
 }

@@ -38,6 +38,6 @@ view Results(accepted: Accepted, analysis: Analysis) {
   <Warnings accepted={accepted} analysis={analysis}/>
   <Chart analysis={analysis}/>
   <LoopList analysis={analysis}/>
-  <AncestorTable analysis={analysis}/>
+  if not analysis.sources.is_empty() { <AncestorTable analysis={analysis}/> }
   <Questions analysis={analysis}/>
 }

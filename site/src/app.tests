@@ -58,3 +58,20 @@ test "a pedigree past the limit is refused, and one at the limit isn't" {
   enter(tab, male_line(100))
   expect figure(tab) == ["0%"]
 }
+
+test "on a phone nothing runs off the side, and the chart and its loops fit one screen" {
+  tab = open_tab("/")
+  tab.resize(390, 844)
+  expect not tab.overflows_horizontally(css("html"))
+  (chart, list) = (tab.bounding_box(css(".frame")), tab.bounding_box(css("#loops")))
+  expect chart.height > 200.0 and list.y + list.height - chart.y < 844.0
+}
+
+test "a printout has the findings, without the box to paste into" {
+  tab = open_tab("/")
+  expect tab.is_visible("Pedigree lines")
+  tab.set_printing(true)
+  expect figure(tab) == ["16.02%", "41/256"] and not tab.is_visible("Pedigree lines")
+  last = tab.bounding_box(css("#loops li:last-child"))
+  expect last.y + last.height <= tab.bounding_box(css(".total")).y
+}

@@ -48,7 +48,7 @@ fn Descent.is_step_of(self, line: [Id]) -> Bool {
 pub fn Layout.new(pedigree: Pedigree, subject: Id, drawn: [Descent]) -> Layout {
   lanes = lanes_for(subject, drawn)
   names = lanes.keys().map(id => copy pedigree.animals[id].name)
-  roomy = lay_out(lanes, drawn, Shape(:roomy, names))
+  roomy = lay_out(copy lanes, drawn, Shape(:roomy, names))
   slim = lay_out(lanes, drawn, Shape(:slim, names))
   if slim.frame_width() < roomy.frame_width() { slim } else { roomy }
 }

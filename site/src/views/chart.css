@@ -1,5 +1,11 @@
-.frame { height: clamp(22rem, 100vh - 36rem, 30rem) }
-.crowded { height: clamp(24rem, 100vh - 12rem, 46rem) }
+.frame {
+  position: relative;
+  width: 100%;
+  min-height: min(23rem, 62vw);
+  max-height: min(100vh - 12rem, 42rem);
+}
+
+.frame > :global(*) { position: absolute; inset: 0 }
 .frame :global(.zoomable-frame) { background: none }
 svg { display: block; width: 100%; height: 100%; text-anchor: middle }
 
@@ -19,7 +25,7 @@ svg { display: block; width: 100%; height: 100%; text-anchor: middle }
   to { stroke-dashoffset: 14 }
 }
 
-.legend { display: flex; flex-wrap: wrap; gap: 0 0.875rem; padding: 0; list-style: none }
+.legend { display: flex; flex-wrap: wrap; gap: 0 0.625rem; padding: 0; list-style: none }
 .legend li { display: flex; align-items: center; gap: 0.3rem; margin: 0 }
 .legend i { width: 1.125rem; height: 0.75rem; border: 1px solid var(--input) }
 .legend .round { border-radius: 1rem }

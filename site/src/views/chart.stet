@@ -1,6 +1,6 @@
 // The family chart.
 import extra/zoomable { Zoomable }
-import ../drawing/layout { Descent, Layout, descents }
+import ../drawing/layout { Layout, descents }
 import ../rules/analysis { Analysis }
 import ../rules/loops { Loop }
 import ../session
@@ -15,12 +15,19 @@ const least_width = 560.0
 
 pub view Chart(analysis: Analysis) {
   var wants_loop_alone = false
-  live alone: Loop? = if @wants_loop_alone { session.lit_loop } else { none }
-  live plan = Layout(analysis.pedigree, analysis.subject, to_draw(analysis, @alone))
+  live family = Layout(analysis.pedigree, analysis.subject, descents(analysis.pedigree))
+  live plan = if @wants_loop_alone and session.lit_loop is some(found) {
+    loop_alone(analysis, found)
+  } else {
+    @family
+  }
 
   <section class="panel chart">
     <header><h2>"Family chart"</h2> <Legend/></header>
-    <div class="frame" class.crowded={analysis.pedigree.animals.size > 20}>
+    <div
+      class="frame"
+      style.aspect-ratio="{max(@family.width, 2.0 * least_width) / @family.height}"
+    >
       // A different drawing has a new key, and so starts zoomed out.
       <Zoomable
         key={(analysis.name(analysis.subject), @plan.cards.size)}
@@ -35,10 +42,9 @@ pub view Chart(analysis: Analysis) {
   </section>
 }
 
-fn to_draw(analysis: Analysis, alone: Loop?) -> List<Descent> {
-  all = descents(analysis.pedigree)
-  found = alone else return all
-  all.filter(descent => descent.is_on(analysis.subject, found.trail))
+fn loop_alone(analysis: Analysis, found: Loop) -> Layout {
+  drawn = descents(analysis.pedigree).filter(it => it.is_on(analysis.subject, found.trail))
+  Layout(analysis.pedigree, analysis.subject, drawn)
 }
 
 view Legend() {

@@ -27,6 +27,11 @@ button[aria-pressed="true"] { background: var(--tint); box-shadow: inset 0 0 0 1
 .sum b { flex: none; max-width: 65%; text-align: end }
 .total { padding-top: 0.5rem; border-top: 3px double var(--input); font-size: 1.0625rem }
 
+@media print {
+  ol { flex: none; overflow: visible }
+  li { break-inside: avoid }
+}
+
 @media screen and (max-width: 62rem) {
   ol { flex: none; max-height: 16rem }
 }

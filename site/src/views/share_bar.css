@@ -10,13 +10,18 @@
 small {
   display: block;
   height: 2.4em;
-  margin-top: 0.25rem;
+  margin: 0.25rem 0.125rem 0 0;
   overflow: hidden;
   overflow-wrap: normal;
   text-overflow: ellipsis;
   font-size: 0.75rem;
   line-height: 1.2;
   color: var(--hue);
+}
+
+/* A gap would hide the whole of a part this thin. */
+@container (max-width: 0.375rem) {
+  .pieces, .pieces span { box-shadow: none }
 }
 
 @container (max-width: 1.875rem) {

@@ -10,5 +10,6 @@
 }
 
 .formula { font: 1.375rem var(--font-heading); font-variant-numeric: lining-nums }
+.formula sup { font-size: 0.65em }
 .formula b { color: var(--hue) }
 .hint { flex: 1 1 14rem }
