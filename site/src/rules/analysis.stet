@@ -26,6 +26,11 @@ pub type Analysis {
     @pedigree.animals[@subject].dam,
     @breakdown.coefficient,
   )
+  claim match (@pedigree.animals[@subject].sire, @pedigree.animals[@subject].dam) {
+    (some(sire), some(dam)) => @breakdown.adds_up(@pedigree, sire, dam)
+    else => @breakdown.coefficient.is_zero() and @breakdown.loops.is_empty()
+  }
+  claim @breakdown.loops.size == most_listed_loops or @breakdown.unlisted.is_zero()
 
 // Returns none if the animal's pedigree is too large.
 pub fn analyze(herd: Herd, name: Str) -> Analysis? {

@@ -40,6 +40,46 @@ pub spec fn is_kinship(pedigree: Pedigree, first: Id?, second: Id?, chance: Frac
   }
 }
 
+// No bull is called inbred for the gaps in his records. If the named animals fall into two families
+// with no parent between them, no gene is shared, however many parents are unknown on both sides.
+pub proof fn strangers_share_nothing(
+  pedigree: Pedigree,
+  family: Set<Id>,
+  a: Id,
+  b: Id,
+  tosses: Int,
+) {
+  require every child: Id, parent: Id {
+    if pedigree.is_child(child, parent) { family.has(child) == family.has(parent) }
+  }
+
+  require family.has(a) and not family.has(b)
+  decreases tosses
+  claim matches(pedigree, a, b, tosses) == 0
+
+  if tosses <= 0 or max(a, b) >= pedigree.animals.size { return }
+  if pedigree.animals[a].sire is some(sire) {
+    strangers_share_nothing(pedigree, family, sire, b, tosses - 1)
+  }
+
+  if pedigree.animals[a].dam is some(dam) {
+    strangers_share_nothing(pedigree, family, dam, b, tosses - 1)
+  }
+
+  if pedigree.animals[b].sire is some(sire) {
+    strangers_share_nothing(pedigree, family, a, sire, tosses - 1)
+  }
+
+  if pedigree.animals[b].dam is some(dam) {
+    strangers_share_nothing(pedigree, family, a, dam, tosses - 1)
+  }
+}
+
+// However close the breeding, a coefficient never reaches 100%.
+pub proof fn is_never_certain(pedigree: Pedigree, first: Id?, second: Id?, tosses: Int) {
+  claim matches(pedigree, first, second, tosses) < power(2, tosses)
+}
+
 proof fn is_symmetric(pedigree: Pedigree, first: Id?, second: Id?, tosses: Int) {
   decreases tosses
   claim matches(pedigree, first, second, tosses) == matches(pedigree, second, first, tosses)

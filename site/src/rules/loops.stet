@@ -28,18 +28,20 @@ pub data Breakdown {
   unlisted: Fraction = Fraction.zero(),
 }
 
+// Each loop is real and has Wright's contribution, and together they make the coefficient.
+pub spec fn Breakdown.adds_up(self, pedigree: Pedigree, sire: Id, dam: Id) -> Bool {
+  tosses = sire + dam + 1
+  listed = @loops.sum(found => found.contribution.scaled(tosses))
+  every found in @loops { found.is_right(pedigree, sire, dam) }
+    and @unlisted.halvings <= tosses
+    and listed + @unlisted.scaled(tosses) == @coefficient.scaled(tosses)
+}
+
 // Lists the loops through a sire and a dam, from the largest contribution down.
 pub fn take_apart(kinships: Kinships, sire: Id, dam: Id, limit: Size) -> Breakdown {
   require max(sire, dam) < kinships.pedigree.animals.size
-  spec tosses = sire + dam + 1
   claim is_kinship(kinships.pedigree, sire, dam, result.coefficient)
-  claim every found in result.loops { found.is_right(kinships.pedigree, sire, dam) }
-
-  // The contributions add up to the coefficient.
-  claim result.unlisted.halvings <= tosses
-  claim result.loops.sum(found => found.contribution.scaled(tosses))
-      + result.unlisted.scaled(tosses)
-    == result.coefficient.scaled(tosses)
+  claim result.adds_up(kinships.pedigree, sire, dam)
 
   // Nothing is left unexplained while there's room in the list.
   claim result.loops.size == limit or result.unlisted.is_zero()
