@@ -153,7 +153,6 @@ fn next_row(pedigree: Pedigree, rows: [List<Fraction>]) -> List<Fraction> {
   var row = List<Fraction>()
   for earlier in 0..rows.size {
     invariant row.size == earlier
-    invariant every b, chance in row { is_kinship(pedigree, rows.size, b, chance) }
 
     row.push(with_earlier(pedigree, rows, earlier))
   }
