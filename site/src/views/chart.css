@@ -9,6 +9,9 @@
 .frame :global(.zoomable-frame) { background: none }
 svg { display: block; width: 100%; height: 100%; text-anchor: middle }
 
+/* A pedigree fans out to the right, so the zoom buttons go in the empty corner on the left. */
+.frame :global(div:has(> button)) { inset-inline: 0 auto }
+
 .descent { fill: none; stroke: var(--input); stroke-width: 1.25 }
 
 .has-lit .descent { opacity: 0.25 }
