@@ -17,5 +17,6 @@ test "the gauge shows how much is unknown, and its depth leaves the coefficient 
 test "a known sire fills the left half of the first ring" {
   tab = open_with("Calf, Duke, ?")
   (whole, sire) = (tab.bounding_box(css(".ring:first-of-type")), tab.bounding_box(css(".known")))
+  expect tab.attribute(css(".known"), "data-tip") == "Duke"
   expect (sire.x - whole.x).abs() < 2.0 and (2.0 * sire.width - whole.width).abs() < 4.0
 }

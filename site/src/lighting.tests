@@ -31,6 +31,9 @@ test "each loop is listed with its fraction, largest first" {
     "Sundance – Clementine – Big Timber – Old Prince – Belle – Domino – Cody – Juniper",
     "1/256",
   ]
+  expect tab.texts(css("#loops small"))
+    == ["7.81%", "3.13%", "1.56%", "1.56%", "0.78%", "0.78%", "0.39%"]
+  expect tab.texts(css("#loops strong"))[..4] == ["Domino", "Big Timber", "Old Prince", "Opal"]
   expect tab.texts(css(".sum b")) == ["41/256"]
 }
 
@@ -39,6 +42,9 @@ test "selecting a loop lights its animals and shows the working" {
   select(tab, 1)
   expect lit(tab) == ["1 Sundance", "2 Domino", "3 Cody", "4 Juniper"]
   expect tab.texts(css(".formula")) == ["(½)4 × (1 + 1/4) = 5/64"]
+  expect tab.has_text(css(".working"), "the 4 numbered animals. Domino was 25% inbred")
+  expect tab.texts(css(".apex .name")) == ["Domino"]
+  expect tab.texts(css("#loops [aria-pressed=true] b")) == ["5/64"]
   select(tab, 2)
   expect lit(tab) == ["1 Sundance", "2 Clementine", "3 Big Timber", "4 Sage", "5 Juniper"]
   expect tab.texts(css(".formula")) == ["(½)5 × (1 + 0) = 1/32"]
@@ -72,6 +78,12 @@ test "the lit links join the loop's own animals" {
         and touches(link, parent.x, parent.y + parent.height / 2.0)
     })
   }
+}
+
+test "a loop that goes round by Belle doesn't light the shortcut from Domino to Old Prince" {
+  tab = open_tab("/")
+  select(tab, 5)
+  expect lit(tab).has("3 Belle") and tab.count(css(".glow")) == 8
 }
 
 test "the bar is cut in proportion, and a piece of it lights its loop" {
