@@ -3,13 +3,31 @@ import unicode
 
 // These stand in for a parent when they're the whole name. They're compared without punctuation.
 const placeholders: List<Text> = [
-  "na", "nn", "nk", "nil", "none", "null", "missing", "notknown", "notrecorded", "norecord",
-  "notregistered", "notavailable", "dontknow", "notsure", "tbd", "commercial", "commercialcow",
-  "commercialbull", "gradecow", "gradebull", "multisire", "multiplesires",
+  "na", "nn", "nk", "nil", "none", "null", "missing", "blank", "dontknow", "dontremember", "tbd",
+  "commercial", "commercialcow", "commercialbull", "grade", "gradecow", "gradebull", "multisire",
+  "multisires", "multiplesire", "multiplesires",
 ]
 
-// These do so anywhere in a name, as in "Unknown Angus bull".
-const unknown_words: List<Text> = ["unknown", "unk", "unregistered", "unrecorded", "unnamed"]
+// Any denial and any of the things denied do so anywhere in a name, as one word or as two. That
+// covers "Unknown Angus bull", "unreg", "sire not listed" and "no papers". A denial alone doesn't,
+// since "No Doubt" is a bull and "No. 12" is an ear tag.
+const denials: List<Text> = ["no", "not", "non", "none", "never", "without", "un"]
+
+const things_denied: List<Text> = [
+  "applicable", "available", "certain", "dam", "data", "details", "determined", "documented",
+  "entered", "file", "found", "given", "history", "id", "idea", "identified", "info", "information",
+  "know", "known", "listed", "name", "named", "paper", "papered", "papers", "paperwork", "pedigree",
+  "provided", "record", "recorded", "records", "reg", "regd", "registered", "registration",
+  "reported", "sire", "specified", "stated", "sure", "tag", "tagged", "traceable", "traced",
+]
+
+// These may come between the two, as in "not on file".
+const fillers: List<Text> = ["on", "in", "the", "yet"]
+
+// Short forms and misspellings of "unknown", which also count anywhere in a name.
+const unknown_words: List<Text> = ["unk", "unkn", "unkwn", "unknwn", "unkown", "uknown"]
+
+const kinds: List<Text> = ["sire", "dam", "bull", "cow", "heifer"]
 
 // Trims a name, makes each run of blanks one space, and drops characters that can't be seen.
 pub fn tidy(written: Str) -> Text {
@@ -34,14 +52,39 @@ pub fn is_unknown(name: Str) -> Bool {
   whole = parts.join("")
   whole.bytes.all(byte => byte == '0')
     or placeholders.has(whole)
-    or parts.any(part => is_unknown_word(part))
+    or parts.any(part => is_one_of(part, unknown_words))
+    or has_denial(parts.filter(part => not fillers.has(part)))
+    or is_unrecorded_stock(parts)
 }
 
-fn is_unknown_word(word: Str) -> Bool {
-  unknown_words.any(marker => {
-    rest = word.strip_prefix(marker) else return false
-    rest is "sire" | "dam" | "bull" | "cow" or rest.bytes.all(byte => byte.is_digit())
+fn has_denial(parts: [Text]) -> Bool {
+  for at, part in parts {
+    for denial in denials {
+      rest = part.strip_prefix(denial) else continue
+      if is_one_of(rest, things_denied) { return true }
+      if rest.is_empty() and parts.get(at + 1) is some(next) and is_one_of(next, things_denied) {
+        return true
+      }
+    }
+  }
+
+  false
+}
+
+// The word may run on into a kind of animal or a number, as in "UnknownSire2".
+fn is_one_of(word: Str, stems: [Text]) -> Bool {
+  stems.any(stem => {
+    rest = word.strip_prefix(stem) else return false
+    has_only_digits(rest)
+      or kinds.any(kind => rest.strip_prefix(kind) is some(number) and has_only_digits(number))
   })
+}
+
+fn has_only_digits(text: Str) -> Bool { text.bytes.all(byte => byte.is_digit()) }
+
+// "Commercial Angus cow" could be any of them, but "Commercial cow 12" is one.
+fn is_unrecorded_stock(parts: [Text]) -> Bool {
+  parts.size > 1 and parts[0] is "commercial" | "grade" and kinds.has(parts[parts.size - 1])
 }
 
 // The runs of letters and digits, in lower case.
