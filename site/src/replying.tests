@@ -1,6 +1,6 @@
 import test_tabs { css, open_tab }
 import ./examples { Example }
-import ./visit { open_with }
+import ./visit { enter, figure, open_with }
 
 with test_tabs
 
@@ -17,6 +17,16 @@ test "a misspelled name is pointed out" {
     "Spelled nearly alike, but counted as different animals: “Big Timber” and “BigTimber”.",
     "Not among Ranger’s ancestors, so not counted: BigTimber. If that’s a surprise, check the spelling.",
   ]
+}
+
+test "a figure that rests on a description is questioned, and a plain unknown makes none" {
+  tab = open_with("X, S, D\nS, papers lost, M1\nD, papers lost, M2")
+  expect figure(tab) == ["12.5%", "1/8"]
+  expect tab.texts(css(".alert.warning")) == [
+    "Counted as the same animal each time: “papers lost”. If that only describes a parent, write ? instead.",
+  ]
+  enter(tab, "X, S, D\nS, not listed, M1\nD, not listed, M2")
+  expect figure(tab) == ["0%"] and tab.count(css(".alert.warning")) == 0
 }
 
 test "the report has the figure, its loops and what's unknown" {

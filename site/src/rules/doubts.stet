@@ -1,7 +1,10 @@
 // What the vet might ask the rancher. A misspelled name makes a second animal, which hides loops
-// without breaking any rule, so the signs of one are pointed out.
+// without breaking any rule, and a description may join two animals into one. So the signs of each
+// are pointed out.
 import ./analysis { Analysis }
 import ./completeness { Gap, gaps }
+import ./names
+import ./pedigree { Pedigree }
 import ./reading { Accepted }
 
 const most_named = 5
@@ -14,6 +17,13 @@ pub fn warnings(accepted: Accepted, analysis: Analysis) -> List<Text> {
     found.push("Spelled nearly alike, but counted as different animals: {some_of(pairs)}.")
   }
 
+  described = shared_descriptions(analysis.pedigree).map(written => "“{written}”")
+  if not described.is_empty() {
+    found.push(
+      "Counted as the same animal each time: {some_of(described)}. If that only describes a parent, write ? instead."
+    )
+  }
+
   // Once another subject has been chosen, it's no surprise that some lines go unused.
   name = analysis.name(analysis.subject)
   unused = accepted.herd.records.keys().filter(other => analysis.pedigree.find(other) is none)
@@ -21,6 +31,25 @@ pub fn warnings(accepted: Accepted, analysis: Analysis) -> List<Text> {
     found.push(
       "Not among {name}’s ancestors, so not counted: {some_of(unused)}. If that’s a surprise, check the spelling."
     )
+  }
+
+  found
+}
+
+// The parents of several animals that have no parents on record, and may have no real name either.
+fn shared_descriptions(pedigree: Pedigree) -> List<Text> {
+  var calves = List.filled(pedigree.animals.size, 0)
+  for animal in pedigree.animals {
+    for parent in animal.known_parents() { calves[parent] += 1 }
+  }
+
+  var found = List<Text>()
+  for id, animal in pedigree.animals {
+    if calves[id] > 1
+        and animal.known_parents().is_empty()
+        and names.may_be_description(animal.name) {
+      found.push(animal.name)
+    }
   }
 
   found

@@ -29,6 +29,11 @@ const unknown_words: List<Text> = ["unk", "unkn", "unkwn", "unknwn", "unkown", "
 
 const kinds: List<Text> = ["sire", "dam", "bull", "cow", "heifer"]
 
+const vague_words: List<Text> = [
+  "ai", "bought", "cleanup", "commercial", "crossbred", "forgot", "forgotten", "illegible", "lost",
+  "missing", "other", "pending", "purchased", "unclear", "unreadable", "various",
+]
+
 // Trims a name, makes each run of blanks one space, and drops characters that can't be seen.
 pub fn tidy(written: Str) -> Text {
   var visible = ""
@@ -85,6 +90,15 @@ fn has_only_digits(text: Str) -> Bool { text.bytes.all(byte => byte.is_digit()) 
 // "Commercial Angus cow" could be any of them, but "Commercial cow 12" is one.
 fn is_unrecorded_stock(parts: [Text]) -> Bool {
   parts.size > 1 and parts[0] is "commercial" | "grade" and kinds.has(parts[parts.size - 1])
+}
+
+// No list has every way to say "unknown", so this is a looser test, for a warning. A number makes
+// it a tag.
+pub fn may_be_description(name: Str) -> Bool {
+  not name.bytes.any(byte => byte.is_digit())
+    and plain_words(name).any(word => {
+      denials.has(word) or things_denied.has(word) or kinds.has(word) or vague_words.has(word)
+    })
 }
 
 // The runs of letters and digits, in lower case.
