@@ -6,10 +6,23 @@ import ./names
 pub data Row { line: Size, animal: Text, sire: Text, dam: Text }
 pub data Problem { line: Size, message: Text }
 
-type Line { number: Size, cells: List<Text> }
+type Line { number: Size, cells: List<Text>, is_cut_at_spaces: Bool }
 type Columns { animal: Size = 0, sire: Size = 1, dam: Size = 2, count: Size = 3 }
 
 const animal_titles: List<Text> = ["animal", "name", "id", "tag", "individual", "calf", "bull"]
+
+// A title may end with any of these, in this order, as "Sire's Reg No" does.
+const title_endings: List<Text> = ["s", "registration", "reg", "tag", "id", "name", "number", "no"]
+
+// A title with one of these is about some relative. MGS is the maternal grandsire.
+const relatives: List<Text> = ["sire", "dam", "father", "mother", "mgs", "mgd", "pgs", "pgd"]
+
+// Such a column's numbers may match a parent's tag by chance.
+const traits: List<Text> = [
+  "sex", "gender", "age", "born", "birth", "year", "weight", "pen", "gen", "generation", "parity",
+]
+
+const marks: List<csv.Separator> = [';', '|', ',']
 
 pub fn read(text: Str) -> (List<Row>, List<Problem>) {
   var rows = List<Row>(), problems = List<Problem>()
@@ -20,8 +33,9 @@ pub fn read(text: Str) -> (List<Row>, List<Problem>) {
     _ = lines.remove(0)
   }
 
-  for Line { number, cells } in lines {
-    if columns.fit(cells) {
+  for Line { number, cells, is_cut_at_spaces } in lines {
+    // Between spaces an empty cell can't be seen, so a short line might lack any of its columns.
+    if columns.fit(cells) and not (is_cut_at_spaces and cells.size < columns.count) {
       rows.push(Row {
         line: number,
         animal: cells[columns.animal],
@@ -47,19 +61,32 @@ fn Columns.fit(self, cells: [Text]) -> Bool {
 }
 
 fn cut_lines(text: Str, edit problems: List<Problem>) -> List<Line> {
+  written = text.lines().filter(line => not is_skipped(line))
+  has_tab_columns = written.any(line => line.trim().has('\t') and separator(line) == '\t')
+
   // Spaces only separate names if nothing else does, or "Big Sky Duke" would be a whole family.
-  has_separators = text.lines().any(line => not is_skipped(line) and separator(line) is not none)
+  is_cut_at_spaces = written.all(line => separator(line) is none)
 
   var lines = List<Line>()
   for index, line in text.lines() {
     if is_skipped(line) { continue }
     number = index + 1
-    cells = (if has_separators { cut_cells(line) } else { cut_at_spaces(line) }) catch _ {
+
+    // A spreadsheet's line has no tab between two names if both parents are blank.
+    mark: csv.Separator? = if has_tab_columns and line.bytes.count(byte => byte == '\t') >= 2 {
+      '\t'
+    } else {
+      separator(line)
+    }
+
+    cells = (if is_cut_at_spaces { cut_at_spaces(line) } else { cut_cells(line, mark) }) catch _ {
       problems.push(Problem { line: number, message: "A quotation mark is out of place." })
       continue
     }
 
-    if cells.any(cell => not cell.is_empty()) { lines.push(Line { number, cells }) }
+    if cells.any(cell => not cell.is_empty()) {
+      lines.push(Line { number, cells, is_cut_at_spaces })
+    }
   }
 
   lines
@@ -71,18 +98,34 @@ fn is_skipped(line: Str) -> Bool {
 }
 
 fn separator(line: Str) -> csv.Separator? {
-  if line.trim().has('\t') { return '\t' }
-  if line.has(';') { return ';' }
-  if line.has('|') { return '|' }
-  if line.has(',') { return ',' }
-  if line.ends_with("\t\t") { '\t' } else { none }
+  if marks.first_where(mark => line.has(mark) and are_tabs_beside(line, mark)) is some(found) {
+    return found
+  }
+
+  if line.trim().has('\t') or line.ends_with("\t\t") { '\t' } else { none }
 }
 
-fn cut_cells(line: Str) -> List<Text> {
-  mark = separator(line) else return [names.tidy(line)]
-  if not line.has('"') { return line.split(mark).list().map(names.tidy) }
-  csv.rows(line.replace("{Char(mark)} \"", "{Char(mark)}\""), mark)
+// A tab that's next to a comma, say, only lines the names up.
+fn are_tabs_beside(line: Str, mark: csv.Separator) -> Bool {
+  pieces = line.split('\t').list().map(piece => piece.trim()).filter(piece => not piece.is_empty())
+  for at in 1..pieces.size {
+    if pieces[at - 1].bytes.last() != mark and pieces[at][0] != mark { return false }
+  }
+
+  true
+}
+
+fn cut_cells(line: Str, found: csv.Separator?) -> List<Text> {
+  mark = found else return [names.tidy(line)]
+  pieces = line.split(mark).list()
+  if not line.has('"') { return pieces.map(names.tidy) }
+  csv.rows(pieces.map(piece => trim_outside_quotes(piece)).join("{Char(mark)}"), mark)
     .flat_map(row => row.map(cell => names.tidy(cell)))
+}
+
+fn trim_outside_quotes(piece: Str) -> Str {
+  opened = if piece.trim().starts_with(`"`) { piece.trim_start() } else { piece }
+  if piece.trim().ends_with(`"`) { opened.trim_end() } else { opened }
 }
 
 // In columns that are lined up with spaces, a single space is part of a name.
@@ -107,8 +150,9 @@ fn heading(lines: [Line]) -> Columns? {
   // With both an id and a name to choose from, the animal's column is the one that parents are in.
   parents = Set.of(lines[1..].flat_map(line => [sire, dam].filter_map(at => line.known_key(at))))
   animal = try others.min_by(at => {
-    matched = lines.count(line => line.known_key(at) is some(name) and parents.has(name))
-    (-matched, not is_title(titles[at], animal_titles))
+    // Each parent counts once, or a column of 1s and 2s would win on every line.
+    matched = Set.of(lines.filter_map(line => line.known_key(at)).filter(name => parents.has(name)))
+    (is_about_something_else(titles[at]), -matched.size, not is_title(titles[at], animal_titles))
   })
 
   Columns { animal, sire, dam, count: titles.size }
@@ -119,9 +163,16 @@ fn Line.known_key(self, at: Int) -> Text? {
   if names.is_unknown(cell) { none } else { names.key(cell) }
 }
 
+fn is_about_something_else(title: Str) -> Bool {
+  relatives.any(relative => names.outline(title).contains(relative))
+    or names.plain_words(title).any(word => traits.has(word))
+}
+
 fn is_title(cell: Str, titles: [Text]) -> Bool {
   outline = names.outline(cell)
-  titles.any(
-    title => ["", "id", "name", "tag", "no", "reg"].any(ending => outline == "{title}{ending}")
-  )
+  titles.any(title => {
+    var rest = outline.strip_prefix(title) else return false
+    for ending in title_endings { rest = rest.strip_prefix(ending) else rest }
+    rest.is_empty()
+  })
 }

@@ -43,3 +43,38 @@ test "a heading says which column is which" {
 test "animals may be called Sire and Dam" {
   expect cut("Bull, Sire, Dam\nDam, Sire, ?") == ["Bull/Sire/Dam", "Dam/Sire/?"]
 }
+
+test "a spreadsheet's line may have all of its tabs at the ends" {
+  expect cut("Sire\tDam\tAnimal\n\t\tA\nA\t\tB") == ["A//", "B/A/"]
+  expect cut("Sire\tAnimal\tDam\n\tA\t\nA\tB\t") == ["A//", "B/A/"]
+  expect cut("Duke, Jr., II\t\t\nB\tDuke, Jr., II\t") == ["Duke, Jr., II//", "B/Duke, Jr., II/"]
+}
+
+test "blanks that only line things up aren't separators, or part of a name" {
+  line = each("A,\tB,\t\tC", "A\t| B\t| C", "\t\tA, B, C", "A, B, C\t\t", `A |  "B" | C`)
+  expect cut(line) == ["A/B/C"]
+}
+
+test "a column of other relatives isn't taken for the animal's" {
+  title = each("MGS", "Maternal grandsire", "Dam's sire")
+  expect cut("Animal, Sire, Dam, {title}\nX, S, D, A\nY, S, D, A\nD, A, C, ?")
+    == ["X/S/D", "Y/S/D", "D/A/C"]
+}
+
+test "nor is a column of small numbers that match some tags" {
+  expect cut("ID,Sire,Dam,Sex\n3,1,2,1") == ["3/1/2"]
+  expect cut("ID,Sire,Dam,Score\n5,3,4,1\n3,1,2,1\n4,1,2,2") == ["5/3/4", "3/1/2", "4/1/2"]
+  expect cut("Name,Tattoo,Sire,Dam\nRex,3,1,2\nMax,1,0,0") == ["3/1/2", "1/0/0"]
+}
+
+test "a registry's longer titles make a heading too" {
+  ending = each(" Reg No", "'s name", " number", " Registration Number", " #")
+  expect cut("Animal, Dam{ending}, Sire{ending}\nA, C, B") == ["A/B/C"]
+  expect cut("Calf 1, Sire 2, Dam 3") == ["Calf 1/Sire 2/Dam 3"]
+}
+
+test "a gap between spaces never moves another column into a parent's place" {
+  expect cut("Animal  Sire  Dam  Born\nS       A          2020\nD       B     ?    2020")
+    == ["D/B/?", "bad 2"]
+  expect cut("Animal, Sire, Dam, Born\nS, A, M") == ["S/A/M"]
+}
