@@ -1,0 +1,209 @@
+// Writes generated records out as people and spreadsheets do, and reads them back. What's expected
+// comes from the records alone, without any of the reader's code.
+import random { Rng }
+import ./herd { Role }
+import ./reading { Reading, read }
+
+// An animal is a position in this list. Bulls are even, and cows are odd.
+const cattle: List<Text> = [
+  "Duke", "Rose", "1", "2", "#12", "Étoile", "Big Sky Duke", "Rose 4", "Duke, Jr.", "Ed's Pride",
+  "No Doubt", "007", "Duke-12", "Tag No 7",
+]
+
+data Record { animal: Int, sire: Int?, dam: Int? }
+
+fn Record.parent(self, role: Role) -> Int? {
+  if role == :sire { @sire } else { @dam }
+}
+
+// Each parent is an earlier animal. Some have no line, and some have two, with different gaps.
+fn sound_records(edit rng: Rng) -> List<Record> {
+  var records = List<Record>()
+  for animal in 2..cattle.size {
+    (sire, dam) = (2 * rng.below(animal / 2), 2 * rng.below(animal / 2) + 1)
+    for _ in 0..(if animal == 2 { 1 } else { rng.below(3) }) {
+      records.push(Record { animal, sire: usually(edit rng, sire), dam: usually(edit rng, dam) })
+    }
+  }
+
+  rng.shuffle(edit records)
+  records
+}
+
+fn usually(edit rng: Rng, animal: Int) -> Int? {
+  if rng.below(4) == 0 { none } else { animal }
+}
+
+fn one_of(edit rng: Rng, choices: [Text]) -> Text { choices[rng.below(choices.size)] }
+
+table Style     | gap: Str {
+  commas        | ", "
+  csv           | ","
+  padded_commas | ",\t"
+  semicolons    | ";"
+  bars          | " | "
+  tabs          | "\t"
+  columns       | "   "
+  spaces        | " "
+}
+
+type Column = animal | sire | dam | sex
+
+fn cell(edit rng: Rng, style: Style, animal: Int?) -> Text {
+  known = animal else return unknown_cell(edit rng, style)
+  name =
+    one_of(edit rng, [cattle[known], cattle[known].upper_ascii(), cattle[known].replace("'", "’")])
+
+  // A comma between spaces would be taken for the separator, as README.md says.
+  match style {
+    :spaces => name.replace(",", "").replace(" ", "")
+    :columns => name.replace(",", "")
+    _ if rng.below(6) == 0 or (name.has(',') and style.gap.has(',')) => "\"{name}\""
+    else => name
+  }
+}
+
+fn unknown_cell(edit rng: Rng, style: Style) -> Text {
+  var choices: List<Text> = ["?", "0", "-", "N/A", "Unknown", "unregistered"]
+  if style != :spaces { choices += ["not listed", "commercial cow"] }
+  if style is not :spaces | :columns { choices += ["", "", "", " "] }
+  one_of(edit rng, choices)
+}
+
+// Returns the text, and the record that each of its lines has, if any.
+fn write(edit rng: Rng, records: [Record], style: Style) -> (Text, Map<Int, Record>) {
+  var lines = List<Text>(), by_line = Map<Int, Record>()
+  var columns: List<Column> = [:animal, :sire, :dam]
+  add_asides(edit rng, edit lines)
+  if rng.below(2) == 0 {
+    if rng.below(2) == 0 { columns.push(:sex) }
+    rng.shuffle(edit columns)
+    lines.push(columns.map(column => title(edit rng, column)).join(style.gap))
+  }
+
+  for record in records {
+    add_asides(edit rng, edit lines)
+    cells = columns.map(column => match column {
+      :animal => cell(edit rng, style, record.animal)
+      :sire => cell(edit rng, style, record.sire)
+      :dam => cell(edit rng, style, record.dam)
+      :sex => "{record.animal % 2 + 1}"
+    })
+
+    lines.push(cells.join(style.gap))
+    by_line[lines.size] = record
+  }
+
+  add_asides(edit rng, edit lines)
+  (lines.join(one_of(edit rng, ["\n", "\r\n"])), by_line)
+}
+
+fn title(edit rng: Rng, column: Column) -> Text {
+  match column {
+    :animal => one_of(edit rng, ["Animal", "ID", "calf"])
+    :sire => one_of(edit rng, ["Sire", "SIRE_ID", "father"])
+    :dam => one_of(edit rng, ["Dam", "DamRegNo", "mother"])
+    :sex => "Sex"
+  }
+}
+
+fn add_asides(edit rng: Rng, edit lines: List<Text>) {
+  while rng.below(5) == 0 {
+    lines.push(one_of(edit rng, ["", " \t", "# From Ruth; May, or June"]))
+  }
+}
+
+fn squeezed(name: Str) -> Text {
+  name.lower_ascii().replace("’", "'").replace(",", "").replace(" ", "")
+}
+
+fn number_of(name: Str) -> Int {
+  cattle.find_where(known => squeezed(known) == squeezed(name))
+    else panic("no such name was written")
+}
+
+fn parents_given(records: [Record], animal: Int, role: Role) -> List<Int> {
+  records.filter(record => record.animal == animal).filter_map(record => record.parent(role))
+}
+
+fn expect_herd(reading: Reading, records: [Record]) {
+  expect reading is :accepted(_)
+  :accepted(found) = reading else return
+
+  var spellings = Set.of(found.herd.records.keys())
+  expect found.herd.records.size == Set.of(records.map(record => record.animal)).size
+  for name, _ in found.herd.records {
+    expect records.any(record => record.animal == number_of(name))
+    for role in Role.all {
+      parent = found.herd.parent(name, role)
+      expect parent.map(known => number_of(known))
+        == parents_given(records, number_of(name), role).first()
+      if parent is some(known) { _ = spellings.add(known) }
+    }
+  }
+
+  // Two spellings in the herd would be two animals.
+  var numbers = Set<Int>()
+  for name in spellings { expect numbers.add(number_of(name)) }
+}
+
+test "each line's parents reach the herd, whatever the order, separator or heading" (seed: u32) {
+  var rng = random.new(seed)
+  records = sound_records(edit rng)
+  for style in Style.all {
+    expect_herd(read(write(edit rng, records, style).0), records)
+  }
+}
+
+fn has_circle(records: [Record]) -> Bool {
+  // Strike out the records whose parents have none left. Only a circle can stop that.
+  var left: List<Record> = records
+  for _ in records {
+    left = left.filter(child => left.any(it => it.animal == child.sire or it.animal == child.dam))
+  }
+
+  not left.is_empty()
+}
+
+fn disagree(records: [Record]) -> Bool {
+  records.any(it => Role.all.any(role => Set.of(parents_given(records, it.animal, role)).size > 1))
+}
+
+fn mix_sexes(records: [Record]) -> Bool {
+  records.any(one => one.sire is not none and records.any(other => other.dam == one.sire))
+}
+
+// Puts any animal at all in the place of a parent or two.
+fn add_slips(edit rng: Rng, edit records: List<Record>) {
+  for _ in 0..=rng.below(2) {
+    edit record = records[rng.below(records.size)]
+    wrong = rng.below(cattle.size)
+    if (wrong % 2 == 0) == (rng.below(5) > 0) { record.sire = wrong } else { record.dam = wrong }
+  }
+}
+
+test "a slip is refused just when it makes a circle or a contradiction" (seed: u32) {
+  var rng = random.new(seed)
+  for style in Style.all {
+    var records = sound_records(edit rng)
+    add_slips(edit rng, edit records)
+    (text, by_line) = write(edit rng, records, style)
+    reading = read(text)
+    match reading {
+      :circular(links) => {
+        expect not links.is_empty()
+        for at, link in links {
+          expect by_line[link.line].animal == number_of(link.child)
+          expect by_line[link.line].parent(link.role) == number_of(link.parent)
+          expect link.parent == links[(at + 1) % links.size].child
+        }
+      }
+      // A circle goes unshown only if the lines disagree about who a parent was.
+      :unreadable(_) => expect disagree(records) or (mix_sexes(records) and not has_circle(records))
+      else => {
+        expect not (has_circle(records) or disagree(records) or mix_sexes(records))
+        expect_herd(reading, records)
+      }
+    }
+  }
+}
