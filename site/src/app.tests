@@ -59,6 +59,15 @@ test "a pedigree past the limit is refused, and one at the limit isn't" {
   expect figure(tab) == ["0%"]
 }
 
+test "the page takes 2,500 animals, and refuses one more" {
+  set_time_limit(300s)
+  tree = List.filled_by(1249, at => "{at + 1}, {2 * at + 2}, {2 * at + 3}").join("\n")
+  tab = open_with("{tree}\n1250, 2500, 2501")
+  expect tab.is_visible("This pedigree is too large") and figure(tab).is_empty()
+  enter(tab, "{tree}\n1250, 2500, 2047")
+  expect figure(tab) == ["<0.01%", "1/1048576"] and tab.count(css(".animal")) == 2500
+}
+
 test "on a phone nothing runs off the side, and the chart and its loops fit one screen" {
   tab = open_tab("/")
   tab.resize(390, 844)
