@@ -27,7 +27,8 @@ pub type Analysis {
     @breakdown.coefficient,
   )
   claim match (@pedigree.animals[@subject].sire, @pedigree.animals[@subject].dam) {
-    (some(sire), some(dam)) => @breakdown.adds_up(@pedigree, sire, dam)
+    (some(sire), some(dam)) =>
+      @breakdown.adds_up(@pedigree, sire, dam) and @breakdown.has_each_once(@pedigree, sire, dam)
     else => @breakdown.coefficient.is_zero() and @breakdown.loops.is_empty()
   }
   claim @breakdown.loops.size == most_listed_loops or @breakdown.unlisted.is_zero()

@@ -3,7 +3,7 @@ import ./distances { Distances }
 import ./fraction { Fraction }
 import ./kinship { Kinships, is_kinship, matches }
 import ./pedigree { Id, Pedigree }
-import ./trail { Trail }
+import ./trail { Trail, ends_where_it_meets, has_a_chance }
 
 // A trail whose lines have met, and what it adds to the coefficient.
 pub data Loop { trail: Trail, contribution: Fraction }
@@ -15,8 +15,7 @@ pub fn Loop.path(self) -> List<Id> { @trail.by_sire + @trail.by_dam.reversed()[1
 
 spec fn Loop.is_right(self, pedigree: Pedigree, sire: Id, dam: Id) -> Bool {
   tosses = sire + dam + 1
-  @trail.runs_from(pedigree, sire, dam)
-    and @trail.has_met()
+  @trail.is_loop(pedigree, sire, dam)
     and @contribution.halvings <= tosses
     and @contribution.scaled(tosses) == @trail.by_wright(pedigree, tosses)
 }
@@ -37,16 +36,32 @@ pub spec fn Breakdown.adds_up(self, pedigree: Pedigree, sire: Id, dam: Id) -> Bo
     and listed + @unlisted.scaled(tosses) == @coefficient.scaled(tosses)
 }
 
+// No loop is listed twice, and none is left out unless there's a remainder to show for it.
+pub spec fn Breakdown.has_each_once(self, pedigree: Pedigree, sire: Id, dam: Id) -> Bool {
+  every whole: Trail {
+    if pedigree.has_distinct_mates() and whole.is_loop(pedigree, sire, dam) {
+      times_listed(@loops, whole) == 1
+        or (times_listed(@loops, whole) == 0 and not @unlisted.is_zero())
+    }
+  }
+}
+
+spec fn times_listed(loops: [Loop], whole: Trail) -> Int {
+  loops.count(found => found.trail == whole)
+}
+
 // Lists the loops through a sire and a dam, from the largest contribution down.
 pub fn take_apart(kinships: Kinships, sire: Id, dam: Id, limit: Size) -> Breakdown {
   require max(sire, dam) < kinships.pedigree.animals.size
   claim is_kinship(kinships.pedigree, sire, dam, result.coefficient)
   claim result.adds_up(kinships.pedigree, sire, dam)
+  claim result.has_each_once(kinships.pedigree, sire, dam)
 
   // Nothing is left unexplained while there's room in the list.
   claim result.loops.size == limit or result.unlisted.is_zero()
 
   var (loops, unfinished) = search(kinships, sire, dam, limit)
+  proof remainder_shows(kinships.pedigree, sire, dam, unfinished)
   loops.sort_with((a, b) => is_listed_before(a, b))
   Breakdown {
     coefficient: kinships.between(sire, dam),
@@ -65,6 +80,7 @@ fn search(kinships: Kinships, sire: Id, dam: Id, limit: Size) -> (List<Loop>, Li
   spec pedigree = kinships.pedigree
   proved require max(sire, dam) < pedigree.animals.size
   claim accounts_for(pedigree, sire, dam, result.0, result.1)
+  claim covers(pedigree, sire, dam, result.0, result.1)
   claim result.0.size == limit or result.1.is_empty()
 
   distances = Distances(kinships.pedigree)
@@ -72,9 +88,23 @@ fn search(kinships: Kinships, sire: Id, dam: Id, limit: Size) -> (List<Loop>, Li
   waiting.push(Trail { by_sire: [sire], by_dam: [dam] }, (a, b) => is_sooner(distances, a, b))
   while loops.size < limit {
     invariant loops.size <= limit and accounts_for(pedigree, sire, dam, loops, waiting.items())
+    invariant covers(pedigree, sire, dam, loops, waiting.items())
 
     trail = waiting.pop((a, b) => is_sooner(distances, a, b)) else break
     chance = trail.chance(kinships)
+
+    // A trail that's thrown away takes no chance with it, and no loop.
+    prove chance.is_zero() == (trail.ways(pedigree, sire + dam + 1) == 0)
+    prove every whole: Trail {
+      if whole.is_loop(pedigree, sire, dam) {
+        (if trail.has_met() { trail.leads_to(whole) == (trail == whole) })
+          and (if chance.is_zero() { not trail.leads_to(whole) })
+      }
+    } by {
+      if trail.has_met() { ends_where_it_meets(pedigree, sire, dam, trail, whole) }
+      has_a_chance(pedigree, sire, dam, trail, whole)
+    }
+
     if trail.has_met() {
       loops.push(Loop { trail, contribution: chance })
     } else if not chance.is_zero() {
@@ -98,6 +128,28 @@ spec fn accounts_for(
     and loops.sum(found => found.contribution.scaled(tosses))
         + waiting.sum(trail => trail.ways(pedigree, tosses))
       == matches(pedigree, sire, dam, tosses)
+}
+
+// Each loop in the pedigree is either listed or ahead of a waiting trail, and only once.
+spec fn covers(pedigree: Pedigree, sire: Id, dam: Id, loops: [Loop], waiting: [Trail]) -> Bool {
+  every whole: Trail {
+    if pedigree.has_distinct_mates() and whole.is_loop(pedigree, sire, dam) {
+      times_listed(loops, whole) + waiting.count(trail => trail.leads_to(whole)) == 1
+    }
+  }
+}
+
+proof fn remainder_shows(pedigree: Pedigree, sire: Id, dam: Id, waiting: [Trail]) {
+  require every trail in waiting { trail.is_sound(pedigree, sire, dam) }
+  claim every whole: Trail {
+    if whole.is_loop(pedigree, sire, dam) and waiting.count(trail => trail.leads_to(whole)) > 0 {
+      waiting.sum(trail => trail.ways(pedigree, sire + dam + 1)) > 0
+    }
+  } by {
+    if waiting.first_where(trail => trail.leads_to(whole)) is some(ahead) {
+      has_a_chance(pedigree, sire, dam, ahead, whole)
+    }
+  }
 }
 
 fn add_all(edit waiting: Heap<Trail>, trails: [Trail], distances: Distances) {

@@ -95,10 +95,9 @@ fn is_unrecorded_stock(parts: [Text]) -> Bool {
 // No list has every way to say "unknown", so this is a looser test, for a warning. A number makes
 // it a tag.
 pub fn may_be_description(name: Str) -> Bool {
-  not name.bytes.any(byte => byte.is_digit())
-    and plain_words(name).any(word => {
-      denials.has(word) or things_denied.has(word) or kinds.has(word) or vague_words.has(word)
-    })
+  not name.bytes.any(byte => byte.is_digit()) and plain_words(name).any(word => {
+    denials.has(word) or things_denied.has(word) or kinds.has(word) or vague_words.has(word)
+  })
 }
 
 // The runs of letters and digits, in lower case.

@@ -51,6 +51,11 @@ pub proof fn nobody_is_their_own_ancestor(pedigree: Pedigree, line: [Id]) {
   claim every at in 1..line.size { line[at] < line[0] }
 }
 
+// Whether nobody has one animal for both its sire and its dam.
+pub spec fn Pedigree.has_distinct_mates(self) -> Bool {
+  every animal in @animals { animal.sire is none or animal.sire != animal.dam }
+}
+
 // Whether every animal has just the parents that the herd gives it, known or unknown.
 pub spec fn Pedigree.follows(self, herd: Herd) -> Bool {
   every animal in @animals {

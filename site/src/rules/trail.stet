@@ -3,7 +3,7 @@ import big { power }
 import ./fraction { Fraction }
 import ./herd { Role }
 import ./kinship { Kinships, matches }
-import ./pedigree { Id, Pedigree }
+import ./pedigree { Id, Pedigree, nobody_is_their_own_ancestor }
 
 pub data Trail { by_sire: List<Id>, by_dam: List<Id> } where by_sire.size > 0 and by_dam.size > 0
 
@@ -21,6 +21,19 @@ pub spec fn Trail.runs_from(self, pedigree: Pedigree, sire: Id, dam: Id) -> Bool
     and every i, a in @by_sire {
       every j, b in @by_dam { a != b or (i == @by_sire.size - 1 and j == @by_dam.size - 1) }
     }
+}
+
+// This is the definition of a loop through a sire and a dam.
+pub spec fn Trail.is_loop(self, pedigree: Pedigree, sire: Id, dam: Id) -> Bool {
+  @runs_from(pedigree, sire, dam) and @has_met()
+}
+
+pub spec fn Trail.leads_to(self, whole: Trail) -> Bool {
+  is_start(@by_sire, whole.by_sire) and is_start(@by_dam, whole.by_dam)
+}
+
+spec fn is_start(part: [Id], line: [Id]) -> Bool {
+  part.size <= line.size and every at in 0..part.size { part[at] == line[at] }
 }
 
 // What the search keeps true of each trail. Both ends are earlier than every animal that's been
@@ -59,6 +72,15 @@ pub fn Trail.branches(self, pedigree: Pedigree) -> List<Trail> {
   claim result.sum(branch => branch.ways(pedigree, sire + dam + 1))
     == @ways(pedigree, sire + dam + 1)
 
+  // Each loop that lies ahead is down just one of them.
+  claim every whole: Trail {
+    if pedigree.has_distinct_mates() and whole.is_loop(pedigree, sire, dam) {
+      result.count(branch => branch.leads_to(whole)) == Int(@leads_to(whole))
+    }
+  } by {
+    if @leads_to(whole) { later_end_goes_on(pedigree, self, whole) }
+  }
+
   var branches = List<Trail>()
   if @step(pedigree, :sire) is some(next) { branches.push(next) }
   if @step(pedigree, :dam) is some(next) { branches.push(next) }
@@ -80,4 +102,70 @@ pub spec fn Trail.by_wright(self, pedigree: Pedigree, tosses: Int) -> Int {
   ancestor = pedigree.animals.get(@sire_end()) else return 0
   left = tosses - (@by_sire.size + @by_dam.size - 1)
   power(2, left) + matches(pedigree, ancestor.sire, ancestor.dam, left)
+}
+
+// A loop can't turn at the later of a trail's two ends, since the other line is already past it.
+proof fn later_end_goes_on(pedigree: Pedigree, trail: Trail, whole: Trail) {
+  require whole.is_loop(pedigree, trail.by_sire[0], trail.by_dam[0]) and trail.leads_to(whole)
+  claim if trail.sire_end() > trail.dam_end() {
+    trail.by_sire.size < whole.by_sire.size
+      and pedigree.is_child(trail.sire_end(), whole.by_sire[trail.by_sire.size])
+  }
+
+  claim if trail.dam_end() > trail.sire_end() {
+    trail.by_dam.size < whole.by_dam.size
+      and pedigree.is_child(trail.dam_end(), whole.by_dam[trail.by_dam.size])
+  }
+
+  nobody_is_their_own_ancestor(pedigree, whole.by_sire[trail.by_sire.size - 1..])
+  nobody_is_their_own_ancestor(pedigree, whole.by_dam[trail.by_dam.size - 1..])
+}
+
+pub proof fn ends_where_it_meets(
+  pedigree: Pedigree,
+  sire: Id,
+  dam: Id,
+  trail: Trail,
+  whole: Trail,
+) {
+  require whole.is_loop(pedigree, sire, dam) and trail.has_met()
+  claim trail.leads_to(whole) == (trail == whole)
+}
+
+// So no loop is lost when a trail with no chance is thrown away.
+pub proof fn has_a_chance(pedigree: Pedigree, sire: Id, dam: Id, trail: Trail, whole: Trail) {
+  require whole.is_loop(pedigree, sire, dam) and trail.is_sound(pedigree, sire, dam)
+  claim if trail.leads_to(whole) { trail.ways(pedigree, sire + dam + 1) > 0 }
+
+  if not trail.leads_to(whole) { return }
+  are_related(
+    pedigree,
+    whole,
+    trail.by_sire.size - 1,
+    trail.by_dam.size - 1,
+    sire + dam + 1 - trail.steps(),
+  )
+}
+
+proof fn are_related(pedigree: Pedigree, whole: Trail, i: Size, j: Size, tosses: Int) {
+  require pedigree.is_line(whole.by_sire) and pedigree.is_line(whole.by_dam) and whole.has_met()
+  require i < whole.by_sire.size and j < whole.by_dam.size
+
+  spec a = whole.by_sire[i]
+  spec b = whole.by_dam[j]
+
+  require max(a, b) < pedigree.animals.size and tosses > a + b
+  decreases tosses
+
+  claim matches(pedigree, a, b, tosses) > 0
+
+  if a > b {
+    nobody_is_their_own_ancestor(pedigree, whole.by_dam[j..])
+    prove i + 1 < whole.by_sire.size and pedigree.is_child(a, whole.by_sire[i + 1])
+    are_related(pedigree, whole, i + 1, j, tosses - 1)
+  } else if b > a {
+    nobody_is_their_own_ancestor(pedigree, whole.by_sire[i..])
+    prove j + 1 < whole.by_dam.size and pedigree.is_child(b, whole.by_dam[j + 1])
+    are_related(pedigree, whole, i, j + 1, tosses - 1)
+  }
 }
