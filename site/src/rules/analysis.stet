@@ -4,7 +4,7 @@ import ./herd { Herd }
 import ./kinship { Kinships, is_kinship }
 import ./loops { Breakdown, Loop, take_apart }
 import ./pedigree { Id, Pedigree, ancestry }
-import ./sources { Source, sources }
+import ./sources { Source, add_up, sources }
 
 pub const most_listed_loops = 1000
 
@@ -30,6 +30,10 @@ pub type Analysis {
     (some(sire), some(dam)) =>
       @breakdown.adds_up(@pedigree, sire, dam) and @breakdown.has_each_once(@pedigree, sire, dam)
     else => @breakdown.coefficient.is_zero() and @breakdown.loops.is_empty()
+  }
+  claim match (@pedigree.animals[@subject].sire, @pedigree.animals[@subject].dam) {
+    (some(sire), some(dam)) => add_up(@sources, @pedigree, sire, dam)
+    else => @sources.is_empty()
   }
   claim @breakdown.loops.size == most_listed_loops or @breakdown.unlisted.is_zero()
 

@@ -80,6 +80,15 @@ pub fn Fraction.halved(self, times: Size = 1) -> Fraction {
 }
 
 pub fn Fraction.times(self, other: Fraction) -> Fraction {
+  claim result.halvings <= @halvings + other.halvings
+  claim every bits: Size, other_bits: Size {
+    if other_bits >= other.halvings and bits - other_bits >= @halvings {
+      result.scaled(bits) == @scaled(bits - other_bits) * other.scaled(other_bits)
+    }
+  } by {
+    big.exponents_add(2, bits - other_bits - @halvings, other_bits - other.halvings)
+  }
+
   Fraction(@numerator.mul(other.numerator), @halvings + other.halvings)
 }
 

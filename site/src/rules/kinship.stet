@@ -80,7 +80,27 @@ pub proof fn is_never_certain(pedigree: Pedigree, first: Id?, second: Id?, tosse
   claim matches(pedigree, first, second, tosses) < power(2, tosses)
 }
 
-proof fn is_symmetric(pedigree: Pedigree, first: Id?, second: Id?, tosses: Int) {
+// Once the matter is settled, one more toss only doubles the count.
+pub proof fn spare_toss_doubles(pedigree: Pedigree, first: Id?, second: Id?, tosses: Int) {
+  require tosses >= enough_tosses(first, second)
+  decreases tosses
+  claim matches(pedigree, first, second, tosses + 1) == 2 * matches(pedigree, first, second, tosses)
+
+  a = first else return
+  b = second else return
+  later = pedigree.animals.get(max(a, b)) else return
+  if a == b {
+    spare_toss_doubles(pedigree, later.sire, later.dam, tosses - 1)
+  } else if a > b {
+    spare_toss_doubles(pedigree, later.sire, b, tosses - 1)
+    spare_toss_doubles(pedigree, later.dam, b, tosses - 1)
+  } else {
+    spare_toss_doubles(pedigree, a, later.sire, tosses - 1)
+    spare_toss_doubles(pedigree, a, later.dam, tosses - 1)
+  }
+}
+
+pub proof fn is_symmetric(pedigree: Pedigree, first: Id?, second: Id?, tosses: Int) {
   decreases tosses
   claim matches(pedigree, first, second, tosses) == matches(pedigree, second, first, tosses)
 
