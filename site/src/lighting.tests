@@ -104,6 +104,14 @@ test "a loop stays lit through edits, for as long as it exists" {
   expect lit(tab).is_empty() and tab.is_visible("1 loop")
 }
 
+fn number(text: Str) -> Int { text.to_int() else panic("it isn't a number") }
+
+fn in_4096ths(cell: Str) -> Int {
+  (top, some(bottom)) = cell.cut(' ').0.cut('/') else panic("it isn't a fraction")
+  expect 4096 % number(bottom) == 0
+  number(top) * 4096 / number(bottom)
+}
+
 test "loops past the first thousand are added up on one line" {
   set_time_limit(120s)
   var text = "X, B10, C10"
@@ -114,6 +122,13 @@ test "loops past the first thousand are added up on one line" {
   // That leaves 22 loops of 19 animals, and 1,024 of 21.
   expect tab.texts(css(".sum > *"))
     == ["1,046 loops not listed", "139/262144", "Together", "1815/2048"]
+
+  // The table still has them all. B0 has 512 loops of 21 animals, and none of those is listed.
+  cells = tab.texts(css(".ancestors tbody :is(td, th)")).filter(cell => not cell.is_empty())
+  rows = cells.chunks(4).list()
+  expect rows.any(row => row.join(" | ") == "B0 | 512 | None known | 1/4096 (0.02%)")
+  expect rows.size == 20 and rows.sum(row => number(row[1])) == 2046
+  expect rows.sum(row => in_4096ths(row[3])) == 2 * 1815
 }
 
 test "a loop can be drawn alone, and the family comes back when it's put out" {
