@@ -19,3 +19,10 @@ pub fn Herd.parent(self, name: Str, role: Role) -> Text? {
 pub spec fn Herd.is_child(self, child: Str, parent: Str) -> Bool {
   @parent(child, :sire) == parent or @parent(child, :dam) == parent
 }
+
+// Whether no animal is both a sire and a dam.
+pub spec fn Herd.keeps_roles_apart(self) -> Bool {
+  every one: Text, other: Text {
+    @parent(one, :sire) is none or @parent(one, :sire) != @parent(other, :dam)
+  }
+}

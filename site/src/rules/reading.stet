@@ -7,13 +7,14 @@ import ./rows { Problem, Row }
 // One thing that the text says: on this line, this child has this parent.
 pub data Link { child: Text, role: Role, parent: Text, line: Size }
 
-pub data Accepted {
-  herd: Herd,
+pub type Accepted {
+  pub readonly herd: Herd,
   // The animal with the longest line of ancestors, whose pedigree this most likely is.
-  likely_subject: Text,
+  pub readonly likely_subject: Text,
   // Pairs of names that differ only in spacing or punctuation. Such a slip would hide a loop.
-  lookalikes: List<(Text, Text)>,
+  pub readonly lookalikes: List<(Text, Text)>,
 }
+  claim @herd.keeps_roles_apart()
 
 pub type Reading = blank | unreadable(List<Problem>) | circular(List<Link>) | accepted(Accepted)
 
@@ -29,10 +30,57 @@ pub fn Reading.faulty_lines(self) -> List<Size> {
   }
 }
 
+// Whether what was written means the animal with this name. A word for unknown means none.
+spec fn means(written: Str, name: Str) -> Bool {
+  not names.is_unknown(written) and names.key(written) == names.key(name)
+}
+
+spec fn says(row: Row, child: Str, role: Role, parent: Str) -> Bool {
+  means(row.animal, child) and means(row.parent(role), parent)
+}
+
+// Whether the herd has the row's animal, with each parent that the row knows.
+spec fn has_row(herd: Herd, row: Row) -> Bool {
+  any child, _ in herd.records {
+    means(row.animal, child)
+      and has_parent(herd, child, :sire, row.sire)
+      and has_parent(herd, child, :dam, row.dam)
+  }
+}
+
+spec fn has_parent(herd: Herd, child: Str, role: Role, written: Str) -> Bool {
+  names.is_unknown(written) or (herd.parent(child, role) is some(parent) and means(written, parent))
+}
+
 pub fn read(text: Str) -> Reading {
   (found, problems) = rows.read(text)
+  read_rows(found, problems)
+}
+
+fn read_rows(found: [Row], problems: [Problem]) -> Reading {
+  // No line is skipped, and no parent is lost.
+  claim if result is :accepted(accepted) {
+    problems.is_empty() and every row in found { has_row(accepted.herd, row) }
+  }
+
+  // No parent is made up, so one that's only written as unknown stays unknown.
+  claim if result is :accepted(accepted) {
+    every child: Text, role: Role {
+      if accepted.herd.parent(child, role) is some(parent) {
+        any row in found { says(row, child, role, parent) }
+      }
+    }
+  }
+
   var reader = Reader { problems }
-  for row in found { reader.add_row(row) }
+  for at, row in found {
+    invariant reader.is_from(found) and reader.problems.size >= problems.size
+    invariant if reader.problems.is_empty() {
+      every done in found[..at] { has_row(reader.herd, done) }
+    }
+
+    reader.add_row(row)
+  }
 
   // A circle is shown first, since it's often the cause of the other problems.
   pedigree = match ancestry(reader.herd, reader.herd.records.keys()) {
@@ -56,8 +104,40 @@ type Reader {
   by_child: Map<(Text, Role), Link> = Map(),
   first_by_parent: Map<Text, Link> = Map(),
 }
+  claim every key, name in @spellings { names.key(name) == key }
+  claim every child: Text, role: Role {
+    @herd.parent(child, role) == @by_child.get((child, role))?.parent
+  }
+  claim every place, link in @by_child { place == (link.child, link.role) }
+  claim if @problems.is_empty() {
+    every _, link in @by_child { @first_by_parent.get(link.parent)?.role == link.role }
+  }
+
+spec fn Link.is_on(self, row: Row) -> Bool {
+  row.line == @line and says(row, @child, @role, @parent)
+}
+
+spec fn Reader.is_from(self, found: [Row]) -> Bool {
+  every _, link in @by_child {
+    any row in found { link.is_on(row) }
+  }
+}
+
+// Whether it still has all that it had before.
+spec fn Reader.extends(self, before: Reader) -> Bool {
+  @problems.size >= before.problems.size
+    and every name, _ in before.herd.records { @herd.records.has(name) }
+    and every child: Text, role: Role {
+      before.herd.parent(child, role) is none
+        or @herd.parent(child, role) == before.herd.parent(child, role)
+    }
+}
 
 fn Reader.add_row(edit self, row: Row) {
+  claim @extends(old self)
+  claim if @problems.is_empty() { has_row(@herd, row) }
+  claim every place, link in @by_child { (old @by_child).get(place) == link or link.is_on(row) }
+
   child = @identify(row.animal) else {
     @refuse(row.line, "The animal needs a name or a tag of its own. Only a parent can be unknown.")
     return
@@ -74,14 +154,19 @@ fn Reader.add_row(edit self, row: Row) {
 }
 
 fn Reader.identify(edit self, written: Str) -> Text? {
+  claim if result is some(name) { means(written, name) } else { names.is_unknown(written) }
+
   if names.is_unknown(written) { return none }
   @spellings.get_or_insert(names.key(written), written)
 }
 
 // An ancestor is often written out once for each side. That's fine if the lines agree.
 fn Reader.add_link(edit self, link: Link) {
-  said = copy @by_child.get_or_insert((link.child, link.role), link)
-  if said.parent != link.parent {
+  claim @extends(old self)
+  claim if @problems.is_empty() { @herd.parent(link.child, link.role) == link.parent }
+  claim every place, kept in @by_child { (old @by_child).get(place) == kept or kept == link }
+
+  if @by_child.get((link.child, link.role)) is some(said) and said.parent != link.parent {
     @refuse(
       link.line,
       "{link.child}’s {link.role.name} is {link.parent} here, but {said.parent} on line {said.line}.",
@@ -97,6 +182,7 @@ fn Reader.add_link(edit self, link: Link) {
     )
   }
 
+  _ = @by_child.get_or_insert((link.child, link.role), link)
   edit parents = @herd.records[link.child]
   match link.role {
     :sire => parents.sire = link.parent

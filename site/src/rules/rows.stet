@@ -1,10 +1,18 @@
 // Cuts pasted text into rows of animal, sire and dam.
 import csv
+import ./herd { Role }
 import ./names
 
 // Lines count from 1.
 pub data Row { line: Size, animal: Text, sire: Text, dam: Text }
 pub data Problem { line: Size, message: Text }
+
+pub fn Row.parent(self, role: Role) -> Str {
+  match role {
+    :sire => @sire
+    :dam => @dam
+  }
+}
 
 type Line { number: Size, cells: List<Text>, is_cut_at_spaces: Bool }
 type Columns { animal: Size = 0, sire: Size = 1, dam: Size = 2, count: Size = 3 }
