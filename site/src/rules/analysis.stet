@@ -43,6 +43,11 @@ pub fn analyze(herd: Herd, name: Str) -> Analysis? {
     found.pedigree.follows(herd) and found.name(found.subject) == name
   }
 
+  // An accepted herd meets this condition, so each of its loops is listed once.
+  claim if result is some(found) and herd.keeps_roles_apart() {
+    found.pedigree.has_distinct_mates()
+  }
+
   :sound(pedigree) = ancestry(herd, [name]) else panic("a herd with a circle is never accepted")
   subject = pedigree.find(name) else panic("an animal is in its own pedigree")
   if pedigree.animals.size > most_animals or pedigree.depths()[subject] > most_generations {

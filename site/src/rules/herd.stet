@@ -20,6 +20,10 @@ pub spec fn Herd.is_child(self, child: Str, parent: Str) -> Bool {
   @parent(child, :sire) == parent or @parent(child, :dam) == parent
 }
 
+pub spec fn Herd.mentions(self, name: Str) -> Bool {
+  @records.has(name) or any child, _ in @records { @is_child(child, name) }
+}
+
 // Whether no animal is both a sire and a dam.
 pub spec fn Herd.keeps_roles_apart(self) -> Bool {
   every one: Text, other: Text {

@@ -101,6 +101,24 @@ pub spec fn is_circle(herd: Herd, names: [Text]) -> Bool {
   names.size >= 2 and names[0] == names[names.size - 1] and is_descent(herd, names)
 }
 
+// A herd with a circle can't be put in order, so `ancestry` never misses one.
+pub proof fn has_no_circle(herd: Herd, pedigree: Pedigree, names: [Text]) {
+  require pedigree.follows(herd)
+    and every name, _ in herd.records { pedigree.find(name) is not none }
+  claim not is_circle(herd, names)
+
+  if is_circle(herd, names) { comes_earlier(herd, pedigree, names, names.size - 1) }
+}
+
+proof fn comes_earlier(herd: Herd, pedigree: Pedigree, names: [Text], at: Int) {
+  require pedigree.follows(herd) and is_descent(herd, names)
+  require 0 < at < names.size and pedigree.ids.has(names[0])
+  decreases at
+  claim pedigree.ids.has(names[at]) and pedigree.ids[names[at]] < pedigree.ids[names[0]]
+
+  if at > 1 { comes_earlier(herd, pedigree, names, at - 1) }
+}
+
 // Climbs to an ancestor whose parents are all in place, adds it, and steps back down. The climb can
 // only meet its own trail if the herd has a circle.
 fn Pedigree.add_with_ancestors(edit self, herd: Herd, start: Str) -> Circle? {

@@ -1,8 +1,10 @@
 // Turns pasted text into a herd, or says why it's refused.
 import ./herd { Herd, Parents, Role }
 import ./names
-import ./pedigree { Circle, Pedigree, ancestry }
+import ./pedigree { Circle, Pedigree, ancestry, has_no_circle, is_circle }
 import ./rows { Problem, Row }
+
+part proofs/reading
 
 // One thing that the text says: on this line, this child has this parent.
 pub data Link { child: Text, role: Role, parent: Text, line: Size }
@@ -15,6 +17,13 @@ pub type Accepted {
   pub readonly lookalikes: List<(Text, Text)>,
 }
   claim @herd.keeps_roles_apart()
+  claim every line: List<Text> { not is_circle(@herd, line) }
+  // Two spellings of a name never become two animals, which would hide a loop.
+  claim every one: Text, other: Text {
+    if @herd.mentions(one) and @herd.mentions(other) and one != other {
+      if names.key(one) returns key and names.key(other) returns other_key { key != other_key }
+    }
+  }
 
 pub type Reading = blank | unreadable(List<Problem>) | circular(List<Link>) | accepted(Accepted)
 
@@ -39,6 +48,10 @@ spec fn says(row: Row, child: Str, role: Role, parent: Str) -> Bool {
   means(row.animal, child) and means(row.parent(role), parent)
 }
 
+spec fn Link.is_on(self, row: Row) -> Bool {
+  row.line == @line and says(row, @child, @role, @parent)
+}
+
 // Whether the herd has the row's animal, with each parent that the row knows.
 spec fn has_row(herd: Herd, row: Row) -> Bool {
   any child, _ in herd.records {
@@ -50,6 +63,12 @@ spec fn has_row(herd: Herd, row: Row) -> Bool {
 
 spec fn has_parent(herd: Herd, child: Str, role: Role, written: Str) -> Bool {
   names.is_unknown(written) or (herd.parent(child, role) is some(parent) and means(written, parent))
+}
+
+spec fn is_ring(links: [Link]) -> Bool {
+  links.size > 0
+    and links[links.size - 1].parent == links[0].child
+    and every at in 1..links.size { links[at - 1].parent == links[at].child }
 }
 
 pub fn read(text: Str) -> Reading {
@@ -69,6 +88,13 @@ fn read_rows(found: [Row], problems: [Problem]) -> Reading {
       if accepted.herd.parent(child, role) is some(parent) {
         any row in found { says(row, child, role, parent) }
       }
+    }
+  }
+
+  // Each step of a circle that's shown is written on the line that it names.
+  claim if result is :circular(links) {
+    is_ring(links) and every link in links {
+      any row in found { link.is_on(row) }
     }
   }
 
@@ -93,6 +119,11 @@ fn read_rows(found: [Row], problems: [Problem]) -> Reading {
   }
 
   likely_subject = deepest(pedigree) else return :blank
+  proof keeps_first_spellings(reader)
+  prove every line: List<Text> { not is_circle(reader.herd, line) } by {
+    has_no_circle(reader.herd, pedigree, line)
+  }
+
   :accepted(Accepted { herd: reader.herd, likely_subject, lookalikes: lookalikes(pedigree) })
 }
 
@@ -105,6 +136,8 @@ type Reader {
   first_by_parent: Map<Text, Link> = Map(),
 }
   claim every key, name in @spellings { names.key(name) == key }
+  claim every name, _ in @herd.records { is_first_spelling(@spellings, name) }
+  claim every _, link in @by_child { is_first_spelling(@spellings, link.parent) }
   claim every child: Text, role: Role {
     @herd.parent(child, role) == @by_child.get((child, role))?.parent
   }
@@ -112,26 +145,6 @@ type Reader {
   claim if @problems.is_empty() {
     every _, link in @by_child { @first_by_parent.get(link.parent)?.role == link.role }
   }
-
-spec fn Link.is_on(self, row: Row) -> Bool {
-  row.line == @line and says(row, @child, @role, @parent)
-}
-
-spec fn Reader.is_from(self, found: [Row]) -> Bool {
-  every _, link in @by_child {
-    any row in found { link.is_on(row) }
-  }
-}
-
-// Whether it still has all that it had before.
-spec fn Reader.extends(self, before: Reader) -> Bool {
-  @problems.size >= before.problems.size
-    and every name, _ in before.herd.records { @herd.records.has(name) }
-    and every child: Text, role: Role {
-      before.herd.parent(child, role) is none
-        or @herd.parent(child, role) == before.herd.parent(child, role)
-    }
-}
 
 fn Reader.add_row(edit self, row: Row) {
   claim @extends(old self)
@@ -162,6 +175,7 @@ fn Reader.identify(edit self, written: Str) -> Text? {
 
 // An ancestor is often written out once for each side. That's fine if the lines agree.
 fn Reader.add_link(edit self, link: Link) {
+  proved require is_first_spelling(@spellings, link.parent)
   claim @extends(old self)
   claim if @problems.is_empty() { @herd.parent(link.child, link.role) == link.parent }
   claim every place, kept in @by_child { (old @by_child).get(place) == kept or kept == link }
@@ -193,11 +207,19 @@ fn Reader.add_link(edit self, link: Link) {
 fn Reader.refuse(edit self, line: Size, message: Str) { @problems.push(Problem { line, message }) }
 
 fn Reader.links_round(self, circle: Circle) -> List<Link> {
-  List.filled_by(circle.names.size - 1, at => {
-    child = circle.names[at]
-    role: Role = if @herd.parent(child, :sire) == circle.names[at + 1] { :sire } else { :dam }
-    copy @by_child[(child, role)]
-  })
+  proved require is_circle(@herd, circle.names)
+  claim is_ring(result)
+  claim every link in result { @by_child.get((link.child, link.role)) == link }
+
+  List.filled_by(circle.names.size - 1, at => @link_between(circle.names[at], circle.names[at + 1]))
+}
+
+fn Reader.link_between(self, child: Text, parent: Text) -> Link {
+  claim if @herd.is_child(child, parent) { result.child == child and result.parent == parent }
+  claim @by_child.get((result.child, result.role)) == result
+
+  role: Role = if @herd.parent(child, :sire) == parent { :sire } else { :dam }
+  @by_child[(child, role)]
 }
 
 fn deepest(pedigree: Pedigree) -> Text? {

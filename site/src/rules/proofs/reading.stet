@@ -1,0 +1,34 @@
+// What a Reader keeps true from one row to the next.
+part of reading
+
+spec fn is_first_spelling(spellings: Map<Text, Text>, name: Str) -> Bool {
+  spellings.get(names.key(name)) == name
+}
+
+proof fn keeps_first_spellings(reader: Reader) {
+  claim every name: Text {
+    if reader.herd.mentions(name) { is_first_spelling(reader.spellings, name) }
+  }
+
+  prove every child: Text, role: Role {
+    if reader.herd.parent(child, role) is some(parent) {
+      is_first_spelling(reader.spellings, parent)
+    }
+  }
+}
+
+spec fn Reader.is_from(self, found: [Row]) -> Bool {
+  every _, link in @by_child {
+    any row in found { link.is_on(row) }
+  }
+}
+
+// Whether it still has all that it had before.
+spec fn Reader.extends(self, before: Reader) -> Bool {
+  @problems.size >= before.problems.size
+    and every name, _ in before.herd.records { @herd.records.has(name) }
+    and every child: Text, role: Role {
+      before.herd.parent(child, role) is none
+        or @herd.parent(child, role) == before.herd.parent(child, role)
+    }
+}
