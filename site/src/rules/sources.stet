@@ -55,7 +55,6 @@ pub fn sources(kinships: Kinships, sire: Id, dam: Id) -> List<Source> {
   spec tosses = sire + dam + 1
   var bundles = Bundles(kinships, sire, dam), found = List<Source>()
   while bundles.rows.pop() is some(row) {
-    invariant bundles.tosses == tosses and bundles.rows.size <= pedigree.animals.size
     invariant found.all_distinct(source => source.ancestor)
     invariant every source in found {
       source.ancestor >= bundles.rows.size and source.is_sound(pedigree, tosses)
@@ -139,10 +138,7 @@ fn Bundles.pass_to(edit self, kinships: Kinships, parent: Id?, earlier: Id, bund
       + ways_by(pedigree, bundle.chance, later, parent, earlier, @tosses)
 
   known = parent else return
-  if kinships.between(known, earlier).is_zero() {
-    prove matches(pedigree, parent, earlier, later + earlier) == 0
-    return
-  }
+  if kinships.between(known, earlier).is_zero() { return }
 
   proof moves_tosses(pedigree, bundle.chance, known, earlier, later + earlier, @tosses - 1)
   @add(kinships, known, earlier, bundle.count, bundle.chance.halved())

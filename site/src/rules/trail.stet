@@ -161,11 +161,9 @@ proof fn are_related(pedigree: Pedigree, whole: Trail, i: Size, j: Size, tosses:
 
   if a > b {
     nobody_is_their_own_ancestor(pedigree, whole.by_dam[j..])
-    prove i + 1 < whole.by_sire.size and pedigree.is_child(a, whole.by_sire[i + 1])
     are_related(pedigree, whole, i + 1, j, tosses - 1)
   } else if b > a {
     nobody_is_their_own_ancestor(pedigree, whole.by_sire[i..])
-    prove j + 1 < whole.by_dam.size and pedigree.is_child(b, whole.by_dam[j + 1])
     are_related(pedigree, whole, i, j + 1, tosses - 1)
   }
 }

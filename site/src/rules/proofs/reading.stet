@@ -9,12 +9,6 @@ proof fn keeps_first_spellings(reader: Reader) {
   claim every name: Text {
     if reader.herd.mentions(name) { is_first_spelling(reader.spellings, name) }
   }
-
-  prove every child: Text, role: Role {
-    if reader.herd.parent(child, role) is some(parent) {
-      is_first_spelling(reader.spellings, parent)
-    }
-  }
 }
 
 spec fn Reader.is_from(self, found: [Row]) -> Bool {

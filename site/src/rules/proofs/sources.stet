@@ -60,8 +60,6 @@ proof fn one_row_differs(
   last = before.size - 1
   if later < last {
     one_row_differs(pedigree, before[..last], after[..last], later, tosses)
-  } else {
-    prove identical(before[..last], after[..last])
   }
 }
 
@@ -83,7 +81,6 @@ proof fn moves_tosses(pedigree: Pedigree, chance: Fraction, a: Id, b: Id, after:
 
   if after > a + b + 1 {
     spare_toss_doubles(pedigree, a, b, after - 1)
-    prove chance.scaled(tosses - (after - 1)) == 2 * chance.scaled(tosses - after)
     moves_tosses(pedigree, chance, a, b, after - 1, tosses)
   }
 }
