@@ -90,29 +90,62 @@ fn search(kinships: Kinships, sire: Id, dam: Id, limit: Size) -> (List<Loop>, Li
     invariant loops.size <= limit and accounts_for(pedigree, sire, dam, loops, waiting.items())
     invariant covers(pedigree, sire, dam, loops, waiting.items())
 
-    trail = waiting.pop((a, b) => is_sooner(distances, a, b)) else break
-    chance = trail.chance(kinships)
-
-    // A trail that's thrown away takes no chance with it, and no loop.
-    prove chance.is_zero() == (trail.ways(pedigree, sire + dam + 1) == 0)
-    prove every whole: Trail {
-      if whole.is_loop(pedigree, sire, dam) {
-        (if trail.has_met() { trail.leads_to(whole) == (trail == whole) })
-          and (if chance.is_zero() { not trail.leads_to(whole) })
-      }
-    } by {
-      if trail.has_met() { ends_where_it_meets(pedigree, sire, dam, trail, whole) }
-      has_a_chance(pedigree, sire, dam, trail, whole)
-    }
-
+    spec before = waiting.items()
+    trail = take_soonest(edit waiting, distances) else break
+    spec others = waiting.items()
+    proof order_is_ignored(pedigree, sire, dam, loops, before, others + [trail])
+    prove trail.is_sound(pedigree, sire, dam)
+    prove every other in others { other.is_sound(pedigree, sire, dam) }
     if trail.has_met() {
-      loops.push(Loop { trail, contribution: chance })
-    } else if not chance.is_zero() {
-      add_all(edit waiting, trail.branches(kinships.pedigree), distances)
+      loops.push(finish(kinships, trail))
+      prove accounts_for(pedigree, sire, dam, loops, others)
+      prove covers(pedigree, sire, dam, loops, others)
+    } else {
+      branches = onward(kinships, trail)
+      prove accounts_for(pedigree, sire, dam, loops, others + branches)
+      prove covers(pedigree, sire, dam, loops, others + branches)
+      add_all(edit waiting, branches, distances)
+      proof order_is_ignored(pedigree, sire, dam, loops, others + branches, waiting.items())
     }
   }
 
   (loops, waiting.into_list())
+}
+
+fn finish(kinships: Kinships, trail: Trail) -> Loop {
+  spec pedigree = kinships.pedigree
+  spec sire = trail.by_sire[0]
+  spec dam = trail.by_dam[0]
+  proved require trail.is_sound(pedigree, sire, dam) and trail.has_met()
+  claim result.is_right(pedigree, sire, dam)
+  claim result.contribution.scaled(sire + dam + 1) == trail.ways(pedigree, sire + dam + 1)
+  claim every whole: Trail {
+    if whole.is_loop(pedigree, sire, dam) { (result.trail == whole) == trail.leads_to(whole) }
+  } by {
+    ends_where_it_meets(pedigree, sire, dam, trail, whole)
+  }
+
+  Loop { trail, contribution: trail.chance(kinships) }
+}
+
+// A trail's branches, or none if it's a dead end. That loses no chance, and no loop.
+fn onward(kinships: Kinships, trail: Trail) -> List<Trail> {
+  spec pedigree = kinships.pedigree
+  spec sire = trail.by_sire[0]
+  spec dam = trail.by_dam[0]
+  proved require trail.is_sound(pedigree, sire, dam) and not trail.has_met()
+  claim every branch in result { branch.is_sound(pedigree, sire, dam) }
+  claim result.sum(branch => branch.ways(pedigree, sire + dam + 1))
+    == trail.ways(pedigree, sire + dam + 1)
+  claim every whole: Trail {
+    if pedigree.has_distinct_mates() and whole.is_loop(pedigree, sire, dam) {
+      result.count(branch => branch.leads_to(whole)) == Int(trail.leads_to(whole))
+    }
+  } by {
+    has_a_chance(pedigree, sire, dam, trail, whole)
+  }
+
+  if trail.chance(kinships).is_zero() { [] } else { trail.branches(kinships.pedigree) }
 }
 
 spec fn accounts_for(
@@ -139,6 +172,21 @@ spec fn covers(pedigree: Pedigree, sire: Id, dam: Id, loops: [Loop], waiting: [T
   }
 }
 
+proof fn order_is_ignored(
+  pedigree: Pedigree,
+  sire: Id,
+  dam: Id,
+  loops: [Loop],
+  before: [Trail],
+  after: [Trail],
+) {
+  require is_permutation(after, before)
+  require accounts_for(pedigree, sire, dam, loops, before)
+    and covers(pedigree, sire, dam, loops, before)
+  claim accounts_for(pedigree, sire, dam, loops, after)
+  claim covers(pedigree, sire, dam, loops, after)
+}
+
 proof fn remainder_shows(pedigree: Pedigree, sire: Id, dam: Id, waiting: [Trail]) {
   require every trail in waiting { trail.is_sound(pedigree, sire, dam) }
   claim every whole: Trail {
@@ -150,6 +198,16 @@ proof fn remainder_shows(pedigree: Pedigree, sire: Id, dam: Id, waiting: [Trail]
       has_a_chance(pedigree, sire, dam, ahead, whole)
     }
   }
+}
+
+fn take_soonest(edit waiting: Heap<Trail>, distances: Distances) -> Trail? {
+  claim if result is some(trail) {
+    is_permutation(waiting.items() + [trail], old waiting.items())
+  } else {
+    waiting.items().is_empty() and (old waiting.items()).is_empty()
+  }
+
+  waiting.pop((a, b) => is_sooner(distances, a, b))
 }
 
 fn add_all(edit waiting: Heap<Trail>, trails: [Trail], distances: Distances) {
