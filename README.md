@@ -29,8 +29,9 @@ Give each animal a line, in any order, with its name, its sire and its dam. You 
 
 ### Where the brief was silent
 
-- **Separators** are tabs, semicolons, bars or commas, or spaces if the text has none of those. A heading such as `ID, Dam, Sire` sets the columns. A line that begins with `#` and a space is a comment.
-- **Unknown** is a blank, `?`, `-`, `0`, `N/A`, `commercial cow`, or any name with a word such as `unknown` or `unregistered`, even `Unknown 1`. The lists are in site/src/rules/names.stet. Any other description, such as `red bull`, is taken for one animal's name.
+- **Separators** are tabs, semicolons, bars or commas, or spaces if the text has none of those. A heading such as `ID, Dam, Sire` sets the columns, and others such as `Sex` or `MGS` are ignored. Between spaces a blank can't be seen, so there a line needs something in every column. A line that begins with `#` and a space is a comment.
+- **Unknown** is a blank, `?`, `-`, `0`, `N/A`, `commercial cow`, or any name with a word or phrase such as `unknown`, `unregistered`, `not listed` or `no papers`, even `Unknown 1` or `Duke (no papers)`. `No Doubt` and `No. 12` are names. The lists are in site/src/rules/names.stet.
+- **Any other description,** such as `red bull`, is taken for one animal's name. There's a warning if it has several calves in the pedigree, no known parents, no digits, and a word such as `bull`, `not` or `purchased`.
 - **Names** match whatever their case or extra blanks. `Duke 12` and `Duke-12` stay two animals, with a warning.
 - **There's no figure** while a line can't be read, two lines disagree about a parent, or an animal is both a sire and a dam. A repeated line may fill a gap.
 - **The subject** is at first the animal with the longest line of ancestors. A warning names the lines that aren't in its pedigree.
@@ -41,25 +42,43 @@ Give each animal a line, in any order, with its name, its sire and its dam. You 
 
 ## What's proved
 
-The proofs begin once the text has been read into names and parents, and end before anything is drawn. They cover the calls that return.
+The proofs begin once the text has been cut into rows of animal, sire and dam, and end before anything is drawn. They cover the calls that return. They take names.stet's word for which names match and which mean unknown.
 
-- The pedigree gives each animal just the parents that were read for it, and has one animal for each name. An unknown parent stays unknown.
-- Nobody in a pedigree is their own ancestor. A circle that's reported is a real chain of children and parents, which ends where it began.
+**From the rows to a pedigree**
+
+- If the text is accepted, every row's animal and known parents are in the herd, and every parent in the herd is on a row for that animal. A parent that's only written as unknown stays unknown.
+- Names that match are one animal, and no animal is both a sire and a dam.
+- In an accepted herd, nobody is their own ancestor. A circle that's reported ends where it began, and each of its steps is on a row with the line number that it gives.
+- A pedigree gives each animal just the parents that the herd does, and has one animal for each name.
+
+**From a pedigree to its figures**
+
 - The coefficient equals a definition that follows two genes back by tossing coins (`matches`, in kinship.stet). By that definition it never reaches 100%, and two families that no named parent joins share nothing, however many parents are unknown.
 - Each listed loop climbs from the sire and from the dam to one ancestor, and its two sides share no other animal. Its contribution is that of rule 2.
-- The listed contributions and the unlisted remainder add up to exactly the coefficient. There's no remainder unless the list is full.
+- For an accepted herd, no loop is listed twice, and every loop is listed unless there's an unlisted remainder.
+- The listed contributions and that remainder add up to exactly the coefficient. There's no remainder unless the list is full.
+- The common ancestors' totals add up to exactly the coefficient, however many loops there are. No ancestor has two totals, and each one's own inbreeding is that of the definition.
 
 ## What's only tested
 
-- Reading the text, including which words mean unknown and which names match, and the limits on size.
-- That the definition is the right one. It's compared with textbook figures, and with handing genes down small generated pedigrees in every possible way.
-- That each loop is listed just once, and that the shortest come first. The list is compared with one that's made by trying every pair of lines.
-- The count of loops, each ancestor's total, the gauge, and writing fractions and percentages.
-- All that the page draws and does. Page tests read back its figures, lists, chart, gauge and report.
+- **Cutting the text into rows.** Generated pedigrees are written in any order, with each separator, with and without headings, and read back. Choosing the animal's column among several is a guess, from the titles and from which one holds the parents.
+- **Which words mean unknown, and which names match.** Rule 3 rests on this, and no list of words is complete. Each tested phrase is run through to the coefficient, as are real names that resemble them.
+- **That a good pedigree is accepted,** and that a circle is shown and not just refused. Generated text with slips in it is compared with a plain model. A circle may go unshown until two lines that disagree are mended.
+- **The limits,** at 2,500 and 2,501 animals, and at 100 and 101 generations.
+- **That the definition is the right one.** It's compared with textbook figures, and with handing genes down small generated pedigrees in every possible way.
+- **That the listed loops are the shortest,** and the order of the loops and the ancestors.
+- **How the coefficient is shared among the ancestors, and the counts of loops.** They're compared with the listed loops on small pedigrees, and with a second method on those of up to 150 animals, whose loops are too many to list.
+- **The gauge, the warnings, the choice of subject,** and writing fractions and percentages.
+- **All that the page draws and does.** Page tests read back its figures, lists, chart, gauge and report.
+
+## What else is checked
+
+- The build refuses page code that sends a request, loads an address or links to one (package.stet). That doesn't cover the style sheets or index.html.
+- Indexes, sums and `require` lines that aren't proved are checked at run time. Nothing proves that the page never panics, so it's tried with generated text and random steps.
 
 ## The code
 
-In site/src, rules/ has the reading and the genetics, and drawing/ has the geometry. Neither has any state. session.stet has what's been pasted and chosen, and views/ draws it.
+In site/src, rules/ has the reading and the genetics, and drawing/ has the geometry. Neither has any state. rules/proofs/ has lemmas that only the prover reads. session.stet has what's been pasted and chosen, and views/ draws it.
 
 The page uses Stet's look, code field, zoomable frame, data table, uploads, combobox, menu, toasts, tooltips and icons. These were left:
 
