@@ -3,7 +3,7 @@ import ./distances { Distances }
 import ./fraction { Fraction }
 import ./kinship { Kinships, is_kinship, matches }
 import ./pedigree { Id, Pedigree }
-import ./trail { Trail, ends_where_it_meets, has_a_chance }
+import ./trail { Trail, has_a_chance }
 
 // A trail whose lines have met, and what it adds to the coefficient.
 pub data Loop { trail: Trail, contribution: Fraction }
@@ -87,7 +87,10 @@ fn search(kinships: Kinships, sire: Id, dam: Id, limit: Size) -> (List<Loop>, Li
   var loops = List<Loop>(), waiting = Heap<Trail>()
   waiting.push(Trail { by_sire: [sire], by_dam: [dam] }, (a, b) => is_sooner(distances, a, b))
   while loops.size < limit {
+    // No part of the coefficient is ever lost or counted twice.
     invariant loops.size <= limit and accounts_for(pedigree, sire, dam, loops, waiting.items())
+
+    // Nor is any loop.
     invariant covers(pedigree, sire, dam, loops, waiting.items())
 
     spec before = waiting.items()
@@ -98,12 +101,16 @@ fn search(kinships: Kinships, sire: Id, dam: Id, limit: Size) -> (List<Loop>, Li
     prove every other in others { other.is_sound(pedigree, sire, dam) }
     if trail.has_met() {
       loops.push(finish(kinships, trail))
+
+      // The loop stands in for its trail.
       prove accounts_for(pedigree, sire, dam, loops, others)
       prove covers(pedigree, sire, dam, loops, others)
     } else {
       branches = onward(kinships, trail)
-      prove accounts_for(pedigree, sire, dam, loops, others + branches)
+
+      // The branches stand in for their trail.
       prove covers(pedigree, sire, dam, loops, others + branches)
+      prove accounts_for(pedigree, sire, dam, loops, others + branches)
       add_all(edit waiting, branches, distances)
       proof order_is_ignored(pedigree, sire, dam, loops, others + branches, waiting.items())
     }
@@ -121,8 +128,6 @@ fn finish(kinships: Kinships, trail: Trail) -> Loop {
   claim result.contribution.scaled(sire + dam + 1) == trail.ways(pedigree, sire + dam + 1)
   claim every whole: Trail {
     if whole.is_loop(pedigree, sire, dam) { (result.trail == whole) == trail.leads_to(whole) }
-  } by {
-    ends_where_it_meets(pedigree, sire, dam, trail, whole)
   }
 
   Loop { trail, contribution: trail.chance(kinships) }

@@ -121,17 +121,6 @@ proof fn later_end_goes_on(pedigree: Pedigree, trail: Trail, whole: Trail) {
   nobody_is_their_own_ancestor(pedigree, whole.by_dam[trail.by_dam.size - 1..])
 }
 
-pub proof fn ends_where_it_meets(
-  pedigree: Pedigree,
-  sire: Id,
-  dam: Id,
-  trail: Trail,
-  whole: Trail,
-) {
-  require whole.is_loop(pedigree, sire, dam) and trail.has_met()
-  claim trail.leads_to(whole) == (trail == whole)
-}
-
 // So no loop is lost when a trail with no chance is thrown away.
 pub proof fn has_a_chance(pedigree: Pedigree, sire: Id, dam: Id, trail: Trail, whole: Trail) {
   require whole.is_loop(pedigree, sire, dam) and trail.is_sound(pedigree, sire, dam)
