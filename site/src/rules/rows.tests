@@ -78,3 +78,8 @@ test "a gap between spaces never moves another column into a parent's place" {
     == ["D/B/?", "bad 2"]
   expect cut("Animal, Sire, Dam, Born\nS, A, M") == ["S/A/M"]
 }
+
+test "an ear tag with a space after its # isn't a comment" {
+  expect cut("X, # 12, # B14\n# 12, A, B\n# B14, A, C") == ["X/# 12/# B14", "# 12/A/B", "# B14/A/C"]
+  expect cut("# 2026 calf crop\n# Duke,12,14\nA, B, C") == ["A/B/C"]
+}
