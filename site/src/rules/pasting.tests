@@ -7,7 +7,7 @@ import ./reading { Reading, read }
 // An animal is a position in this list. Bulls are even, and cows are odd.
 const cattle: List<Text> = [
   "Duke", "Rose", "1", "2", "#12", "Étoile", "Big Sky Duke", "Rose 4", "Duke, Jr.", "Ed's Pride",
-  "No Doubt", "007", "Duke-12", "Tag No 7",
+  "No Doubt", "007", "Duke-12", "Tag No 7", "# 40", "# B7 Belle",
 ]
 
 data Record { animal: Int, sire: Int?, dam: Int? }
