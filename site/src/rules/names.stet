@@ -85,6 +85,7 @@ fn is_one_of(word: Str, stems: [Text]) -> Bool {
   })
 }
 
+pub fn has_digit(text: Str) -> Bool { text.bytes.any(byte => byte.is_digit()) }
 fn has_only_digits(text: Str) -> Bool { text.bytes.all(byte => byte.is_digit()) }
 
 // "Commercial Angus cow" could be any of them, but "Commercial cow 12" is one.
@@ -95,7 +96,7 @@ fn is_unrecorded_stock(parts: [Text]) -> Bool {
 // No list has every way to say "unknown", so this is a looser test, for a warning. A number makes
 // it a tag.
 pub fn may_be_description(name: Str) -> Bool {
-  not name.bytes.any(byte => byte.is_digit()) and plain_words(name).any(word => {
+  not has_digit(name) and plain_words(name).any(word => {
     denials.has(word) or things_denied.has(word) or kinds.has(word) or vague_words.has(word)
   })
 }

@@ -100,9 +100,11 @@ fn cut_lines(text: Str, edit problems: List<Problem>) -> List<Line> {
   lines
 }
 
-// A comment needs a space after its #, since #12 is an ear tag.
+// A comment needs a space after its #, since #12 is an ear tag. So is # 12, if a cell follows it.
 fn is_skipped(line: Str) -> Bool {
-  line.is_blank() or line.trim() == "#" or line.trim().starts_with("# ")
+  remark = line.trim().strip_prefix("# ") else return line.trim() is "" | "#"
+  is_tag = names.plain_words(remark).first() is some(word) and names.has_digit(word)
+  not (is_tag and (separator(line) is not none or remark.contains("  ")))
 }
 
 fn separator(line: Str) -> csv.Separator? {
