@@ -83,3 +83,19 @@ test "an ear tag with a space after its # isn't a comment" {
   expect cut("X, # 12, # B14\n# 12, A, B\n# B14, A, C") == ["X/# 12/# B14", "# 12/A/B", "# B14/A/C"]
   expect cut("# 2026 calf crop\n# Duke,12,14\nA, B, C") == ["A/B/C"]
 }
+
+test "punctuation in a note or between quotes isn't the separator" {
+  note = each("calm; polled; sold", "calm | polled", `"calm; polled"`)
+  expect cut("Animal,Sire,Dam,Notes\nS,A,B,{note}") == ["S/A/B"]
+  expect cut(`S,"A|1",B`) == ["S/A|1/B"]
+}
+
+test "a line that's typed under a spreadsheet's keeps its own separator" {
+  expect cut("X\tS\tD\nS,\tA,\tB") == ["X/S/D", "S/A/B"]
+  expect cut("Animal,Sire,Dam\nS; A; B\nDuke, Jr.\tDuke, Sr.\tC")
+    == ["S/A/B", "Duke, Jr./Duke, Sr./C"]
+}
+
+test "a line whose names could be cut in two ways is refused" {
+  expect cut("Animal,Sire,Dam\nS, A, B;\nDuke, Jr.; Duke, Sr.; C") == ["bad 2", "bad 3"]
+}
