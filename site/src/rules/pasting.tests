@@ -47,7 +47,9 @@ table Style     | gap: Str {
   spaces        | " "
 }
 
-type Column = animal | sire | dam | sex
+fn Style.has_mark(self) -> Bool { self is not :spaces | :columns }
+
+type Column = animal | sire | dam | sex | notes
 
 fn cell(edit rng: Rng, style: Style, animal: Int?) -> Text {
   known = animal else return unknown_cell(edit rng, style)
@@ -66,8 +68,19 @@ fn cell(edit rng: Rng, style: Style, animal: Int?) -> Text {
 fn unknown_cell(edit rng: Rng, style: Style) -> Text {
   var choices: List<Text> = ["?", "0", "-", "N/A", "Unknown", "unregistered"]
   if style != :spaces { choices += ["not listed", "commercial cow"] }
-  if style is not :spaces | :columns { choices += ["", "", "", " "] }
+  if style.has_mark() { choices += ["", "", "", " "] }
   one_of(edit rng, choices)
+}
+
+// A note may have any punctuation, and only needs quotes if that includes the separator.
+fn note(edit rng: Rng, style: Style) -> Text {
+  var text = "calm"
+  while rng.below(3) > 0 { text.add(one_of(edit rng, [", polled", "; sold", " | red"])) }
+  if rng.below(6) == 0 or style.gap.trim().bytes.any(mark => text.has(mark)) {
+    "\"{text}\""
+  } else {
+    text
+  }
 }
 
 // Returns the text, and the record that each of its lines has, if any.
@@ -77,6 +90,7 @@ fn write(edit rng: Rng, records: [Record], style: Style) -> (Text, Map<Int, Reco
   add_asides(edit rng, edit lines)
   if rng.below(2) == 0 {
     if rng.below(2) == 0 { columns.push(:sex) }
+    if rng.below(2) == 0 and style.has_mark() { columns.push(:notes) }
     rng.shuffle(edit columns)
     lines.push(columns.map(column => title(edit rng, column)).join(style.gap))
   }
@@ -88,6 +102,7 @@ fn write(edit rng: Rng, records: [Record], style: Style) -> (Text, Map<Int, Reco
       :sire => cell(edit rng, style, record.sire)
       :dam => cell(edit rng, style, record.dam)
       :sex => "{record.animal % 2 + 1}"
+      :notes => note(edit rng, style)
     })
 
     lines.push(cells.join(style.gap))
@@ -104,6 +119,7 @@ fn title(edit rng: Rng, column: Column) -> Text {
     :sire => one_of(edit rng, ["Sire", "SIRE_ID", "father"])
     :dam => one_of(edit rng, ["Dam", "DamRegNo", "mother"])
     :sex => "Sex"
+    :notes => "Notes"
   }
 }
 
@@ -153,6 +169,19 @@ test "each line's parents reach the herd, whatever the order, separator or headi
   for style in Style.all {
     expect_herd(read(write(edit rng, records, style).0), records)
   }
+}
+
+test "lines that are added to a spreadsheet's may each have their own separator" (seed: u32) {
+  var rng = random.new(seed), lines: List<Text> = ["Animal\tSire\tDam"]
+  records = sound_records(edit rng)
+  styles = Style.all.filter(style => style.has_mark())
+  for record in records {
+    style = styles[rng.below(styles.size)]
+    animals: List<Int?> = [record.animal, record.sire, record.dam]
+    lines.push(animals.map(animal => cell(edit rng, style, animal)).join(style.gap))
+  }
+
+  expect_herd(read(lines.join("\n")), records)
 }
 
 fn has_circle(records: [Record]) -> Bool {
