@@ -14,7 +14,8 @@ pub fn Row.parent(self, role: Role) -> Str {
   }
 }
 
-type Line { number: Size, cells: List<Text>, is_cut_at_spaces: Bool }
+// `rival` is the separator that the line would have had, if its heading's hadn't overruled it.
+type Line { number: Size, cells: List<Text>, is_cut_at_spaces: Bool, rival: csv.Separator? }
 type Columns { animal: Size = 0, sire: Size = 1, dam: Size = 2, count: Size = 3 }
 
 const animal_titles: List<Text> = ["animal", "name", "id", "tag", "individual", "calf", "bull"]
@@ -41,26 +42,35 @@ pub fn read(text: Str) -> (List<Row>, List<Problem>) {
     _ = lines.remove(0)
   }
 
-  for Line { number, cells, is_cut_at_spaces } in lines {
-    // Between spaces an empty cell can't be seen, so a short line might lack any of its columns.
-    if columns.fit(cells) and not (is_cut_at_spaces and cells.size < columns.count) {
-      rows.push(Row {
-        line: number,
-        animal: cells[columns.animal],
-        sire: cells[columns.sire],
-        dam: cells[columns.dam],
-      })
-    } else {
-      found = "This has {cells.size.with_noun("part", "parts")}, and needs {columns.count}."
-      problems.push(Problem {
-        line: number,
-        message: "{found} Write animal, sire, dam, with ? for an unknown parent.",
-      })
+  for line in lines {
+    row = columns.row(line) catch problem {
+      problems.push(problem)
+      continue
     }
+
+    rows.push(row)
   }
 
   (rows, problems)
 }
+
+fn Columns.row(self, line: Line) -> Row {
+  cells = line.cells
+
+  // Between spaces an empty cell can't be seen, so a short line might lack any of its columns.
+  if not @fit(cells) or (line.is_cut_at_spaces and cells.size < @count) {
+    found = "This has {cells.size.with_noun("part", "parts")}, and needs {@count}."
+    fail line.problem("{found} Write animal, sire, dam, with ? for an unknown parent.")
+  }
+
+  if line.rival is some(mark) and [@animal, @sire, @dam].any(at => cells[at].has(mark)) {
+    fail line.problem("This could also be cut at “{Char(mark)}”. Put quotes round each name.")
+  }
+
+  Row { line: line.number, animal: cells[@animal], sire: cells[@sire], dam: cells[@dam] }
+}
+
+fn Line.problem(self, message: Str) -> Problem { Problem { line: @number, message } }
 
 // A spreadsheet may add empty cells on the right.
 fn Columns.fit(self, cells: [Text]) -> Bool {
@@ -75,16 +85,21 @@ fn cut_lines(text: Str, edit problems: List<Problem>) -> List<Line> {
   // Spaces only separate names if nothing else does, or "Big Sky Duke" would be a whole family.
   is_cut_at_spaces = written.all(line => separator(line) is none)
 
-  var lines = List<Line>()
+  var lines = List<Line>(), heading_mark: csv.Separator? = none
   for index, line in text.lines() {
     if is_skipped(line) { continue }
     number = index + 1
 
     // A spreadsheet's line has no tab between two names if both parents are blank.
-    mark: csv.Separator? = if has_tab_columns and line.bytes.count(byte => byte == '\t') >= 2 {
-      '\t'
+    bare = with_quotes_emptied(line)
+    is_one_cell = has_tab_columns and has_two(bare, '\t') and not bare.trim().has('\t')
+    own: csv.Separator? = if is_one_cell { '\t' } else { separator(bare) }
+
+    // A note may have any punctuation, so a heading's separator comes before all but a tab.
+    mark = if own != '\t' and heading_mark is some(usual) and has_two(bare, usual) {
+      heading_mark
     } else {
-      separator(line)
+      own
     }
 
     cells = (if is_cut_at_spaces { cut_at_spaces(line) } else { cut_cells(line, mark) }) catch _ {
@@ -92,8 +107,13 @@ fn cut_lines(text: Str, edit problems: List<Problem>) -> List<Line> {
       continue
     }
 
+    if parent_columns(cells) is not none {
+      heading_mark = if mark == '\t' { none } else { mark }
+    }
+
     if cells.any(cell => not cell.is_empty()) {
-      lines.push(Line { number, cells, is_cut_at_spaces })
+      rival = if mark == own { none } else { own }
+      lines.push(Line { number, cells, is_cut_at_spaces, rival })
     }
   }
 
@@ -105,6 +125,15 @@ fn is_skipped(line: Str) -> Bool {
   remark = line.trim().strip_prefix("# ") else return line.trim() is "" | "#"
   is_tag = names.plain_words(remark).first() is some(word) and names.has_digit(word)
   not (is_tag and (separator(line) is not none or remark.contains("  ")))
+}
+
+fn has_two(line: Str, mark: csv.Separator) -> Bool { line.bytes.count(byte => byte == mark) >= 2 }
+
+// A quotation mark that's never closed hides nothing.
+fn with_quotes_emptied(line: Str) -> Text {
+  var pieces = line.split('"').list()
+  for at in 1..pieces.size - 1 by 2 { pieces[at] = "" }
+  pieces.join(`"`)
 }
 
 fn separator(line: Str) -> csv.Separator? {
@@ -147,8 +176,7 @@ fn cut_at_spaces(line: Str) -> List<Text> {
 // The first line is a heading if it names the columns, and those names aren't animals further down.
 fn heading(lines: [Line]) -> Columns? {
   titles = (try lines.first()).cells
-  sire = try titles.find_where(title => is_title(title, ["sire", "father"]))
-  dam = try titles.find_where(title => is_title(title, ["dam", "mother"]))
+  (sire, dam) = try parent_columns(titles)
   if lines[1..].any(
     line => [sire, dam].any(at => names.key(line.cells[0]) == names.key(titles[at]))
   ) {
@@ -166,6 +194,12 @@ fn heading(lines: [Line]) -> Columns? {
   })
 
   Columns { animal, sire, dam, count: titles.size }
+}
+
+fn parent_columns(titles: [Text]) -> (Size, Size)? {
+  sire = try titles.find_where(title => is_title(title, ["sire", "father"]))
+  dam = try titles.find_where(title => is_title(title, ["dam", "mother"]))
+  (sire, dam)
 }
 
 fn Line.known_key(self, at: Int) -> Text? {

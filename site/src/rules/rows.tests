@@ -88,6 +88,7 @@ test "punctuation in a note or between quotes isn't the separator" {
   note = each("calm; polled; sold", "calm | polled", `"calm; polled"`)
   expect cut("Animal,Sire,Dam,Notes\nS,A,B,{note}") == ["S/A/B"]
   expect cut(`S,"A|1",B`) == ["S/A|1/B"]
+  expect cut(`"S, A, B"`) == ["bad 1"]
 }
 
 test "a line that's typed under a spreadsheet's keeps its own separator" {
