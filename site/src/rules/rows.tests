@@ -100,3 +100,8 @@ test "a line that's typed under a spreadsheet's keeps its own separator" {
 test "a line whose names could be cut in two ways is refused" {
   expect cut("Animal,Sire,Dam\nS, A, B;\nDuke, Jr.; Duke, Sr.; C") == ["bad 2", "bad 3"]
 }
+
+test "a name of three words isn't a family, where other names have spaces" {
+  expect cut("S  Duke Baron 12  ?\nDuke Baron 12") == ["S/Duke Baron 12/?", "bad 2"]
+  expect cut(" 9  1  2\n12 10 11") == ["9/1/2", "12/10/11"]
+}
