@@ -184,6 +184,18 @@ test "lines that are added to a spreadsheet's may each have their own separator"
   expect_herd(read(lines.join("\n")), records)
 }
 
+test "a blank parent between spaces is refused, and never filled from a name" (seed: u32) {
+  var rng = random.new(seed)
+  records = sound_records(edit rng)
+  text = write(edit rng, records, :columns).0
+  for parent in records.flat_map(record => Role.all.filter_map(role => record.parent(role))) {
+    name = cell(edit rng, :columns, parent)
+    for line in [name, "{name}      ", "{name}   ?"] {
+      expect read("{text}\n{line}") is :unreadable(_)
+    }
+  }
+}
+
 fn has_circle(records: [Record]) -> Bool {
   // Strike out the records whose parents have none left. Only a circle can stop that.
   var left: List<Record> = records
