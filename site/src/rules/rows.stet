@@ -85,6 +85,12 @@ fn cut_lines(text: Str, edit problems: List<Problem>) -> List<Line> {
   // Spaces only separate names if nothing else does, or "Big Sky Duke" would be a whole family.
   is_cut_at_spaces = written.all(line => separator(line) is none)
 
+  // For the same reason, it takes two of them if some full line has a space within a name.
+  has_long_names = is_cut_at_spaces and written.any(line => {
+    cells = cut_at_gaps(line)
+    cells.size >= 3 and cells.any(cell => cell.has(' '))
+  })
+
   var lines = List<Line>(), heading_mark: csv.Separator? = none
   for index, line in text.lines() {
     if is_skipped(line) { continue }
@@ -102,7 +108,11 @@ fn cut_lines(text: Str, edit problems: List<Problem>) -> List<Line> {
       own
     }
 
-    cells = (if is_cut_at_spaces { cut_at_spaces(line) } else { cut_cells(line, mark) }) catch _ {
+    cells = (if is_cut_at_spaces {
+      cut_at_spaces(line, has_long_names)
+    } else {
+      cut_cells(line, mark)
+    }) catch _ {
       problems.push(Problem { line: number, message: "A quotation mark is out of place." })
       continue
     }
@@ -168,9 +178,13 @@ fn trim_outside_quotes(piece: Str) -> Str {
 }
 
 // In columns that are lined up with spaces, a single space is part of a name.
-fn cut_at_spaces(line: Str) -> List<Text> {
-  columns = line.split_text("  ").list().map(names.tidy).filter(cell => not cell.is_empty())
-  if columns.size > 1 { columns } else { names.words(names.tidy(line)) }
+fn cut_at_spaces(line: Str, has_long_names: Bool) -> List<Text> {
+  columns = cut_at_gaps(line)
+  if has_long_names or columns.size > 1 { columns } else { names.words(names.tidy(line)) }
+}
+
+fn cut_at_gaps(line: Str) -> List<Text> {
+  line.split_text("  ").list().map(names.tidy).filter(cell => not cell.is_empty())
 }
 
 // The first line is a heading if it names the columns, and those names aren't animals further down.
