@@ -105,3 +105,16 @@ test "a name of three words isn't a family, where other names have spaces" {
   expect cut("S  Duke Baron 12  ?\nDuke Baron 12") == ["S/Duke Baron 12/?", "bad 2"]
   expect cut(" 9  1  2\n12 10 11") == ["9/1/2", "12/10/11"]
 }
+
+test "a later heading sets the columns for the lines under it" {
+  expect cut("Animal,Sire,Dam\nX,S,D\nAnimal,Dam,Sire\nD,C,A") == ["X/S/D", "D/A/C"]
+  expect cut("Sire,Dam,Critter\nS,D,X\nSire,Dam,Critter\nA,C,D") == ["X/S/D", "D/A/C"]
+  expect cut("X, S, D\nSire\tDam\tCalf\nA\tC\tD") == ["X/S/D", "D/A/C"]
+  expect cut("X, Calf, D\nCalf, Sire, Dam") == ["X/Calf/D", "Calf/Sire/Dam"]
+}
+
+test "a heading that doesn't name both parents is refused" {
+  expect cut("{each("Animal, Sire, MGS", "Calf, Cow, Bull", "Tag, Dam, Born")}\nX, S, G")
+    == ["bad 1"]
+  expect cut("Calf, Bull, Cow\nBull, A, B") == ["Calf/Bull/Cow", "Bull/A/B"]
+}
