@@ -83,20 +83,19 @@ fn note(edit rng: Rng, style: Style) -> Text {
   }
 }
 
-// Returns the text, and the record that each of its lines has, if any.
+// Returns the text, and the record that each of its lines has, if any. It may be several sheets,
+// each with its own heading.
 fn write(edit rng: Rng, records: [Record], style: Style) -> (Text, Map<Int, Record>) {
   var lines = List<Text>(), by_line = Map<Int, Record>()
   var columns: List<Column> = [:animal, :sire, :dam]
-  add_asides(edit rng, edit lines)
-  if rng.below(2) == 0 {
-    if rng.below(2) == 0 { columns.push(:sex) }
-    if rng.below(2) == 0 and style.has_mark() { columns.push(:notes) }
-    rng.shuffle(edit columns)
-    lines.push(columns.map(column => title(edit rng, column)).join(style.gap))
-  }
-
-  for record in records {
+  for at, record in records {
     add_asides(edit rng, edit lines)
+    if rng.below(if at == 0 { 2 } else { 12 }) == 0 {
+      columns = some_columns(edit rng, style)
+      lines.push(columns.map(column => title(edit rng, column)).join(style.gap))
+      add_asides(edit rng, edit lines)
+    }
+
     cells = columns.map(column => match column {
       :animal => cell(edit rng, style, record.animal)
       :sire => cell(edit rng, style, record.sire)
@@ -111,6 +110,14 @@ fn write(edit rng: Rng, records: [Record], style: Style) -> (Text, Map<Int, Reco
 
   add_asides(edit rng, edit lines)
   (lines.join(one_of(edit rng, ["\n", "\r\n"])), by_line)
+}
+
+fn some_columns(edit rng: Rng, style: Style) -> List<Column> {
+  var columns: List<Column> = [:animal, :sire, :dam]
+  if rng.below(2) == 0 { columns.push(:sex) }
+  if rng.below(2) == 0 and style.has_mark() { columns.push(:notes) }
+  rng.shuffle(edit columns)
+  columns
 }
 
 fn title(edit rng: Rng, column: Column) -> Text {
@@ -193,6 +200,27 @@ test "a blank parent between spaces is refused, and never filled from a name" (s
     for line in [name, "{name}      ", "{name}   ?"] {
       expect read("{text}\n{line}") is :unreadable(_)
     }
+  }
+}
+
+test "a heading that lacks a parent's column is refused, wherever it is" (seed: u32) {
+  var rng = random.new(seed)
+  above = if rng.below(2) == 0 {
+    ""
+  } else {
+    "{write(edit rng, sound_records(edit rng), :csv).0}\n"
+  }
+
+  for lacking in [Column.sire, Column.dam] {
+    titles = some_columns(edit rng, :csv).map(column => {
+      if column == lacking {
+        one_of(edit rng, ["MGS", "Born", "Pen"])
+      } else {
+        title(edit rng, column)
+      }
+    })
+
+    expect read("{above}{titles.join(",")}").faulty_lines() == [above.lines().size + 1]
   }
 }
 
