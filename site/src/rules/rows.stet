@@ -16,15 +16,21 @@ pub fn Row.parent(self, role: Role) -> Str {
 
 // `rival` is the separator that the line would have had, if its heading's hadn't overruled it.
 type Line { number: Size, cells: List<Text>, is_cut_at_spaces: Bool, rival: csv.Separator? }
+type Sheet { heading: Line? = none, lines: List<Line> = [] }
 type Columns { animal: Size = 0, sire: Size = 1, dam: Size = 2, count: Size = 3 }
 
-const animal_titles: List<Text> = ["animal", "name", "id", "tag", "individual", "calf", "bull"]
+const animal_titles: List<Text> = [
+  "animal", "name", "id", "tag", "individual", "calf", "bull", "cow",
+]
 
 // A title may end with any of these, in this order, as "Sire's Reg No" does.
 const title_endings: List<Text> = ["s", "registration", "reg", "tag", "id", "name", "number", "no"]
 
 // A title with one of these is about some relative. MGS is the maternal grandsire.
-const relatives: List<Text> = ["sire", "dam", "father", "mother", "mgs", "mgd", "pgs", "pgd"]
+const relatives: List<Text> = [
+  "sire", "dam", "father", "mother", "mgs", "mgd", "pgs", "pgd", "grandsire", "maternalgrandsire",
+  "damsire", "damssire",
+]
 
 // Such a column's numbers may match a parent's tag by chance.
 const traits: List<Text> = [
@@ -35,20 +41,20 @@ const marks: List<csv.Separator> = [';', '|', ',']
 
 pub fn read(text: Str) -> (List<Row>, List<Problem>) {
   var rows = List<Row>(), problems = List<Problem>()
-  var lines = cut_lines(text, edit problems)
-  var columns = Columns {}
-  if heading(lines) is some(named) {
-    columns = named
-    _ = lines.remove(0)
-  }
-
-  for line in lines {
-    row = columns.row(line) catch problem {
+  for sheet in sheets(cut_lines(text, edit problems)) {
+    columns = sheet.columns() catch problem {
       problems.push(problem)
       continue
     }
 
-    rows.push(row)
+    for line in sheet.lines {
+      row = columns.row(line) catch problem {
+        problems.push(problem)
+        continue
+      }
+
+      rows.push(row)
+    }
   }
 
   (rows, problems)
@@ -187,25 +193,56 @@ fn cut_at_gaps(line: Str) -> List<Text> {
   line.split_text("  ").list().map(names.tidy).filter(cell => not cell.is_empty())
 }
 
-// The first line is a heading if it names the columns, and those names aren't animals further down.
-fn heading(lines: [Line]) -> Columns? {
-  titles = (try lines.first()).cells
-  (sire, dam) = try parent_columns(titles)
-  if lines[1..].any(
-    line => [sire, dam].any(at => names.key(line.cells[0]) == names.key(titles[at]))
-  ) {
-    return none
+// Each heading begins a sheet.
+fn sheets(lines: [Line]) -> List<Sheet> {
+  has_titles = lines.map(line => looks_like_heading(line.cells, lines[0].cells))
+  var animals = Set<Text>(), parents = Set<Text>()
+  for at, line in lines {
+    if has_titles[at] or not Columns {}.fit(line.cells) { continue }
+    _ = animals.add(names.key(line.cells[0]))
+    for parent in line.cells[1..3] { _ = parents.add(names.key(parent)) }
   }
 
+  var found: List<Sheet> = [Sheet {}]
+  for at, line in lines {
+    // A textbook's animals may be called Calf, Sire and Dam, and then other lines name them too.
+    is_family = Columns {}.fit(line.cells)
+      and (line.cells[1..3].any(parent => animals.has(names.key(parent)))
+        or (at > 0 and parents.has(names.key(line.cells[0]))))
+
+    if has_titles[at] and not is_family {
+      found.push(Sheet { heading: line })
+    } else {
+      found[found.size - 1].lines.push(line)
+    }
+  }
+
+  found
+}
+
+// Two titles are only enough at the top, since an animal's line may say that it's a Bull and a
+// Calf.
+fn looks_like_heading(cells: [Text], top: [Text]) -> Bool {
+  if cells == top and parent_columns(cells) is not none { return true }
+  cells.any(cell => is_title(cell, animal_titles))
+    and cells.count(cell => is_title(cell, animal_titles + relatives + traits)) >= 3
+}
+
+fn Sheet.columns(self) -> Columns {
+  heading = @heading else return Columns {}
+  titles = heading.cells
+  lacking = heading.problem("A heading needs columns for the Animal, its Sire and its Dam.")
+  (sire, dam) = parent_columns(titles) else fail lacking
   others = List.filled_by(titles.size, at => at).filter(at => at != sire and at != dam)
 
   // With both an id and a name to choose from, the animal's column is the one that parents are in.
-  parents = Set.of(lines[1..].flat_map(line => [sire, dam].filter_map(at => line.known_key(at))))
-  animal = try others.min_by(at => {
+  parents = Set.of(@lines.flat_map(line => [sire, dam].filter_map(at => line.known_key(at))))
+  animal = others.min_by(at => {
     // Each parent counts once, or a column of 1s and 2s would win on every line.
-    matched = Set.of(lines.filter_map(line => line.known_key(at)).filter(name => parents.has(name)))
+    matched =
+      Set.of(@lines.filter_map(line => line.known_key(at)).filter(name => parents.has(name)))
     (is_about_something_else(titles[at]), -matched.size, not is_title(titles[at], animal_titles))
-  })
+  }) else fail lacking
 
   Columns { animal, sire, dam, count: titles.size }
 }

@@ -118,3 +118,9 @@ test "a heading that doesn't name both parents is refused" {
     == ["bad 1"]
   expect cut("Calf, Bull, Cow\nBull, A, B") == ["Calf/Bull/Cow", "Bull/A/B"]
 }
+
+test "an animal's line may have words that are also titles" {
+  expect cut("ID,Sire,Dam,Sex,Class\nX,S,D,Bull,Calf") == ["X/S/D"]
+  expect cut("X, bull, cow") == ["X/bull/cow"]
+  expect cut("Bull, Sire, Dam\nSire, PGS, PGD") == ["Bull/Sire/Dam", "Sire/PGS/PGD"]
+}
