@@ -124,3 +124,21 @@ test "an animal's line may have words that are also titles" {
   expect cut("X, bull, cow") == ["X/bull/cow"]
   expect cut("Bull, Sire, Dam\nSire, PGS, PGD") == ["Bull/Sire/Dam", "Sire/PGS/PGD"]
 }
+
+test "row numbers, lots and mates aren't taken for the animal" {
+  expect cut("{each("Row", "", "#", "Lot")},Animal,Sire,Dam\n1,10,8,9\n2,8,3,4\n3,9,1,2")
+    == ["10/8/9", "8/3/4", "9/1/2"]
+  expect cut("Animal,Sire,Dam,Bred to\nD,S,C,A\nE,A,C,S") == ["D/S/C", "E/A/C"]
+}
+
+test "the sire, the dam and the animal are all read by name, or all by number" {
+  expect cut("ID,Name,Sire ID,Sire Name,Dam Name,Dam ID\n1,X,2,S,D,3\n3,D,2,S,C,6")
+    == ["1/2/3", "3/2/6"]
+  expect cut("ID,Tag,Sire Tag,Dam Tag\n1,9,1,5\n2,5,1,2") == ["9/1/5", "5/1/2"]
+}
+
+test "a heading is refused if either of two columns could be the animal's" {
+  expect cut("ID,Tag,Sire,Dam\n1,9,1,5\n2,5,1,2") == ["bad 1"]
+  expect cut("No.,Name,Sire,Dam\n1,Max,0,0\n3,Rex,1,2") == ["bad 1"]
+  expect cut("Animal,Name,Sire,Dam\n1,Max,0,0\n3,Rex,1,2") == ["1/0/0", "3/1/2"]
+}
