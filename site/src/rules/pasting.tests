@@ -141,6 +141,7 @@ fn squeezed(name: Str) -> Text {
 }
 
 fn number_of(name: Str) -> Int {
+  if name.strip_prefix("R")?.to_int() is some(number) { return number }
   cattle.find_where(known => squeezed(known) == squeezed(name))
     else panic("no such name was written")
 }
@@ -222,6 +223,37 @@ test "a heading that lacks a parent's column is refused, wherever it is" (seed: 
 
     expect read("{above}{titles.join(",")}").faulty_lines() == [above.lines().size + 1]
   }
+}
+
+// A herd book has a name and a number for each animal and each parent, in any order. Its other
+// columns have any title, and hold names or numbers that may well be some parent's.
+fn herd_book(edit rng: Rng, records: [Record]) -> Text {
+  var columns: List<(Text, List<Int?>)> = [
+    ("Animal", records.map(record => some(record.animal))),
+    ("Sire", records.map(record => record.sire)),
+    ("Dam", records.map(record => record.dam)),
+  ]
+  for _ in 0..rng.below(3) {
+    other = one_of(edit rng, ["Mate", "Recipient", "Twin", "Lot", "Row"])
+    columns.push((other, records.map(_ => some(rng.below(cattle.size)))))
+  }
+
+  var written = List<List<Text>>()
+  for (whose, animals) in columns {
+    written.push(["{whose} Name"] + animals.map(animal => cell(edit rng, :csv, animal)))
+    written.push(["{whose} ID"] + animals.map(animal => animal.map(known => "R{known}") else ""))
+  }
+
+  rng.shuffle(edit written)
+  List
+    .filled_by(records.size + 1, at => written.map(column => copy column[at]).join(","))
+    .join("\n")
+}
+
+test "a herd book's other columns never change who is whose parent" (seed: u32) {
+  var rng = random.new(seed)
+  records = sound_records(edit rng)
+  expect_herd(read(herd_book(edit rng, records)), records)
 }
 
 fn has_circle(records: [Record]) -> Bool {
