@@ -20,7 +20,8 @@ type Sheet { heading: Line? = none, lines: List<Line> = [] }
 type Columns { animal: Size = 0, sire: Size = 1, dam: Size = 2, count: Size = 3 }
 
 const animal_titles: List<Text> = [
-  "animal", "name", "id", "tag", "individual", "calf", "bull", "cow",
+  "animal", "name", "id", "tag", "individual", "calf", "bull", "cow", "eartag", "eid", "tattoo",
+  "reg", "registration",
 ]
 
 // A title may end with any of these, in this order, as "Sire's Reg No" does.
@@ -35,6 +36,13 @@ const relatives: List<Text> = [
 // Such a column's numbers may match a parent's tag by chance.
 const traits: List<Text> = [
   "sex", "gender", "age", "born", "birth", "year", "weight", "pen", "gen", "generation", "parity",
+]
+
+const all_titles: List<Text> = animal_titles + relatives + traits
+
+// What follows one of these in a title says how the column names its animals.
+const owners: List<Text> = [
+  "animal", "individual", "calf", "bull", "cow", "sire", "father", "dam", "mother",
 ]
 
 const marks: List<csv.Separator> = [';', '|', ',']
@@ -225,32 +233,66 @@ fn sheets(lines: [Line]) -> List<Sheet> {
 fn looks_like_heading(cells: [Text], top: [Text]) -> Bool {
   if cells == top and parent_columns(cells) is not none { return true }
   cells.any(cell => is_title(cell, animal_titles))
-    and cells.count(cell => is_title(cell, animal_titles + relatives + traits)) >= 3
+    and cells.count(cell => is_title(cell, all_titles)) >= 3
 }
 
 fn Sheet.columns(self) -> Columns {
   heading = @heading else return Columns {}
-  titles = heading.cells
-  lacking = heading.problem("A heading needs columns for the Animal, its Sire and its Dam.")
-  (sire, dam) = parent_columns(titles) else fail lacking
-  others = List.filled_by(titles.size, at => at).filter(at => at != sire and at != dam)
+  (sire, dam) = parent_columns(heading.cells)
+    else fail heading.problem("A heading needs columns for the Animal, its Sire and its Dam.")
+  animal = @animal_column(heading.cells, sire, dam) else fail heading.problem(
+    "Which column has the animal, written as it is when it’s a parent? Call that one Animal."
+  )
 
-  // With both an id and a name to choose from, the animal's column is the one that parents are in.
-  parents = Set.of(@lines.flat_map(line => [sire, dam].filter_map(at => line.known_key(at))))
-  animal = others.min_by(at => {
-    // Each parent counts once, or a column of 1s and 2s would win on every line.
-    matched =
-      Set.of(@lines.filter_map(line => line.known_key(at)).filter(name => parents.has(name)))
-    (is_about_something_else(titles[at]), -matched.size, not is_title(titles[at], animal_titles))
-  }) else fail lacking
-
-  Columns { animal, sire, dam, count: titles.size }
+  Columns { animal, sire, dam, count: heading.cells.size }
 }
 
+// Returns none if it would be a guess. A row number or a mate may match a parent too, so a match
+// only chooses among the columns whose titles could be the animal's.
+fn Sheet.animal_column(self, titles: [Text], sire: Size, dam: Size) -> Size? {
+  others = positions(titles).filter(at => not is_about_something_else(titles[at]))
+  if others.size == 1 { return others[0] }
+
+  parents = Set.of(@lines.flat_map(line => [sire, dam].filter_map(at => line.known_key(at))))
+  with_parents = others.filter(at => {
+    @lines.any(line => line.known_key(at) is some(name) and parents.has(name))
+  })
+
+  titled = others.filter(at => is_title(titles[at], animal_titles))
+  likely = titled.filter(at => with_parents.has(at))
+  if likely.size == 1 { return likely[0] }
+
+  choices = if likely.is_empty() { titled } else { likely }
+  alike = choices.filter(at => naming(titles[at]) == naming(titles[sire]))
+  if alike.size == 1 { return alike[0] }
+
+  plain = choices.first_where(at => names.outline(titles[at]) == "animal")
+
+  // If no parent has a line, any of the animal's names will do.
+  if plain is none and with_parents.is_empty() { titled.first() } else { plain }
+}
+
+// If the parents have both names and numbers, the two are read in the same way.
 fn parent_columns(titles: [Text]) -> (Size, Size)? {
-  sire = try titles.find_where(title => is_title(title, ["sire", "father"]))
-  dam = try titles.find_where(title => is_title(title, ["dam", "mother"]))
-  (sire, dam)
+  sires = positions(titles).filter(at => is_title(titles[at], ["sire", "father"]))
+  dams = positions(titles).filter(at => is_title(titles[at], ["dam", "mother"]))
+  for sire in sires {
+    if dams.first_where(at => naming(titles[at]) == naming(titles[sire])) is some(dam) {
+      return (sire, dam)
+    }
+  }
+
+  (try sires.first(), try dams.first())
+}
+
+fn positions(titles: [Text]) -> List<Size> { List.filled_by(titles.size, at => at) }
+
+// It's "id" for both "ID" and "Sire's ID".
+fn naming(title: Str) -> Text {
+  outline = names.outline(title)
+  owner = owners.first_where(it => outline.starts_with(it)) else return outline
+  rest = outline[owner.size..]
+  rest.strip_prefix("s") else rest
 }
 
 fn Line.known_key(self, at: Int) -> Text? {
