@@ -1,8 +1,9 @@
 // Turns pasted text into a herd, or says why it's refused.
+import ./cutting { Problem }
 import ./herd { Herd, Parents, Role }
 import ./names
 import ./pedigree { Circle, Pedigree, ancestry, has_no_circle, is_circle }
-import ./rows { Problem, Row }
+import ./rows { Row }
 
 part proofs/reading
 

@@ -1,7 +1,7 @@
 // What's shown in place of results.
 import ../rules/analysis { most_animals, most_generations }
 import ../rules/reading { Link }
-import ../rules/rows { Problem }
+import ../rules/cutting { Problem }
 
 const most_problems_shown = 12
 

@@ -1,0 +1,74 @@
+// What the titles in a heading mean.
+import ./names
+
+const animal_titles: List<Text> = [
+  "animal", "name", "id", "tag", "individual", "calf", "bull", "cow", "eartag", "eid", "tattoo",
+  "reg", "registration",
+]
+
+// A title may end with any of these, in this order, as "Sire's Reg No" does.
+const title_endings: List<Text> = ["s", "registration", "reg", "tag", "id", "name", "number", "no"]
+
+// A title with one of these is about some relative. MGS is the maternal grandsire.
+const relatives: List<Text> = [
+  "sire", "dam", "father", "mother", "mgs", "mgd", "pgs", "pgd", "grandsire", "maternalgrandsire",
+  "damsire", "damssire",
+]
+
+// Such a column's numbers may match a parent's tag by chance.
+const traits: List<Text> = [
+  "sex", "gender", "age", "born", "birth", "year", "weight", "pen", "gen", "generation", "parity",
+]
+
+const all_titles: List<Text> = animal_titles + relatives + traits
+
+// What follows one of these in a title says how the column names its animals.
+const owners: List<Text> = [
+  "animal", "individual", "calf", "bull", "cow", "sire", "father", "dam", "mother",
+]
+
+// Two titles are only enough at the top, since an animal's line may say that it's a Bull and a
+// Calf.
+pub fn looks_like_heading(cells: [Text], top: [Text]) -> Bool {
+  if cells == top and parent_columns(cells) is not none { return true }
+  cells.any(cell => is_animal_title(cell)) and cells.count(cell => is_title(cell, all_titles)) >= 3
+}
+
+// If the parents have both names and numbers, the two are read in the same way.
+pub fn parent_columns(titles: [Text]) -> (Size, Size)? {
+  sires = positions(titles).filter(at => is_title(titles[at], ["sire", "father"]))
+  dams = positions(titles).filter(at => is_title(titles[at], ["dam", "mother"]))
+  for sire in sires {
+    if dams.first_where(at => naming(titles[at]) == naming(titles[sire])) is some(dam) {
+      return (sire, dam)
+    }
+  }
+
+  (try sires.first(), try dams.first())
+}
+
+pub fn positions(titles: [Text]) -> List<Size> { List.filled_by(titles.size, at => at) }
+
+// It's "id" for both "ID" and "Sire's ID".
+pub fn naming(title: Str) -> Text {
+  outline = names.outline(title)
+  owner = owners.first_where(it => outline.starts_with(it)) else return outline
+  rest = outline[owner.size..]
+  rest.strip_prefix("s") else rest
+}
+
+pub fn is_about_something_else(title: Str) -> Bool {
+  relatives.any(relative => names.outline(title).contains(relative))
+    or names.plain_words(title).any(word => traits.has(word))
+}
+
+pub fn is_animal_title(title: Str) -> Bool { is_title(title, animal_titles) }
+
+fn is_title(cell: Str, titles: [Text]) -> Bool {
+  outline = names.outline(cell)
+  titles.any(title => {
+    var rest = outline.strip_prefix(title) else return false
+    for ending in title_endings { rest = rest.strip_prefix(ending) else rest }
+    rest.is_empty()
+  })
+}
