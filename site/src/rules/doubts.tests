@@ -18,3 +18,8 @@ test "a name, a tag or an animal with parents of its own isn't questioned" {
   expect questioned("X, S, D\nS, {name}, ?\nD, {name}, ?") == []
   expect questioned("X, S, D\nS, No Doubt, ?\nD, No Doubt, ?\nNo Doubt, Chief, ?") == []
 }
+
+test "a breed, or a word that might be a name, is questioned too" {
+  name = each("Angus", "Hereford cross", "NaN", "ditto", "natural service")
+  expect questioned("X, S, D\nS, {name}, ?\nD, {name}, ?") == [name]
+}

@@ -44,3 +44,15 @@ test "case, blanks and how an accent was typed don't hide a loop" {
   ) == "1/8"
   expect coefficient_with_grandsires("Étoile 12", each("Étoile-12", "Étoile 120")) == "0"
 }
+
+test "a program's code, a slip of the finger or a pasture of bulls isn't one animal" {
+  phrases: List<Text> = [
+    "-1", "-999", "#REF!", "#VALUE!", "#NAME?", "xxx", "U/K", "N/R", "n.d.", "TBA", "idk", "dunno",
+    "unkonwn", "unknwon", "?1", "? bull", "sire?", "N/A bull", "none 1", "don't know 2",
+    "multi-sire group 2", "can't remember", "wasn't recorded", "desconocido", "inconnue",
+  ]
+  expect phrases.filter(phrase => joins_families(phrase)) == []
+
+  real: List<Text> = ["UK 123456", "Nr 12", "ND 4410", "12?", "#12", "12-1", "XX 9", "Ref", "Known"]
+  expect real.filter(name => coefficient_with_grandsires(name, name) != "1/8") == []
+}
