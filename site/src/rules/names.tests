@@ -56,3 +56,35 @@ test "a program's code, a slip of the finger or a pasture of bulls isn't one ani
   real: List<Text> = ["UK 123456", "Nr 12", "ND 4410", "12?", "#12", "12-1", "XX 9", "Ref", "Known"]
   expect real.filter(name => coefficient_with_grandsires(name, name) != "1/8") == []
 }
+
+test "a word for unknown still means that with a number or a kind of animal" {
+  word = each("?", "N/A", "none", "missing", "blank", "TBD", "don't know", "not listed", "unk")
+  kind = each("bull", "cow", "sire", "dam")
+  phrases: List<Text> = [
+    "{word} 2",
+    "{word} #17",
+    "{word} {kind}",
+    "{kind} {word}",
+    "{word} {kind} 3",
+  ]
+  expect phrases.filter(phrase => joins_families(phrase)) == []
+}
+
+test "the word unknown can have any one slip in it" {
+  word = "unknown"
+  var slips = List<Text>()
+  for at in 0..word.size {
+    (before, letter, after) = (word[..at], word[at..at + 1], word[at + 1..])
+    slips.push("{before}{after}")
+    if not after.is_empty() { slips.push("{before}{after[..1]}{letter}{after[1..]}") }
+    for other in "abcdefghijklmnopqrstuvwxyz".chars {
+      slips += ["{before}{other}{after}", "{before}{letter}{other}{after}"]
+    }
+  }
+
+  expect slips.filter(slip => joins_families(slip)) == []
+}
+
+test "a number is a tag just when it's above zero" (number: i32) {
+  expect joins_families("{number}") == (number > 0)
+}
