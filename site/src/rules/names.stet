@@ -1,12 +1,20 @@
 // Decides when two things that someone wrote mean the same animal, or no animal at all.
 import unicode
 
-// These stand in for a parent when they're the whole name. They're compared without punctuation.
+// These stand in for a parent, alone or with a kind of animal or a number. They're compared without
+// punctuation.
 const placeholders: List<Text> = [
-  "na", "nn", "nk", "nil", "none", "null", "missing", "blank", "dontknow", "dontremember", "tbd",
-  "commercial", "commercialcow", "commercialbull", "grade", "gradecow", "gradebull", "multisire",
-  "multisires", "multiplesire", "multiplesires",
+  "nil", "none", "null", "missing", "blank", "dontknow", "dontremember", "cantremember", "dunno",
+  "wasntrecorded", "tbd",
 ]
+
+// With a number these may be a tag, as "UK 123456" and "Commercial cow 12" are.
+const unnumbered_placeholders: List<Text> = [
+  "na", "nd", "nk", "nn", "nr", "uk", "idk", "tba", "xx", "xxx", "xxxx", "commercial",
+  "commercialcow", "commercialbull", "grade", "gradecow", "gradebull",
+]
+
+const spreadsheet_errors: List<Text> = ["#ref!", "#value!", "#name?", "#num!", "#div/0!", "#error!"]
 
 // Any denial and any of the things denied do so anywhere in a name, as one word or as two. That
 // covers "Unknown Angus bull", "unreg", "sire not listed" and "no papers". A denial alone doesn't,
@@ -24,14 +32,23 @@ const things_denied: List<Text> = [
 // These may come between the two, as in "not on file".
 const fillers: List<Text> = ["on", "in", "the", "yet"]
 
-// Short forms and misspellings of "unknown", which also count anywhere in a name.
-const unknown_words: List<Text> = ["unk", "unkn", "unkwn", "unknwn", "unkown", "uknown"]
+// Other forms of "unknown", which also count anywhere in a name.
+const unknown_words: List<Text> = [
+  "unk", "unkn", "unkwn", "unknwn", "unkown", "uknown", "desconocido", "desconocida", "inconnu",
+  "inconnue", "unbekannt",
+]
 
 const kinds: List<Text> = ["sire", "dam", "bull", "cow", "heifer"]
 
 const vague_words: List<Text> = [
   "ai", "bought", "cleanup", "commercial", "crossbred", "forgot", "forgotten", "illegible", "lost",
-  "missing", "other", "pending", "purchased", "unclear", "unreadable", "various",
+  "missing", "other", "pending", "purchased", "unclear", "unreadable", "various", "cross", "ditto",
+  "foundation", "nan", "same", "service", "stray",
+]
+
+const breeds: List<Text> = [
+  "angus", "baldy", "beefmaster", "brahman", "brangus", "charolais", "gelbvieh", "hereford",
+  "holstein", "jersey", "limousin", "longhorn", "shorthorn", "simmental", "wagyu",
 ]
 
 // Trims a name, makes each run of blanks one space, and drops characters that can't be seen.
@@ -54,12 +71,42 @@ pub fn outline(name: Str) -> Text { plain_words(name).join("") }
 
 pub fn is_unknown(name: Str) -> Bool {
   parts = plain_words(name)
-  whole = parts.join("")
-  whole.bytes.all(byte => byte == '0')
-    or placeholders.has(whole)
-    or parts.any(part => is_one_of(part, unknown_words))
-    or has_denial(parts.filter(part => not fillers.has(part)))
+  is_code(key(name), parts)
+    or is_placeholder(key(name), parts)
+    or says_unknown(parts)
     or is_unrecorded_stock(parts)
+}
+
+// What a program writes for a missing value. Punctuation alone counts too.
+fn is_code(written: Str, parts: [Text]) -> Bool {
+  parts.all(part => part.bytes.all(byte => byte == '0'))
+    or (written.strip_prefix("-") is some(number) and has_only_digits(number))
+    or spreadsheet_errors.has(written)
+}
+
+fn is_placeholder(written: Str, parts: [Text]) -> Bool {
+  numbered = parts.filter(part => not kinds.has(part))
+  bare = numbered.filter(part => not has_only_digits(part)).join("")
+
+  // "? 2" is the second unknown, but "12?" is probably tag 12.
+  (before_question, after_question) = written.cut('?')
+  unnumbered_placeholders.has(numbered.join(""))
+    or placeholders.has(bare)
+    or (bare == "na" and written.contains("n/a"))
+    or (bare.is_empty() and after_question is not none and not has_digit(before_question))
+}
+
+fn says_unknown(parts: [Text]) -> Bool {
+  parts.any(part => is_one_of(part, unknown_words) or is_one_slip_from(part, "unknown"))
+    or has_denial(parts.filter(part => not fillers.has(part)))
+}
+
+// A slip adds, drops or changes a letter, or swaps two that are neighbors.
+fn is_one_slip_from(typed: [u8], meant: [u8]) -> Bool {
+  var a = typed, b = meant
+  while not a.is_empty() and a.first() == b.first() { (a, b) = (a[1..], b[1..]) }
+  while not a.is_empty() and a.last() == b.last() { (a, b) = (a[..a.size - 1], b[..b.size - 1]) }
+  max(a.size, b.size) == 1 or (a.size == 2 and a.reversed() == b)
 }
 
 fn has_denial(parts: [Text]) -> Bool {
@@ -88,8 +135,11 @@ fn is_one_of(word: Str, stems: [Text]) -> Bool {
 pub fn has_digit(text: Str) -> Bool { text.bytes.any(byte => byte.is_digit()) }
 fn has_only_digits(text: Str) -> Bool { text.bytes.all(byte => byte.is_digit()) }
 
-// "Commercial Angus cow" could be any of them, but "Commercial cow 12" is one.
+// "Commercial Angus cow" could be any of them, but "Commercial cow 12" is one. A multi-sire group
+// is never one bull, even with a number.
 fn is_unrecorded_stock(parts: [Text]) -> Bool {
+  whole = parts.join("")
+  if whole.starts_with("multisire") or whole.starts_with("multiplesire") { return true }
   parts.size > 1 and parts[0] is "commercial" | "grade" and kinds.has(parts[parts.size - 1])
 }
 
@@ -97,7 +147,11 @@ fn is_unrecorded_stock(parts: [Text]) -> Bool {
 // it a tag.
 pub fn may_be_description(name: Str) -> Bool {
   not has_digit(name) and plain_words(name).any(word => {
-    denials.has(word) or things_denied.has(word) or kinds.has(word) or vague_words.has(word)
+    denials.has(word)
+      or things_denied.has(word)
+      or kinds.has(word)
+      or vague_words.has(word)
+      or breeds.has(word)
   })
 }
 
