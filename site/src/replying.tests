@@ -53,3 +53,11 @@ test "the report has the figure, its loops and what's unknown" {
     Who was Dalton Duke’s dam?
     """
 }
+
+test "a named parent that's counted as unknown is pointed out" {
+  tab = open_with("X, S, D\nS, Duke (no papers), M1\nD, Duke, M2")
+  expect figure(tab) == ["0%"]
+  expect tab.texts(css(".alert.warning")) == [
+    "Counted as unknown: “Duke (no papers)”. If that’s a known animal, write only its name or tag.",
+  ]
+}
