@@ -1,3 +1,4 @@
+import ./analysis { analyze }
 import ./reading
 import ./samples { pedigree_of }
 
@@ -22,4 +23,38 @@ test "a name, a tag or an animal with parents of its own isn't questioned" {
 test "a breed, or a word that might be a name, is questioned too" {
   name = each("Angus", "Hereford cross", "NaN", "ditto", "natural service")
   expect questioned("X, S, D\nS, {name}, ?\nD, {name}, ?") == [name]
+}
+
+// Returns whether X is inbred if both grandsires are written so, and the warnings.
+fn with_grandsires(written: Str) -> (Bool, List<Text>) {
+  :accepted(found) =
+    reading.read("X, S, D\nS, {written}, ?\nD, {written}, ?") else panic("it was refused")
+  taken_apart = analyze(found.herd, "X") else panic("it's small")
+  (not taken_apart.breakdown.coefficient.is_zero(), warnings(found, taken_apart))
+}
+
+test "whatever is said beside a name, it's either counted or quoted in a warning" {
+  name = each("Duke", "412", "Tag 9", "B7", "Big Sky")
+  remark = each("no papers", "unregistered", "dam unknown", "unk", "not on file", "AI", "N/A", "?")
+  written = each("{name} ({remark})", "{name} - {remark}", "{remark} {name}")
+  (is_inbred, warned) = with_grandsires(written)
+  expect is_inbred or warned.any(warning => warning.contains(written))
+}
+
+test "a parent that's plainly unknown gets no warning" {
+  written = each(
+    "?",
+    "0",
+    "-1",
+    "N/A",
+    "#REF!",
+    "don't know",
+    "do not know",
+    "Unknown Angus bull",
+    "no record of sire",
+    "not in the records",
+    "commercial cow",
+    "multi-sire",
+  )
+  expect with_grandsires(written) == (false, [])
 }
