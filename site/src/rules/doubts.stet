@@ -24,6 +24,13 @@ pub fn warnings(accepted: Accepted, analysis: Analysis) -> List<Text> {
     )
   }
 
+  hidden = set_aside_in(accepted, analysis.pedigree).map(written => "“{written}”")
+  if not hidden.is_empty() {
+    found.push(
+      "Counted as unknown: {some_of(hidden)}. If that’s a known animal, write only its name or tag."
+    )
+  }
+
   // Once another subject has been chosen, it's no surprise that some lines go unused.
   name = analysis.name(analysis.subject)
   unused = accepted.herd.records.keys().filter(other => analysis.pedigree.find(other) is none)
@@ -50,6 +57,18 @@ fn shared_descriptions(pedigree: Pedigree) -> List<Text> {
         and names.may_be_description(animal.name) {
       found.push(animal.name)
     }
+  }
+
+  found
+}
+
+// Leaves out those of other families, and those for which another line gives a name.
+fn set_aside_in(accepted: Accepted, pedigree: Pedigree) -> List<Text> {
+  by_key = Map.of(pedigree.animals, animal => (names.key(animal.name), copy animal))
+  var found = List<Text>()
+  for link in accepted.set_aside {
+    child = by_key.get(names.key(link.child)) else continue
+    if child.parent(link.role) is none and not found.has(link.parent) { found.push(link.parent) }
   }
 
   found

@@ -58,3 +58,9 @@ test "a parent that's plainly unknown gets no warning" {
   )
   expect with_grandsires(written) == (false, [])
 }
+
+test "a name that's set aside only matters where it leaves a gap in this pedigree" {
+  text = "X, S, D\ns, Duke (unreg), ?\nZ, Max (unreg), ?\nD, Tex (unreg), ?\nD, Tex, ?"
+  :accepted(found) = reading.read(text) else panic("it was refused")
+  expect set_aside_in(found, pedigree_of(found.herd, "X")) == ["Duke (unreg)"]
+}

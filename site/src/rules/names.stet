@@ -146,13 +146,27 @@ fn is_unrecorded_stock(parts: [Text]) -> Bool {
 // No list has every way to say "unknown", so this is a looser test, for a warning. A number makes
 // it a tag.
 pub fn may_be_description(name: Str) -> Bool {
-  not has_digit(name) and plain_words(name).any(word => {
-    denials.has(word)
-      or things_denied.has(word)
-      or kinds.has(word)
-      or vague_words.has(word)
-      or breeds.has(word)
+  not has_digit(name) and plain_words(name).any(word => is_descriptive(word))
+}
+
+// The opposite doubt: it counts as unknown, but has a number or a word that may be a name.
+pub fn may_hide_name(written: Str) -> Bool {
+  parts = plain_words(written)
+  if has_digit(written) {
+    return is_unknown(written) and not is_code(key(written), parts)
+  }
+
+  says_unknown(parts) and not parts.all(word => {
+    is_descriptive(word) or says_unknown([word]) or fillers.has(word) or word is "do" | "of"
   })
+}
+
+fn is_descriptive(word: Str) -> Bool {
+  denials.has(word)
+    or things_denied.has(word)
+    or kinds.has(word)
+    or vague_words.has(word)
+    or breeds.has(word)
 }
 
 // The runs of letters and digits, in lower case.

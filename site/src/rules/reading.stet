@@ -16,6 +16,8 @@ pub type Accepted {
   pub readonly likely_subject: Text,
   // Pairs of names that differ only in spacing or punctuation. Such a slip would hide a loop.
   pub readonly lookalikes: List<(Text, Text)>,
+  // Parents that count as unknown, though they may have a name. That would hide a loop too.
+  pub readonly set_aside: List<Link>,
 }
   claim @herd.keeps_roles_apart()
   claim every line: List<Text> { not is_circle(@herd, line) }
@@ -125,7 +127,7 @@ fn read_rows(found: [Row], problems: [Problem]) -> Reading {
     has_no_circle(reader.herd, pedigree, line)
   }
 
-  :accepted(Accepted { herd: reader.herd, likely_subject, lookalikes: lookalikes(pedigree) })
+  :accepted(Accepted { herd: reader.herd, likely_subject, lookalikes: lookalikes(pedigree), set_aside: set_aside(found) })
 }
 
 type Reader {
@@ -236,4 +238,17 @@ fn lookalikes(pedigree: Pedigree) -> List<(Text, Text)> {
   }
 
   pairs
+}
+
+fn set_aside(found: [Row]) -> List<Link> {
+  var links = List<Link>()
+  for row in found {
+    for role in Role.all {
+      if names.may_hide_name(row.parent(role)) {
+        links.push(Link { child: row.animal, role, parent: row.parent(role), line: row.line })
+      }
+    }
+  }
+
+  links
 }
