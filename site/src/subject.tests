@@ -1,6 +1,6 @@
-import test_tabs { css, open_tab }
+import test_tabs { BrowserTab, css, open_tab }
 import ./examples { Example }
-import ./visit { enter, figure }
+import ./visit { enter, figure, open_with }
 
 with test_tabs
 
@@ -35,4 +35,24 @@ test "a chosen animal lasts through an edit, but not into another bull's pedigre
   expect tab.is_visible("Inbreeding coefficient of Sundance")
   enter(tab, "Scout, Sundance, Poppy\nSundance, Domino, ?")
   expect tab.is_visible("Inbreeding coefficient of Scout")
+}
+
+// Deep has the longest line, and Wide's pedigree has 2,502 animals.
+fn lopsided_herd() -> Text {
+  deep = List.filled_by(14, n => "B{n}, B{n + 1}, ?")
+  wide = List.filled_by(1250, at => "{at + 1}, {2 * at + 2}, {2 * at + 3}")
+  "Deep, B0, ?\nWide, ?, 1\n{(deep + wide).join("\n")}"
+}
+
+fn choose(tab: BrowserTab, name: Str) {
+  tab.type("Choose another animal", name)
+  tab.press("enter")
+}
+
+test "there's a way back from an animal whose pedigree is too large" {
+  tab = open_with(lopsided_herd())
+  choose(tab, "Wide")
+  expect tab.is_visible("This pedigree is too large")
+  choose(tab, "Deep")
+  expect tab.is_visible("Inbreeding coefficient of Deep")
 }
