@@ -56,3 +56,19 @@ test "there's a way back from an animal whose pedigree is too large" {
   choose(tab, "Deep")
   expect tab.is_visible("Inbreeding coefficient of Deep")
 }
+
+test "any animal can be chosen next, whatever the page shows for the last" {
+  set_time_limit(120s)
+
+  // B0 and B1 are past the limit on generations.
+  tab = open_with(List.filled_by(102, n => "B{n}, B{n + 1}, ?").join("\n"))
+  for from in [0, 1, 2, 101] {
+    for to in [0, 1, 2, 101] {
+      for n in [from, to] {
+        choose(tab, "B{n}")
+        expect tab.texts(css(":is(.headline, .notice) h2"))
+          == [if n < 2 { "This pedigree is too large" } else { "Inbreeding coefficient of B{n}" }]
+      }
+    }
+  }
+}
