@@ -11,18 +11,20 @@ pub view Masthead() {
       <h1>"Bull Pedigree Taken Apart"</h1>
       <p>"How inbred is he, and through whom?"</p>
     </hgroup>
-    if session.outcome is :accepted(accepted) and session.results is some(analysis) {
+    if session.outcome is :accepted(accepted) {
       <div class="row tools screen-only">
         <SubjectPicker herd={accepted.herd}/>
-        <button class="wide-only" on.click={Window.print()}>
-          <Icon name={icons.printer}/>"Print"
-        </button>
-        <button
-          class="primary"
-          on.click={copy_out(report(accepted, analysis, session.gauge_depth))}
-        >
-          <Icon name={icons.clipboard}/>"Copy report"
-        </button>
+        if session.results is some(analysis) {
+          <button class="wide-only" on.click={Window.print()}>
+            <Icon name={icons.printer}/>"Print"
+          </button>
+          <button
+            class="primary"
+            on.click={copy_out(report(accepted, analysis, session.gauge_depth))}
+          >
+            <Icon name={icons.clipboard}/>"Copy report"
+          </button>
+        }
       </div>
     }
   </header>
