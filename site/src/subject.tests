@@ -72,3 +72,9 @@ test "any animal can be chosen next, whatever the page shows for the last" {
     }
   }
 }
+
+test "the picker finds a name however the pedigree's lines could write it" {
+  tab = open_tab("/")
+  choose(tab, each("big  timber", "Big\u{a0}Timber", "Big Timber\u{200b}"))
+  expect tab.is_visible("Inbreeding coefficient of Big Timber")
+}
