@@ -29,7 +29,7 @@ pub view SubjectPicker(herd: Herd) {
 
 // An exact match comes first, so that tag 12 can be found among 112, 120 and the rest.
 fn matching(herd: Herd, query: Str) -> List<Text> {
-  wanted = names.key(query)
+  wanted = names.key(names.tidy(query))
   var found = herd.records.keys().filter(name => names.key(name).contains(wanted))
   found.sort_by(name => names.key(name) != wanted)
   found.truncate(min(found.size, most_offered))
