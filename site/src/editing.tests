@@ -40,6 +40,13 @@ test "two tabs can show two bulls" {
   expect figure(first) == ["25%", "1/4"] and figure(second) == ["46.88%", "15/32"]
 }
 
+test "a tab that's reloaded keeps its own bull" {
+  first = open_with(own_lines)
+  _ = open_with(Example.comet.text)
+  first.reload()
+  expect first.value("Pedigree lines") == own_lines
+}
+
 test "a spreadsheet's CSV file can be dropped in, and one that isn't text changes nothing" {
   tab = open_tab("/")
   tab.add_file("rex.csv", "text/csv", "\u{feff}ID,Dam,Sire\r\n3,2,1\r\n2,0,1\r\n".bytes)
