@@ -1,4 +1,5 @@
-import test_tabs { css, open_tab, wait }
+import random
+import test_tabs { BrowserTab, css, open_tab, wait }
 import ./examples { Example }
 import ./visit { enter, figure, open_with }
 
@@ -45,6 +46,26 @@ test "a tab that's reloaded keeps its own bull" {
   _ = open_with(Example.comet.text)
   first.reload()
   expect first.value("Pedigree lines") == own_lines
+}
+
+test "whatever the tabs do, each keeps its own lines, and a new one opens on the latest" {
+  set_time_limit(120s)
+  var rng = random.new(each(1, 2, 3)), latest: Text = "# 0"
+  var tabs: List<(BrowserTab, Text)> = [(open_with(latest), latest)]
+  for step in 1..=24 {
+    at = rng.below(tabs.size)
+    match rng.below(5) {
+      0 => tabs.push((open_tab("/"), latest))
+      1 | 2 => tabs[at].0.reload()
+      else => {
+        latest = "# {step}"
+        tabs[at].0.type("Pedigree lines", latest)
+        tabs[at].1 = latest
+      }
+    }
+
+    for (tab, lines) in tabs { expect tab.value("Pedigree lines") == lines }
+  }
 }
 
 test "a spreadsheet's CSV file can be dropped in, and one that isn't text changes nothing" {
