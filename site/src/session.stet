@@ -6,11 +6,17 @@ import ./rules/loops { Loop }
 import ./rules/reading { Accepted, read }
 
 live saved = storage.slot<Text>("pedigree", Example.linebred.text)
+live saved_in_tab = storage.slot<Text>("tab-pedigree", "", area: :session)
 
 // It's only read from storage as the page opens, so two tabs can show two bulls.
-pub var text: Text = @saved.value
+pub var text: Text = @saved_in_tab.found else @saved.value
 
-pub fn save(written: Str) { @saved.set(written) }
+pub fn save(written: Str) {
+  // A reload changes nothing, so it leaves the latest text to the tab that wrote it.
+  if @saved_in_tab.found == written { return }
+  @saved_in_tab.set(written)
+  @saved.set(written)
+}
 
 pub live outcome = read(@text)
 
