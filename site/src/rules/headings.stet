@@ -3,7 +3,7 @@ import ./names
 
 const animal_titles: List<Text> = [
   "animal", "name", "id", "tag", "individual", "calf", "bull", "cow", "eartag", "eid", "tattoo",
-  "reg", "registration",
+  "reg", "registration", "registeredname", "herdbook", "herdid", "herdno", "herdnumber",
 ]
 
 // A title may end with any of these, in this order, as "Sire's Reg No" does.
@@ -27,11 +27,12 @@ const owners: List<Text> = [
   "animal", "individual", "calf", "bull", "cow", "sire", "father", "dam", "mother",
 ]
 
-// Two titles are only enough at the top, since an animal's line may say that it's a Bull and a
-// Calf.
+// A title or two isn't enough below the top, since an animal's line may go on to say that it's a
+// Bull or a Calf.
 pub fn looks_like_heading(cells: [Text], top: [Text]) -> Bool {
-  if cells == top and parent_columns(cells) is not none { return true }
-  cells.any(cell => is_animal_title(cell)) and cells.count(cell => is_title(cell, all_titles)) >= 3
+  if parent_columns(cells) is not none { return cells == top or cells.any(cell => is_animal_title(cell)) }
+  titled = positions(cells).filter(at => is_title(cells[at], all_titles))
+  titled.size >= 3 and titled[1] < 3 and cells.any(cell => is_animal_title(cell))
 }
 
 // If the parents have both names and numbers, the two are read in the same way.

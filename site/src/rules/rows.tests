@@ -121,6 +121,7 @@ test "a heading that doesn't name both parents is refused" {
 
 test "an animal's line may have words that are also titles" {
   expect cut("ID,Sire,Dam,Sex,Class\nX,S,D,Bull,Calf") == ["X/S/D"]
+  expect cut("ID,Sire,Dam,Sex,Class,Role\nX,S,D,Bull,Bull,Sire") == ["X/S/D"]
   expect cut("X, bull, cow") == ["X/bull/cow"]
   expect cut("Bull, Sire, Dam\nSire, PGS, PGD") == ["Bull/Sire/Dam", "Sire/PGS/PGD"]
 }
@@ -140,5 +141,6 @@ test "the sire, the dam and the animal are all read by name, or all by number" {
 test "a heading is refused if either of two columns could be the animal's" {
   expect cut("ID,Tag,Sire,Dam\n1,9,1,5\n2,5,1,2") == ["bad 1"]
   expect cut("No.,Name,Sire,Dam\n1,Max,0,0\n3,Rex,1,2") == ["bad 1"]
+  expect cut("Animal,Herd No,Sire,Dam\nMax,1,0,0\nRex,3,1,2") == ["1/0/0", "3/1/2"]
   expect cut("Animal,Name,Sire,Dam\n1,Max,0,0\n3,Rex,1,2") == ["1/0/0", "3/1/2"]
 }
