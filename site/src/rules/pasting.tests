@@ -227,7 +227,7 @@ test "a heading that lacks a parent's column is refused, wherever it is" (seed: 
 
 // A herd book has a name and a number for each animal and each parent, in any order. Its other
 // columns have any title, and hold names or numbers that may well be some parent's.
-fn herd_book(edit rng: Rng, records: [Record]) -> Text {
+fn herd_book(edit rng: Rng, records: [Record]) -> List<List<Text>> {
   var columns: List<(Text, List<Int?>)> = [
     ("Animal", records.map(record => some(record.animal))),
     ("Sire", records.map(record => record.sire)),
@@ -245,15 +245,51 @@ fn herd_book(edit rng: Rng, records: [Record]) -> Text {
   }
 
   rng.shuffle(edit written)
-  List
-    .filled_by(records.size + 1, at => written.map(column => copy column[at]).join(","))
-    .join("\n")
+  written
+}
+
+fn as_csv(columns: [List<Text>]) -> Text {
+  List.filled_by(columns[0].size, at => columns.map(column => copy column[at]).join(",")).join("\n")
 }
 
 test "a herd book's other columns never change who is whose parent" (seed: u32) {
   var rng = random.new(seed)
   records = sound_records(edit rng)
-  expect_herd(read(herd_book(edit rng, records)), records)
+  expect_herd(read(as_csv(herd_book(edit rng, records))), records)
+}
+
+test "a parent that a herd book gives by only its name or its number is never lost" (seed: u32) {
+  var rng = random.new(seed)
+  records = sound_records(edit rng)
+  var columns = herd_book(edit rng, records)
+  blanked = one_of(edit rng, ["Sire Name", "Sire ID", "Dam Name", "Dam ID"])
+  at = 1 + rng.below(records.size)
+  for edit column in columns {
+    if column[0] == blanked { column[at] = unknown_cell(edit rng, :csv) }
+  }
+
+  reading = read(as_csv(columns))
+  if reading is :unreadable(_) {
+    expect reading.faulty_lines() == [at + 1]
+  } else {
+    expect_herd(reading, records)
+  }
+}
+
+test "two sires that share a name in a herd book are never joined" (seed: u32) {
+  var rng = random.new(seed)
+  records = sound_records(edit rng)
+  var columns = herd_book(edit rng, records)
+  (renamed, namesake) = (2 * rng.below(3), 2 * rng.below(3))
+  for edit column in columns {
+    if column[0] != "Sire Name" or not records.any(record => record.sire == namesake) { continue }
+    for at, record in records {
+      if record.sire == renamed { column[at + 1] = cell(edit rng, :csv, namesake) }
+    }
+  }
+
+  reading = read(as_csv(columns))
+  if reading is :accepted(_) { expect_herd(reading, records) }
 }
 
 fn has_circle(records: [Record]) -> Bool {
