@@ -1,4 +1,5 @@
 // What the titles in a heading mean.
+import ./herd { Role }
 import ./names
 
 const animal_titles: List<Text> = [
@@ -37,8 +38,7 @@ pub fn looks_like_heading(cells: [Text], top: [Text]) -> Bool {
 
 // If the parents have both names and numbers, the two are read in the same way.
 pub fn parent_columns(titles: [Text]) -> (Size, Size)? {
-  sires = positions(titles).filter(at => is_title(titles[at], ["sire", "father"]))
-  dams = positions(titles).filter(at => is_title(titles[at], ["dam", "mother"]))
+  (sires, dams) = (columns_for(titles, :sire), columns_for(titles, :dam))
   for sire in sires {
     if dams.first_where(at => naming(titles[at]) == naming(titles[sire])) is some(dam) {
       return (sire, dam)
@@ -46,6 +46,11 @@ pub fn parent_columns(titles: [Text]) -> (Size, Size)? {
   }
 
   (try sires.first(), try dams.first())
+}
+
+pub fn columns_for(titles: [Text], role: Role) -> List<Size> {
+  words: List<Text> = if role == :sire { ["sire", "father"] } else { ["dam", "mother"] }
+  positions(titles).filter(at => is_title(titles[at], words))
 }
 
 pub fn positions(titles: [Text]) -> List<Size> { List.filled_by(titles.size, at => at) }

@@ -127,7 +127,12 @@ fn read_rows(found: [Row], problems: [Problem]) -> Reading {
     has_no_circle(reader.herd, pedigree, line)
   }
 
-  :accepted(Accepted { herd: reader.herd, likely_subject, lookalikes: lookalikes(pedigree), set_aside: set_aside(found) })
+  :accepted(Accepted {
+    herd: reader.herd,
+    likely_subject,
+    lookalikes: lookalikes(pedigree),
+    set_aside: set_aside(found),
+  })
 }
 
 type Reader {

@@ -1,6 +1,7 @@
 // Cuts pasted text into rows of animal, sire and dam.
 import ./headings {
-  is_about_something_else, is_animal_title, looks_like_heading, naming, parent_columns, positions,
+  columns_for, is_about_something_else, is_animal_title, looks_like_heading, naming, parent_columns,
+  positions,
 }
 import ./herd { Role }
 import ./cutting { Line, Problem, cut_lines }
@@ -26,6 +27,8 @@ pub fn read(text: Str) -> (List<Row>, List<Problem>) {
       continue
     }
 
+    problems.extend(sheet.disagreements(:sire, columns.sire))
+    problems.extend(sheet.disagreements(:dam, columns.dam))
     for line in sheet.lines {
       row = columns.row(line) catch problem {
         problems.push(problem)
@@ -122,4 +125,40 @@ fn Sheet.animal_column(self, titles: [Text], sire: Size, dam: Size) -> Size? {
 
   // If no parent has a line, any of the animal's names will do.
   if plain is none and with_parents.is_empty() { titled.first() } else { plain }
+}
+
+// Only one of a parent's columns is read, so no other may know better.
+fn Sheet.disagreements(self, role: Role, chosen: Size) -> List<Problem> {
+  titles = @heading?.cells else return []
+  var found = List<Problem>()
+  for other in columns_for(titles, role).filter(at => at != chosen) {
+    // The line on which each column first has each parent.
+    var by_chosen = Map<Text, Size>(), by_other = Map<Text, Size>()
+    for line in @lines {
+      other_key = line.known_key(other) else continue
+      chosen_key = line.known_key(chosen) else {
+        found.push(
+          line.problem(
+            "The {role.name}, {line.cells[other]}, is missing from “{titles[chosen]}”, which is the column that’s read."
+          )
+        )
+        continue
+      }
+
+      // A name may be shared or misspelled, so it can't overrule a number.
+      if naming(titles[other]) is "" | "name" { continue }
+      first_by_chosen = by_chosen.get_or_insert(chosen_key, line.number)
+      first_by_other = by_other.get_or_insert(other_key, line.number)
+      if first_by_chosen != first_by_other {
+        earlier = min(first_by_chosen, first_by_other)
+        found.push(
+          line.problem(
+            "“{titles[chosen]}” and “{titles[other]}” disagree on whether this is the {role.name} on line {earlier}."
+          )
+        )
+      }
+    }
+  }
+
+  found
 }
