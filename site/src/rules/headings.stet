@@ -31,7 +31,10 @@ const owners: List<Text> = [
 // A title or two isn't enough below the top, since an animal's line may go on to say that it's a
 // Bull or a Calf.
 pub fn looks_like_heading(cells: [Text], top: [Text]) -> Bool {
-  if parent_columns(cells) is not none { return cells == top or cells.any(cell => is_animal_title(cell)) }
+  if parent_columns(cells) is not none {
+    return cells == top or cells.any(cell => is_animal_title(cell))
+  }
+
   titled = positions(cells).filter(at => is_title(cells[at], all_titles))
   titled.size >= 3 and titled[1] < 3 and cells.any(cell => is_animal_title(cell))
 }

@@ -123,6 +123,7 @@ fn read_rows(found: [Row], problems: [Problem]) -> Reading {
 
   likely_subject = deepest(pedigree) else return :blank
   proof keeps_first_spellings(reader)
+  proof keeps_roles_apart(reader)
   prove every line: List<Text> { not is_circle(reader.herd, line) } by {
     has_no_circle(reader.herd, pedigree, line)
   }

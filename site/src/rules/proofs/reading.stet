@@ -11,6 +11,18 @@ proof fn keeps_first_spellings(reader: Reader) {
   }
 }
 
+// Every link to a parent has the role of the first, so nobody has both.
+proof fn keeps_roles_apart(reader: Reader) {
+  require reader.problems.is_empty()
+  claim reader.herd.keeps_roles_apart()
+
+  prove every child: Text, role: Role {
+    if reader.herd.parent(child, role) is some(parent) {
+      reader.first_by_parent.get(parent)?.role == role
+    }
+  }
+}
+
 spec fn Reader.is_from(self, found: [Row]) -> Bool {
   every _, link in @by_child {
     any row in found { link.is_on(row) }
