@@ -7,6 +7,14 @@ Paste a cattle pedigree, and see its inbreeding coefficient broken into the ance
     stet test           # needs Node 22.15 or later, and Chromium
     stet release        # writes the site to site/dist
 
+## Questions for the owner
+
+1. **Should `Duke (no papers)` be Duke?** It's an unknown parent, with a warning, so the figure may be too low. Dropping the remark would find Duke's loops, but would also join two bulls that were each `Angus (no papers)`.
+2. **Should every shared ancestor with no known parents be confirmed?** A way of writing unknown that's on no list, such as `U` or `9999`, counts as one animal and raises the figure with no warning. Asking would catch them all, but on nearly every inbred pedigree.
+3. **Should looser likenesses get a warning?** `Cheif` and `Chief`, `Etoile` and `Étoile`, `7` and `007`, and `Duke (AI)` and `Duke` are two animals. That hides a loop in silence unless it leaves a line unused. But real tags often differ by as little.
+4. **Should a circle be shown when it runs through a line that contradicts another?** The text is refused for the contradiction, with both line numbers, and the circle may not show until that's mended.
+5. **Should replaced lines be kept for longer?** After Clear, an example or a file, Undo is offered for ten seconds, and not after a reload.
+
 ## Using it
 
 Give each animal a line, in any order, with its name, its sire and its dam. You can also drop in a CSV file.
@@ -29,16 +37,19 @@ Give each animal a line, in any order, with its name, its sire and its dam. You 
 
 ### Where the brief was silent
 
-- **Separators** are tabs, semicolons, bars or commas, or spaces if the text has none of those. A heading such as `ID, Dam, Sire` sets the columns, and others such as `Sex` or `MGS` are ignored. Between spaces a blank can't be seen, so there a line needs something in every column. A line that begins with `#` and a space is a comment.
-- **Unknown** is a blank, `?`, `-`, `0`, `N/A`, `commercial cow`, or any name with a word or phrase such as `unknown`, `unregistered`, `not listed` or `no papers`, even `Unknown 1` or `Duke (no papers)`. `No Doubt` and `No. 12` are names. The lists are in site/src/rules/names.stet.
-- **Any other description,** such as `red bull`, is taken for one animal's name. There's a warning if it has several calves in the pedigree, no known parents, no digits, and a word such as `bull`, `not` or `purchased`.
+- **Separators** are tabs, semicolons, bars or commas, or spaces if the text has none of those. Under a heading, its separator is tried before any but a tab. Between spaces a blank can't be seen, so there a line needs something in every column. A cell can't run over two lines.
+- **A comment** begins with `#` and a space. But `# 12, Duke, Rose` is an animal's line, since its first word has a digit and it has a separator.
+- **A heading** such as `ID, Dam, Sire` sets the columns until the next one, and others such as `Sex` or `MGS` are ignored. It's refused if it lacks Sire or Dam, as `Animal, Sire, MGS` does, or leaves it unclear which column is the animal's. The titles are in site/src/rules/headings.stet.
+- **If parents have both names and numbers,** the sire's first column decides which are read. A line is refused if that one is blank and the other isn't, or if names are read and the numbers contradict them.
+- **Unknown** is a blank, `?`, `-`, `0`, `-1`, `N/A`, `#REF!`, `none 2`, `commercial cow`, or any name with a word or phrase such as `unknown`, `unregistered`, `not listed` or `no papers`. There's a warning if it also has a name or a number, as `Unknown 1` and `Duke (no papers)` do. `No Doubt` and `No. 12` are names. The lists are in site/src/rules/names.stet.
+- **Any other description,** such as `red bull`, is taken for one animal's name. There's a warning if it has several calves in the pedigree, no known parents, no digits, and a word such as `bull`, `not`, `Angus` or `purchased`.
 - **Names** match whatever their case or extra blanks. `Duke 12` and `Duke-12` stay two animals, with a warning.
 - **There's no figure** while a line can't be read, two lines disagree about a parent, or an animal is both a sire and a dam. A repeated line may fill a gap.
 - **The subject** is at first the animal with the longest line of ancestors. A warning names the lines that aren't in its pedigree.
 - **The gauge** counts places in 3, 5 or 8 generations, so a repeated ancestor counts each time. The coefficient always uses every generation.
 - **The 1,000 shortest loops are listed.** Any others are counted, and added up exactly on one line.
-- **One animal's pedigree** may have 2,500 animals and 100 generations. On the machine that built this, 110 animals took 0.3 seconds, and 2,435 held the page for 9.
-- **The latest text** is kept in the browser for the next visit. Nothing is sent anywhere.
+- **One animal's pedigree** may have 2,500 animals and 100 generations. 110 animals take about 0.3 seconds, and a pedigree near the limits can hold the page for 10 to 20.
+- **The latest text** is kept in the browser for the next visit, and each tab keeps its own through a reload. Nothing is sent anywhere.
 
 ## What's proved
 
@@ -61,9 +72,9 @@ The proofs begin once the text has been cut into rows of animal, sire and dam, a
 
 ## What's only tested
 
-- **Cutting the text into rows.** Generated pedigrees are written in any order, with each separator, with and without headings, and read back. Choosing the animal's column among several is a guess, from the titles and from which one holds the parents.
+- **Cutting the text into rows.** Generated pedigrees are written in any order, with each separator, with no heading or several, and with notes and other animals in further columns, and are read back. Headings are known by a list of titles, and one that has too few of them is read as an animal. The wrong column can still be taken for the animal's, if an `ID` only numbers the rows, or if parents are named as in a column whose title isn't on the list.
 - **Which words mean unknown, and which names match.** Rule 3 rests on this, and no list of words is complete. Each tested phrase is run through to the coefficient, as are real names that resemble them.
-- **That a good pedigree is accepted,** and that a circle is shown and not just refused. Generated text with slips in it is compared with a plain model. A circle may go unshown until two lines that disagree are mended.
+- **That a good pedigree is accepted,** and that a circle is shown and not just refused. Generated text with slips in it is compared with a plain model.
 - **The limits,** at 2,500 and 2,501 animals, and at 100 and 101 generations.
 - **That the definition is the right one.** It's compared with textbook figures, and with handing genes down small generated pedigrees in every possible way.
 - **That the listed loops are the shortest,** and the order of the loops and the ancestors.
