@@ -7,14 +7,6 @@ Paste a cattle pedigree, and see its inbreeding coefficient broken into the ance
     stet test           # needs Node 22.15 or later, and Chromium
     stet release        # writes the site to site/dist
 
-## Questions for the owner
-
-1. **Should `Duke (no papers)` be Duke?** It's an unknown parent, with a warning, so the figure may be too low. Dropping the remark would find Duke's loops, but would also join two bulls that were each `Angus (no papers)`.
-2. **Should every shared ancestor with no known parents be confirmed?** A way of writing unknown that's on no list, such as `U` or `9999`, counts as one animal and raises the figure with no warning. Asking would catch them all, but on nearly every inbred pedigree.
-3. **Should looser likenesses get a warning?** `Cheif` and `Chief`, `Etoile` and `Étoile`, `7` and `007`, and `Duke (AI)` and `Duke` are two animals. That hides a loop in silence unless it leaves a line unused. But real tags often differ by as little.
-4. **Should a circle be shown when it runs through a line that contradicts another?** The text is refused for the contradiction, with both line numbers, and the circle may not show until that's mended.
-5. **Should replaced lines be kept for longer?** After Clear, an example or a file, Undo is offered for ten seconds, and not after a reload.
-
 ## Using it
 
 Give each animal a line, in any order, with its name, its sire and its dam. You can also drop in a CSV file.
@@ -26,7 +18,8 @@ Give each animal a line, in any order, with its name, its sire and its dam. You 
 - **Select a loop** to light it up on the family chart and see its working. "Loop alone" lifts it out of a crowded chart, and Escape puts it out.
 - **The gauge** has a wedge for each place in the pedigree, and the empty ones are unknown.
 - **Select an ancestor's own inbreeding** in the table to take that apart too, or choose any animal that has a line.
-- **Copy report** gives the findings as text for the rancher, with questions about the nearest gaps.
+- **Copy report** gives the findings as text for the rancher, with every warning and note, and questions about the nearest gaps.
+- **Bring back my lines** returns the last lines of your own that Clear, an example or a file replaced.
 
 ## The rules that it keeps
 
@@ -43,13 +36,21 @@ Give each animal a line, in any order, with its name, its sire and its dam. You 
 - **If parents have both names and numbers,** the sire's first column decides which are read. A line is refused if that one is blank and the other isn't, or if names are read and the numbers contradict them.
 - **Unknown** is a blank, `?`, `-`, `0`, `-1`, `N/A`, `#REF!`, `none 2`, `commercial cow`, or any name with a word or phrase such as `unknown`, `unregistered`, `not listed` or `no papers`. There's a warning if it also has a name or a number, as `Unknown 1` and `Duke (no papers)` do. `No Doubt` and `No. 12` are names. The lists are in site/src/rules/names.stet.
 - **Any other description,** such as `red bull`, is taken for one animal's name. There's a warning if it has several calves in the pedigree, no known parents, no digits, and a word such as `bull`, `not`, `Angus` or `purchased`.
-- **Names** match whatever their case or extra blanks. `Duke 12` and `Duke-12` stay two animals, with a warning.
-- **There's no figure** while a line can't be read, two lines disagree about a parent, or an animal is both a sire and a dam. A repeated line may fill a gap.
+- **A note by the figure** names the common ancestors that have no line of their own, largest share first, each with its share. Each was taken for one animal by its name alone, though `U` or `9999` may have meant unknown. Any line for it, even `Chief, ?, ?`, takes it out of the note.
+- **Names** match whatever their case or extra blanks. Others stay two animals, but get the warning "Spelled nearly alike" if they differ:
+  - only in spacing or punctuation, as `Duke 12` and `Duke-12` do;
+  - only in accents, leading zeros or a remark in brackets, as `7` and `007`, or `Duke` and `Duke (AI)` do;
+  - or by one slip, as `Chief` and `Cheif` do. That's a letter added, dropped or changed, or two neighbors swapped, in a word that has no digit, keeps its first letter, and has five letters or more in both.
+
+  The last two don't count between a sire and a dam, and don't add up, so `Cheif` and `Chief (AI)` get no warning.
+- **There's no figure** while a line can't be read, two lines disagree about a parent, or an animal is both a sire and a dam. A repeated line may fill a gap. Lines that disagree are refused with both their numbers, and a circle through one of them may not show until that's mended.
+- **Warnings and notes** come with a figure, and never change it. Each lists five things at most, and counts the rest.
 - **The subject** is at first the animal with the longest line of ancestors. A warning names the lines that aren't in its pedigree.
 - **The gauge** counts places in 3, 5 or 8 generations, so a repeated ancestor counts each time. The coefficient always uses every generation.
 - **The 1,000 shortest loops are listed.** Any others are counted, and added up exactly on one line.
 - **One animal's pedigree** may have 2,500 animals and 100 generations. 110 animals take about 0.3 seconds, and a pedigree near the limits can hold the page for 10 to 20.
 - **The latest text** is kept in the browser for the next visit, and each tab keeps its own through a reload. Nothing is sent anywhere.
+- **Replaced lines** are kept by their tab, through a reload, until it's closed. Only the last are kept, and an empty box or an unedited example never takes their place. Bringing them back is a replacement too. Typing or pasting over lines isn't, and is left to the browser's own undo.
 
 ## What's proved
 
