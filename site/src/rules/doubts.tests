@@ -64,3 +64,23 @@ test "a name that's set aside only matters where it leaves a gap in this pedigre
   :accepted(found) = reading.read(text) else panic("it was refused")
   expect set_aside_in(found, pedigree_of(found.herd, "X")) == ["Duke (unreg)"]
 }
+
+// Returns the subject with its figure, and the warnings.
+fn findings(text: Str) -> (Text, List<Text>) {
+  :accepted(found) = reading.read(text) else panic("it was refused")
+  taken_apart = analyze(found.herd, found.likely_subject) else panic("it's small")
+  figure = "{found.likely_subject} {taken_apart.breakdown.coefficient.percent()}"
+  (figure, warnings(found, taken_apart))
+}
+
+test "an ignored column that has more of the parents than the animal's is pointed out" {
+  lines = "Rex,105,103,104\nMax,103,101,201\nBess,104,101,202"
+  (figure, warned) = findings("Animal,AAA,Sire,Dam\n{lines}")
+  expect figure == "Rex 0%" and warned[0].contains("“AAA” has more than “Animal”")
+  expect findings("Name,Animal,Sire,Dam\n{lines}") == ("105 12.5%", [])
+}
+
+test "so is one beside an ID that only numbers the rows" {
+  warned = findings("ID,Tag,Sire ID,Dam ID\n1,50,3,40\n2,3,10,7\n3,40,10,8").1
+  expect warned[0].contains("“Tag” has more than “ID”")
+}
