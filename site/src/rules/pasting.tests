@@ -1,6 +1,8 @@
 // Writes generated records out as people and spreadsheets do, and reads them back. What's expected
 // comes from the records alone, without any of the reader's code.
 import random { Rng }
+import ./analysis { analyze }
+import ./doubts
 import ./herd { Role }
 import ./reading { Reading, read }
 
@@ -290,6 +292,55 @@ test "two sires that share a name in a herd book are never joined" (seed: u32) {
 
   reading = read(as_csv(columns))
   if reading is :accepted(_) { expect_herd(reading, records) }
+}
+
+fn warnings_on(reading: Reading) -> Text {
+  :accepted(found) = reading else panic("it was refused")
+  doubts.warnings(found, analyze(found.herd, found.likely_subject) else panic("it's small"))
+    .join("\n")
+}
+
+// The other column has a barn name for each animal, and one of those may be a parent's name too.
+test "whatever the titles, the right column is read, or a warning says how to have it" (seed: u32) {
+  var rng = random.new(seed)
+  records = sound_records(edit rng)
+  parents = Set.of(records.flat_map(record => Role.all.filter_map(role => record.parent(role))))
+  var barn_names = records.map(record => "R{100 + record.animal}")
+  namesake = rng.below(cattle.size)
+  barn_names[0] = cell(edit rng, :csv, namesake)
+  right_count = Set.of(records.map(record => record.animal).filter(it => parents.has(it))).size
+  wrong_count = Int(parents.has(namesake))
+
+  var titles: List<Text> = ["Animal", "ID", "Tag", "Name", "AAA", "Brand"]
+  rng.shuffle(edit titles)
+  ending = one_of(edit rng, ["", " ID", " Tag"])
+  var columns: List<List<Text>> = [
+    [titles[0]] + records.map(record => cell(edit rng, :csv, record.animal)),
+    [titles[1]] + barn_names,
+    ["Sire{ending}"] + records.map(record => cell(edit rng, :csv, record.sire)),
+    ["Dam{ending}"] + records.map(record => cell(edit rng, :csv, record.dam)),
+  ]
+  rng.shuffle(edit columns)
+
+  reading = read(as_csv(columns))
+  if reading is :accepted(found) {
+    is_misread = found.herd.records.any((name, _) => number_of(name) >= 100)
+    if is_misread and right_count > wrong_count {
+      expect warnings_on(reading).contains("“{titles[0]}” has more than “{titles[1]}”")
+    } else if is_misread or right_count >= wrong_count {
+      expect not warnings_on(reading).contains("has more than")
+    }
+  }
+
+  for edit column in columns {
+    if column[0] == titles[0] {
+      column[0] = "Animal"
+    } else if column[0] == titles[1] {
+      column[0] = "Extra"
+    }
+  }
+
+  expect_herd(read(as_csv(columns)), records)
 }
 
 fn has_circle(records: [Record]) -> Bool {
