@@ -33,6 +33,7 @@ Give each animal a line, in any order, with its name, its sire and its dam. You 
 - **Separators** are tabs, semicolons, bars or commas, or spaces if the text has none of those. Under a heading, its separator is tried before any but a tab. Between spaces a blank can't be seen, so there a line needs something in every column. A cell can't run over two lines.
 - **A comment** begins with `#` and a space. But `# 12, Duke, Rose` is an animal's line, since its first word has a digit and it has a separator.
 - **A heading** such as `ID, Dam, Sire` sets the columns until the next one, and others such as `Sex` or `MGS` are ignored. It's refused if it lacks Sire or Dam, as `Animal, Sire, MGS` does, or leaves it unclear which column is the animal's. The titles are in site/src/rules/headings.stet.
+- **If an ignored column has more of the different parents' names** than the animal's column does, a warning names both, and says how to have the other read. Any ignored column counts, even `Sex`, but a parent's own second column doesn't. A wrong column that has as many gets no warning.
 - **If parents have both names and numbers,** the sire's first column decides which are read. A line is refused if that one is blank and the other isn't, or if names are read and the numbers contradict them.
 - **Unknown** is a blank, `?`, `-`, `0`, `-1`, `N/A`, `#REF!`, `none 2`, `commercial cow`, or any name with a word or phrase such as `unknown`, `unregistered`, `not listed` or `no papers`. There's a warning if it also has a name or a number, as `Unknown 1` and `Duke (no papers)` do. `No Doubt` and `No. 12` are names. The lists are in site/src/rules/names.stet.
 - **Any other description,** such as `red bull`, is taken for one animal's name. There's a warning if it has several calves in the pedigree, no known parents, no digits, and a word such as `bull`, `not`, `Angus` or `purchased`.
@@ -73,7 +74,7 @@ The proofs begin once the text has been cut into rows of animal, sire and dam, a
 
 ## What's only tested
 
-- **Cutting the text into rows.** Generated pedigrees are written in any order, with each separator, with no heading or several, and with notes and other animals in further columns, and are read back. Headings are known by a list of titles, and one that has too few of them is read as an animal. The wrong column can still be taken for the animal's, if an `ID` only numbers the rows, or if parents are named as in a column whose title isn't on the list.
+- **Cutting the text into rows.** Generated pedigrees are written in any order, with each separator, with no heading or several, and with notes and other animals in further columns, and are read back. Headings are known by a list of titles, and one that has too few of them is read as an animal. The wrong column can still be taken for the animal's, if an `ID` only numbers the rows, or if parents are named as in a column whose title isn't on the list. Generated sheets check the warning for that, and that its advice works.
 - **Which words mean unknown, and which names match.** Rule 3 rests on this, and no list of words is complete. Each tested phrase is run through to the coefficient, as are real names that resemble them.
 - **That a good pedigree is accepted,** and that a circle is shown and not just refused. Generated text with slips in it is compared with a plain model.
 - **The limits,** at 2,500 and 2,501 animals, and at 100 and 101 generations.

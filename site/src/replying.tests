@@ -61,3 +61,14 @@ test "a named parent that's counted as unknown is pointed out" {
     "Counted as unknown: “Duke (no papers)”. If that’s a known animal, write only its name or tag.",
   ]
 }
+
+test "a likelier column is named on the page and in the report, and the advice works" {
+  lines = "Rex,105,103,104\nMax,103,101,201\nBess,104,101,202"
+  warning = "An ignored column has more of the parents’ names than the animal’s column: “AAA” has more than “Animal” (line 1). To have it read instead, title it Animal, and title the one that’s read now Extra."
+  tab = open_with("Animal,AAA,Sire,Dam\n{lines}")
+  tab.click("Copy report")
+  expect figure(tab) == ["0%"] and tab.texts(css(".alert.warning")).first() == warning
+  expect tab.copied() is some(report) and report.contains(warning)
+  enter(tab, "Extra,Animal,Sire,Dam\n{lines}")
+  expect figure(tab) == ["12.5%", "1/8"] and tab.count(css(".alert.warning")) == 0
+}

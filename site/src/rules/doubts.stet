@@ -12,6 +12,14 @@ const most_gaps = 6
 
 pub fn warnings(accepted: Accepted, analysis: Analysis) -> List<Text> {
   var found = List<Text>()
+  columns =
+    accepted.likelier_columns.map(it => "{it.ignored} has more than {it.chosen} (line {it.line})")
+  if not columns.is_empty() {
+    found.push(
+      "An ignored column has more of the parents’ names than the animal’s column: {some_of(columns)}. To have it read instead, title it Animal, and title the one that’s read now Extra."
+    )
+  }
+
   if not accepted.lookalikes.is_empty() {
     pairs = accepted.lookalikes.map(((first, second)) => "“{first}” and “{second}”")
     found.push("Spelled nearly alike, but counted as different animals: {some_of(pairs)}.")

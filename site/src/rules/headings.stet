@@ -58,6 +58,12 @@ pub fn columns_for(titles: [Text], role: Role) -> List<Size> {
 
 pub fn positions(titles: [Text]) -> List<Size> { List.filled_by(titles.size, at => at) }
 
+// What a message calls the column.
+pub fn label(titles: [Text], at: Size) -> Text {
+  is_clear = not titles[at].is_empty() and titles.count(title => title == titles[at]) == 1
+  if is_clear { "“{titles[at]}”" } else { "column {at + 1}" }
+}
+
 // It's "id" for both "ID" and "Sire's ID".
 pub fn naming(title: Str) -> Text {
   outline = names.outline(title)

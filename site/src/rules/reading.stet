@@ -3,7 +3,7 @@ import ./cutting { Problem }
 import ./herd { Herd, Parents, Role }
 import ./names
 import ./pedigree { Circle, Pedigree, ancestry, has_no_circle, is_circle }
-import ./rows { Row }
+import ./rows { LikelierColumn, Row }
 
 part proofs/reading
 
@@ -18,6 +18,8 @@ pub type Accepted {
   pub readonly lookalikes: List<(Text, Text)>,
   // Parents that count as unknown, though they may have a name. That would hide a loop too.
   pub readonly set_aside: List<Link>,
+  // So would taking the wrong column for the animal's.
+  pub readonly likelier_columns: List<LikelierColumn>,
 }
   claim @herd.keeps_roles_apart()
   claim every line: List<Text> { not is_circle(@herd, line) }
@@ -75,11 +77,11 @@ spec fn is_ring(links: [Link]) -> Bool {
 }
 
 pub fn read(text: Str) -> Reading {
-  (found, problems) = rows.read(text)
-  read_rows(found, problems)
+  (found, problems, likelier_columns) = rows.read(text)
+  read_rows(found, problems, likelier_columns)
 }
 
-fn read_rows(found: [Row], problems: [Problem]) -> Reading {
+fn read_rows(found: [Row], problems: [Problem], likelier_columns: [LikelierColumn]) -> Reading {
   // No line is skipped, and no parent is lost.
   claim if result is :accepted(accepted) {
     problems.is_empty() and every row in found { has_row(accepted.herd, row) }
@@ -133,6 +135,7 @@ fn read_rows(found: [Row], problems: [Problem]) -> Reading {
     likely_subject,
     lookalikes: lookalikes(pedigree),
     set_aside: set_aside(found),
+    likelier_columns,
   })
 }
 

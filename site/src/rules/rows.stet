@@ -1,7 +1,7 @@
 // Cuts pasted text into rows of animal, sire and dam.
 import ./headings {
-  columns_for, is_about_something_else, is_animal_title, looks_like_heading, naming, parent_columns,
-  positions,
+  columns_for, is_about_something_else, is_animal_title, label, looks_like_heading, naming,
+  parent_columns, positions,
 }
 import ./herd { Role }
 import ./cutting { Line, Problem, cut_lines }
@@ -16,12 +16,16 @@ pub fn Row.parent(self, role: Role) -> Str {
   }
 }
 
+// An ignored column that has more of the parents' names than the one chosen as the animal's, in the
+// heading on this line.
+pub data LikelierColumn { line: Size, ignored: Text, chosen: Text }
+
 type Sheet { heading: Line? = none, lines: List<Line> = [] }
 type Columns { animal: Size = 0, sire: Size = 1, dam: Size = 2, count: Size = 3 }
 
-pub fn read(text: Str) -> (List<Row>, List<Problem>) {
-  var rows = List<Row>(), problems = List<Problem>()
-  for sheet in sheets(cut_lines(text, edit problems)) {
+pub fn read(text: Str) -> (List<Row>, List<Problem>, List<LikelierColumn>) {
+  var rows = List<Row>(), problems = List<Problem>(), wide = List<(Sheet, Columns)>()
+  for sheet in take sheets(cut_lines(text, edit problems)) {
     columns = sheet.columns() catch problem {
       problems.push(problem)
       continue
@@ -37,9 +41,17 @@ pub fn read(text: Str) -> (List<Row>, List<Problem>) {
 
       rows.push(row)
     }
+
+    if columns.count > 3 { wide.push((sheet, columns)) }
   }
 
-  (rows, problems)
+  if wide.is_empty() { return (rows, problems, []) }
+  parents = parent_keys(rows)
+  (
+    rows,
+    problems,
+    wide.flat_map(((sheet, columns)) => sheet.likelier_than(columns.animal, parents)),
+  )
 }
 
 fn Columns.row(self, line: Line) -> Row {
@@ -125,6 +137,42 @@ fn Sheet.animal_column(self, titles: [Text], sire: Size, dam: Size) -> Size? {
 
   // If no parent has a line, any of the animal's names will do.
   if plain is none and with_parents.is_empty() { titled.first() } else { plain }
+}
+
+fn parent_keys(rows: [Row]) -> Set<Text> {
+  written = rows.flat_map(row => Role.all.map(role => row.parent(role)))
+  Set.of(written.filter(name => not names.is_unknown(name)).map(names.key))
+}
+
+// Returns them from the one with the most parents down. A parent's second column is checked against
+// the first, so it isn't among the ignored.
+fn Sheet.likelier_than(self, chosen: Size, parents: Set<Text>) -> List<LikelierColumn> {
+  heading = @heading else return []
+  titles = heading.cells
+  for_parents = Role.all.flat_map(role => columns_for(titles, role))
+  counts = Map.of(
+    positions(titles).filter(at => not for_parents.has(at)),
+    at => (at, @count_in(at, parents)),
+  )
+  counts.keys()
+    .filter(at => counts[at] > counts[chosen])
+    .sorted_by(at => -counts[at])
+    .map(at => LikelierColumn {
+      line: heading.number,
+      ignored: label(titles, at),
+      chosen: label(titles, chosen),
+    })
+}
+
+// How many of these names the column has.
+fn Sheet.count_in(self, at: Size, keys: Set<Text>) -> Int {
+  var found = Set<Text>()
+  for line in @lines {
+    key = names.key(line.cells.get(at) else continue)
+    if keys.has(key) { _ = found.add(key) }
+  }
+
+  found.size
 }
 
 // Only one of a parent's columns is read, so no other may know better.

@@ -1,5 +1,5 @@
 fn cut(text: Str) -> List<Text> {
-  (rows, problems) = read(text)
+  (rows, problems, _) = read(text)
   rows.map(row => "{row.animal}/{row.sire}/{row.dam}")
     + problems.map(problem => "bad {problem.line}")
 }
@@ -154,4 +154,23 @@ test "a line is refused if a parent's name and number tell different stories" {
 
   // Two bulls may share a name, if it's their numbers that are read.
   expect cut("ID,Sire ID,Sire,Dam ID\n2,4,Duke,\n3,7,Duke,") == ["2/4/", "3/7/"]
+}
+
+fn likelier(text: Str) -> List<Text> {
+  read(text).2.map(it => "{it.line}: {it.ignored} over {it.chosen}")
+}
+
+test "a column is likelier by its different parents, and not by repeats, unknowns or a tie" {
+  expect likelier("Animal,Sire,Dam,MGS\nX,S,D,A\nY,S,D,a\nD,A,?,?") == []
+  expect likelier("Animal,Sire,Dam,MGS\nX,S,D,A\nY,S,D,s\nD,A,?") == ["1: “MGS” over “Animal”"]
+  expect likelier("ID,Sire ID,Sire Tag,Dam ID\n3,1,1,2") == []
+}
+
+test "the likeliest column comes first, and one with no title goes by its number" {
+  expect likelier("Animal,Pen,,Sire,Dam\nRex,3,5,3,4\nMax,9,3,1,2\nBess,9,4,1,2")
+    == ["1: column 3 over “Animal”", "1: “Pen” over “Animal”"]
+}
+
+test "a column may have the parents that another sheet names" {
+  expect likelier("105,103,104\nAnimal,AAA,Sire,Dam\nMax,103,101,201") == ["2: “AAA” over “Animal”"]
 }
