@@ -84,3 +84,21 @@ test "so is one beside an ID that only numbers the rows" {
   warned = findings("ID,Tag,Sire ID,Dam ID\n1,50,3,40\n2,3,10,7\n3,40,10,8").1
   expect warned[0].contains("“Tag” has more than “ID”")
 }
+
+test "the marks of an email or a list are no part of a name" {
+  mark = each("N. ", "- ", "* ", "• ", "N) ", "> ", "> N. ", "N.\t")
+  lines: List<Text> = ["Rusty, Boone, Hazel", "Boone, Chief, Dolly", "Hazel, Chief, ?"]
+  text = List.filled_by(3, at => "{mark.replace("N", "{at + 1}")}{lines[at]}").join("\n")
+  expect findings(text) == ("Rusty 12.5%", [])
+}
+
+test "a dash for an unknown parent isn't a mark, and nor is a tag before a name" {
+  text = each(
+    "Sire Dam Animal\n- - Chief\nChief - Boone\nChief - Hazel\nBoone Hazel Rusty",
+    "Sire Dam Animal\n> - - Chief\n> Chief - Boone\n> Chief - Hazel\n> Boone Hazel Rusty",
+  )
+  expect findings(text) == ("Rusty 12.5%", [])
+  expect findings("Sire Dam Animal\n- Hazel Rusty\n- - Hazel") == ("Rusty 0%", [])
+  expect findings("12 Rusty, 7 Boone, 9 Hazel\n7 Boone, Chief, ?\n9 Hazel, Chief, ?")
+    == ("12 Rusty 12.5%", [])
+}
