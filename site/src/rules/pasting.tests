@@ -206,6 +206,32 @@ test "a blank parent between spaces is refused, and never filled from a name" (s
   }
 }
 
+// An email's marks go on every line, and a list's on each animal's and on some of the others.
+fn with_marks(edit rng: Rng, text: Str, by_line: Map<Int, Record>) -> Text {
+  quote = one_of(edit rng, ["", "", "> ", ">> ", "> > ", ">\t"])
+  bullet = one_of(edit rng, ["-", "-", "*", "•", "N.", "N)", " N.", "- N."])
+  gap = one_of(edit rng, [" ", " ", "  ", "\t", "\u{a0}"])
+  is_list = quote.is_empty() or rng.below(2) == 0
+  var marked = List<Text>()
+  for at, line in text.lines() {
+    is_item = is_list and (by_line.has(at + 1) or (not line.is_blank() and rng.below(2) == 0))
+    marked.push(
+      if is_item { "{quote}{bullet.replace("N", "{at + 1}")}{gap}{line}" } else { "{quote}{line}" }
+    )
+  }
+
+  marked.join("\n")
+}
+
+test "marks on every animal's line change nothing that's read" (seed: u32) {
+  var rng = random.new(seed)
+  records = sound_records(edit rng)
+  for style in Style.all {
+    (text, by_line) = write(edit rng, records, style)
+    expect_herd(read(with_marks(edit rng, text, by_line)), records)
+  }
+}
+
 test "a heading that lacks a parent's column is refused, wherever it is" (seed: u32) {
   var rng = random.new(seed)
   above = if rng.below(2) == 0 {
