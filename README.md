@@ -31,6 +31,8 @@ Give each animal a line, in any order, with its name, its sire and its dam. You 
 ### Where the brief was silent
 
 - **Separators** are tabs, semicolons, bars or commas, or spaces if the text has none of those. Under a heading, its separator is tried before any but a tab. Between spaces a blank can't be seen, so there a line needs something in every column. A cell can't run over two lines.
+- **Marks** from an email or a list are no part of any name, if every animal's line begins with one and then a space or tab. A mark is `>`, `-`, `*`, `•`, or a number with `.` or `)`, and there may be several, as in `> 1. ` or `>> `. If even one animal's line has none, they all stay in the names.
+- **What only looks like a mark** stays if the heading has a column for it: a dash under Sire or Dam, or `1.` under `No.`. Between tabs, a list whose lines all leave out their last column can't be told from that.
 - **A comment** begins with `#` and a space. But `# 12, Duke, Rose` is an animal's line, since its first word has a digit and it has a separator.
 - **A heading** such as `ID, Dam, Sire` sets the columns until the next one, and others such as `Sex` or `MGS` are ignored. It's refused if it lacks Sire or Dam, as `Animal, Sire, MGS` does, or leaves it unclear which column is the animal's. The titles are in site/src/rules/headings.stet.
 - **If an ignored column has more of the different parents' names** than the animal's column does, a warning names both, and says how to have the other read. Any ignored column counts, even `Sex`, but a parent's own second column doesn't. A wrong column that has as many gets no warning.

@@ -7,7 +7,7 @@ import ./names
 pub data Problem { line: Size, message: Text }
 
 // `rival` is the separator that the line would have had, if its heading's hadn't overruled it.
-pub data Line { number: Size, cells: List<Text>, is_cut_at_spaces: Bool, rival: csv.Separator? }
+pub data Line { number: Size, cells: List<Text>, is_cut_at_spaces: Bool, separator: csv.Separator?, rival: csv.Separator? }
 
 const marks: List<csv.Separator> = [';', '|', ',']
 
@@ -18,8 +18,8 @@ pub fn Line.known_key(self, at: Int) -> Text? {
   if names.is_unknown(cell) { none } else { names.key(cell) }
 }
 
-pub fn cut_lines(text: Str, edit problems: List<Problem>) -> List<Line> {
-  written = text.lines().filter(line => not is_skipped(line))
+pub fn cut_lines(text: [Str], edit problems: List<Problem>) -> List<Line> {
+  written = text.filter(line => not is_skipped(line))
   has_tab_columns = written.any(line => line.trim().has('\t') and separator(line) == '\t')
 
   // Spaces only separate names if nothing else does, or "Big Sky Duke" would be a whole family.
@@ -32,7 +32,7 @@ pub fn cut_lines(text: Str, edit problems: List<Problem>) -> List<Line> {
   })
 
   var lines = List<Line>(), heading_mark: csv.Separator? = none
-  for index, line in text.lines() {
+  for index, line in text {
     if is_skipped(line) { continue }
     number = index + 1
 
@@ -63,7 +63,7 @@ pub fn cut_lines(text: Str, edit problems: List<Problem>) -> List<Line> {
 
     if cells.any(cell => not cell.is_empty()) {
       rival = if mark == own { none } else { own }
-      lines.push(Line { number, cells, is_cut_at_spaces, rival })
+      lines.push(Line { number, cells, is_cut_at_spaces, separator: mark, rival })
     }
   }
 
@@ -118,7 +118,7 @@ fn trim_outside_quotes(piece: Str) -> Str {
 }
 
 // In columns that are lined up with spaces, a single space is part of a name.
-fn cut_at_spaces(line: Str, has_long_names: Bool) -> List<Text> {
+pub fn cut_at_spaces(line: Str, has_long_names: Bool) -> List<Text> {
   columns = cut_at_gaps(line)
   if has_long_names or columns.size > 1 { columns } else { names.words(names.tidy(line)) }
 }

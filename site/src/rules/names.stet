@@ -56,11 +56,13 @@ pub fn tidy(written: Str) -> Text {
   var visible = ""
   for c in written.chars {
     if unicode.is_default_ignorable(c) { continue }
-    visible.push_char(if unicode.trim("{c}").is_empty() { ' ' } else { c })
+    visible.push_char(if is_blank(c) { ' ' } else { c })
   }
 
   words(visible).join(" ")
 }
+
+pub fn is_blank(c: Char) -> Bool { unicode.trim("{c}").is_empty() }
 
 // Names with the same key are one animal. A phone may curl an apostrophe that a spreadsheet
 // doesn't.

@@ -5,6 +5,7 @@ import ./headings {
 }
 import ./herd { Role }
 import ./cutting { Line, Problem, cut_lines }
+import ./list_marks
 import ./names
 
 pub data Row { line: Size, animal: Text, sire: Text, dam: Text }
@@ -25,7 +26,7 @@ type Columns { animal: Size = 0, sire: Size = 1, dam: Size = 2, count: Size = 3 
 
 pub fn read(text: Str) -> (List<Row>, List<Problem>, List<LikelierColumn>) {
   var rows = List<Row>(), problems = List<Problem>(), wide = List<(Sheet, Columns)>()
-  for sheet in take sheets(cut_lines(text, edit problems)) {
+  for sheet in take sheets(cut_lines(without_marks(text.lines()), edit problems)) {
     columns = sheet.columns() catch problem {
       problems.push(problem)
       continue
@@ -52,6 +53,31 @@ pub fn read(text: Str) -> (List<Row>, List<Problem>, List<LikelierColumn>) {
     problems,
     wide.flat_map(((sheet, columns)) => sheet.likelier_than(columns.animal, parents)),
   )
+}
+
+// Takes off the marks of an email or a list, if every animal's line has one. That needs a first
+// reading, to tell those lines from the headings.
+fn without_marks(written: [Str]) -> List<Str> {
+  var lines = written.map(list_marks.without_any)
+  if lines == written { return lines }
+
+  // Any problems are found again in the second reading.
+  var problems = List<Problem>(), end = lines.size
+  for sheet in reverse sheets(cut_lines(lines, edit problems)) {
+    animals = sheet.lines.map(line => line.number - 1)
+    if sheet.heading is some(heading) {
+      is_list = list_marks.is_list(animals.map(at => written[at]), heading)
+      for at in heading.number..end {
+        lines[at] = list_marks.without_spare(written[at], heading, is_list)
+      }
+
+      end = heading.number - 1
+    }
+
+    if animals.any(at => lines[at] == written[at]) { return written }
+  }
+
+  lines
 }
 
 fn Columns.row(self, line: Line) -> Row {

@@ -174,3 +174,49 @@ test "the likeliest column comes first, and one with no title goes by its number
 test "a column may have the parents that another sheet names" {
   expect likelier("105,103,104\nAnimal,AAA,Sire,Dam\nMax,103,101,201") == ["2: “AAA” over “Animal”"]
 }
+
+test "marks stay in the names unless every animal's line has one" {
+  expect cut("1. X, S, D\nS, A, B") == ["1. X/S/D", "S/A/B"]
+  expect cut("Animal, Sire, Dam\n1. X, S, D\nAnimal, Sire, Dam\nS, A, B") == ["1. X/S/D", "S/A/B"]
+  name = each("1.5", "-X", "*X", ">X", "12 X", "A. X", "(1) X")
+  expect cut("{name}, S, D") == ["{name}/S/D"]
+}
+
+test "a heading, a comment or a blank line may have marks or not" {
+  mark = each("", "> ", "- ", "> 1. ")
+  expect cut("{mark}Dam, Sire, Animal\n{mark.trim()}\n{mark}# From Ruth\n> 1. D, S, X\n> 2. oops")
+    == ["X/S/D", "bad 5"]
+}
+
+test "a dash stays where it's an unknown parent" {
+  (gap, mark) = (each(" ", "   ", "\t", " , "), each("", "> ", "- ", "-\t", "1. ", "> - "))
+  lines = "Sire_Dam_Animal\n{mark}-_Hazel_Rusty\n{mark}-_-_Hazel".replace("_", gap)
+  expect cut(lines).map(row => row.replace("-", "")) == ["Rusty//Hazel", "Hazel//"]
+}
+
+test "dashes before a name never make it a comment or a family" {
+  expect cut("Sire\tDam\tAnimal\n> -\t-\t# 40\n> -\t-\tDuke, Jr., II")
+    == ["# 40/-/-", "Duke, Jr., II/-/-"]
+  expect cut("Sire\tDam\tAnimal\n-\t-\t# 40") == ["# 40/-/-"]
+  expect cut("Sire  Dam  Animal\n> -  -  Big Sky Duke") == ["Big Sky Duke/-/-"]
+}
+
+test "a mark that has a column of its own doesn't move the others" {
+  gap = each(" ", "\t")
+  (title, mark) = (each("No.", "Sex"), each("1.", "-", "*", "> 1."))
+  expect cut("{title}_Animal_Sire_Dam_Born\n{mark}_X_S_D_2020".replace("_", gap)) == ["X/S/D"]
+}
+
+test "a bullet isn't taken for a cell where a line has a blank one, or lacks its note" {
+  expect cut("Sire\tDam\tAnimal\n- \tD\tX\n- A\tB\tD") == ["X//D", "D/A/B"]
+  expect cut("Sex\tID\tSire\tDam\tNotes\n- 1.\tM\tX\tS\tD\n- 2.\tF\tD\tA\tB\tcalm")
+    == ["X/S/D", "D/A/B"]
+}
+
+test "a mark doesn't fill a short line, and a line of marks isn't dropped" {
+  expect cut("{each("1.", "-", ">")} Rusty Boone") == ["bad 1"]
+  expect cut("Sire Dam Animal\n{each("1.", "*", ">")} Hazel Rusty") == ["bad 2"]
+  expect cut("Sire Dam Animal\n> - Boone Hazel Rusty\n> - Chief Boone")
+    == ["Rusty/Boone/Hazel", "bad 3"]
+  expect cut("3. 1. 2.") == ["3./1./2."]
+}

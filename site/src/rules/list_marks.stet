@@ -1,0 +1,98 @@
+// The marks that an email or a list puts before a line, as in "> 1. ".
+import unicode
+import ./cutting { Line, cut_at_spaces }
+import ./headings { is_animal_title, parent_columns, positions }
+import ./names
+
+// A line such as "3. 1. 2." may be an animal's, so it isn't made a blank one.
+pub fn without_any(line: Str) -> Str {
+  (marks, rest) = split_marks(line)
+  if rest.is_blank() and marks.count(mark => mark != ">") > 1 { line } else { rest }
+}
+
+// Between tabs or spaces, what looks like a mark may be a cell, such as a dash for an unknown sire.
+// It stays if the heading has a column for it, unless it's the bullet of a list.
+pub fn without_spare(line: Str, heading: Line, is_list: Bool) -> Str {
+  from line
+
+  width = cells_under(heading, without_quoting(line)).size
+  var rest = line
+  while first_mark(rest) is some((_, after)) {
+    cells = cells_under(heading, rest)
+    has_bullet = is_list and cells.size == width
+    if not has_bullet and are_cells(split_marks(rest).0, cells, heading) { return rest }
+    rest = after
+  }
+
+  without_any(line)
+}
+
+// Whether these lines all have a bullet, and the heading has no room for it. Blank cells on the
+// right only show that if every line has one too many.
+pub fn is_list(lines: [Str], heading: Line) -> Bool {
+  if lines.is_empty() or lines.any(line => first_mark(without_quoting(line)) is none) { return false }
+  rows = lines.map(line => cells_under(heading, without_quoting(line)))
+  width = heading.cells.size
+  rows.all(cells => cells.size > width) or rows.any(cells => filled_width(cells) > width)
+}
+
+// Whether each of the line's marks is a whole cell, in a column that could have it.
+fn are_cells(marks: [Str], cells: [Text], heading: Line) -> Bool {
+  titles = heading.cells
+  if filled_width(cells) > titles.size { return false }
+  if heading.is_cut_at_spaces and cells.size < titles.size { return false }
+
+  columns = positions(cells).filter(at => not cells[at].is_empty())
+  columns.size >= marks.size and positions(cells[..marks.size]).all(nth => {
+    cells[columns[nth]] == marks[nth] and can_have(titles, columns[nth], marks[nth])
+  })
+}
+
+fn can_have(titles: [Text], at: Size, mark: Str) -> Bool {
+  if parent_columns(titles) is some((sire, dam)) and (at == sire or at == dam) { return mark == "-" }
+  mark != ">" and positions(titles).filter(other => is_animal_title(titles[other])) != [at]
+}
+
+// With any other separator, the blank after a mark doesn't end a cell.
+fn cells_under(heading: Line, line: Str) -> List<Text> {
+  if heading.is_cut_at_spaces { return cut_at_spaces(line, has_long_names: false) }
+  if heading.separator != '\t' { return [] }
+
+  // A mark and then a space is a bullet, even before an empty cell.
+  line.split('\t').list().map(cell => "{cell.trim_start()}")
+}
+
+fn filled_width(cells: [Text]) -> Int {
+  cells.find_last_where(cell => not cell.is_empty()).map(at => at + 1) else 0
+}
+
+fn without_quoting(line: Str) -> Str {
+  var rest = line
+  while first_mark(rest) is some((">", after)) { rest = after }
+  rest
+}
+
+fn split_marks(line: Str) -> (List<Str>, Str) {
+  var marks = List<Str>(), rest = line
+  while first_mark(rest) is some((mark, after)) {
+    marks.push(mark)
+    rest = after
+  }
+
+  (marks, rest)
+}
+
+// Returns the mark, and what follows its blank. A second blank may be the tab after an empty cell.
+fn first_mark(line: Str) -> (Str, Str)? {
+  start = unicode.split_prefix_where(line, names.is_blank).1
+  (number, after_number) = unicode.split_prefix_where(start, c => c.is_digit())
+  var rest = after_number
+  sign = try rest.next_char()
+  is_mark = if number.is_empty() { sign is '>' | '-' | '*' | '•' } else { sign is '.' | ')' }
+  if not is_mark { return none }
+
+  // A reply to a reply is quoted with ">>", which counts as one.
+  mark = start[..start.size - rest.size]
+  if sign == '>' { rest = unicode.split_prefix_where(rest, c => c == '>').1 }
+  if names.is_blank(rest.next_char() else ' ') { (mark, rest) } else { none }
+}
