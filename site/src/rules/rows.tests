@@ -84,6 +84,11 @@ test "an ear tag with a space after its # isn't a comment" {
   expect cut("# 2026 calf crop\n# Duke,12,14\nA, B, C") == ["A/B/C"]
 }
 
+test "nor is one whose parents' cells are blank" {
+  expect cut("Sire\tAnimal\tDam\n\t# 40\t") == ["# 40//"]
+  expect cut("# 40\t \t\nX\t# 40\t") == ["# 40//", "X/# 40/"]
+}
+
 test "punctuation in a note or between quotes isn't the separator" {
   note = each("calm; polled; sold", "calm | polled", `"calm; polled"`)
   expect cut("Animal,Sire,Dam,Notes\nS,A,B,{note}") == ["S/A/B"]
