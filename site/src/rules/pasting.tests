@@ -181,6 +181,14 @@ test "each line's parents reach the herd, whatever the order, separator or headi
   }
 }
 
+test "an animal with no known parents is never dropped" (seed: u32) {
+  var rng = random.new(seed)
+  founders = List.filled_by(cattle.size, animal => Record { animal, sire: none, dam: none })
+  for style in Style.all {
+    expect_herd(read(write(edit rng, founders, style).0), founders)
+  }
+}
+
 test "lines that are added to a spreadsheet's may each have their own separator" (seed: u32) {
   var rng = random.new(seed), lines: List<Text> = ["Animal\tSire\tDam"]
   records = sound_records(edit rng)
