@@ -19,7 +19,7 @@ pub fn Line.known_key(self, at: Int) -> Text? {
 }
 
 pub fn cut_lines(text: [Str], edit problems: List<Problem>) -> List<Line> {
-  written = text.filter(line => not is_skipped(line))
+  written = text.filter(line => not is_skipped(line, has_tab_columns: false))
   has_tab_columns = written.any(line => line.trim().has('\t') and separator(line) == '\t')
 
   // Spaces only separate names if nothing else does, or "Big Sky Duke" would be a whole family.
@@ -33,7 +33,7 @@ pub fn cut_lines(text: [Str], edit problems: List<Problem>) -> List<Line> {
 
   var lines = List<Line>(), heading_mark: csv.Separator? = none
   for index, line in text {
-    if is_skipped(line) { continue }
+    if is_skipped(line, has_tab_columns) { continue }
     number = index + 1
 
     // A spreadsheet's line has no tab between two names if both parents are blank.
@@ -70,11 +70,12 @@ pub fn cut_lines(text: [Str], edit problems: List<Problem>) -> List<Line> {
   lines
 }
 
-// A comment needs a space after its #, since #12 is an ear tag. So is # 12, if a cell follows it.
-fn is_skipped(line: Str) -> Bool {
+// A comment needs a space after its #, since #12 is an ear tag. So is # 12, beside other cells.
+fn is_skipped(line: Str, has_tab_columns: Bool) -> Bool {
   remark = line.trim().strip_prefix("# ") else return line.trim() is "" | "#"
   is_tag = names.plain_words(remark).first() is some(word) and names.has_digit(word)
-  not (is_tag and (separator(line) is not none or remark.contains("  ")))
+  has_cells = separator(line) is not none or remark.contains("  ") or (has_tab_columns and has_two(line, '\t'))
+  not (is_tag and has_cells)
 }
 
 fn has_two(line: Str, mark: csv.Separator) -> Bool { line.bytes.count(byte => byte == mark) >= 2 }
