@@ -74,16 +74,32 @@ fn unknown_cell(edit rng: Rng, style: Style) -> Text {
   one_of(edit rng, choices)
 }
 
-// A note may have any punctuation, and only needs quotes if that includes the separator.
+// A note may have any punctuation, and only needs quotes for the separator or a line break.
 fn note(edit rng: Rng, style: Style) -> Text {
-  var text = "calm"
-  while rng.below(3) > 0 { text.add(one_of(edit rng, [", polled", "; sold", " | red"])) }
+  if rng.below(5) == 0 { return quoted(long_note(edit rng)) }
+  var text = one_of(edit rng, ["calm", "calm", `"Red" to us`])
+  while rng.below(3) > 0 {
+    text.add(one_of(edit rng, [", polled", "; sold", " | red", ` hip 52"`, `, "big`]))
+  }
+
   if rng.below(6) == 0 or style.gap.trim().bytes.any(mark => text.has(mark)) {
-    "\"{text}\""
+    quoted(text)
   } else {
     text
   }
 }
+
+// None of its lines has enough separators to be an animal's.
+fn long_note(edit rng: Rng) -> Text {
+  var text = ""
+  for _ in 0..=rng.below(3) {
+    text.add(one_of(edit rng, ["calm, polled\n", "red; big\n", "hip 52\"\n", "\n", "# ask Ruth\n"]))
+  }
+
+  text + one_of(edit rng, ["sold in May", ""])
+}
+
+fn quoted(text: Str) -> Text { "\"{text.replace(`"`, `""`)}\"" }
 
 // Returns the text, and the record that each of its lines has, if any. It may be several sheets,
 // each with its own heading.
@@ -106,8 +122,8 @@ fn write(edit rng: Rng, records: [Record], style: Style) -> (Text, Map<Int, Reco
       :notes => note(edit rng, style)
     })
 
-    lines.push(cells.join(style.gap))
-    by_line[lines.size] = record
+    by_line[lines.size + 1] = record
+    for line in cells.join(style.gap).split('\n') { lines.push(line) }
   }
 
   add_asides(edit rng, edit lines)
@@ -326,6 +342,19 @@ test "two sires that share a name in a herd book are never joined" (seed: u32) {
 
   reading = read(as_csv(columns))
   if reading is :accepted(_) { expect_herd(reading, records) }
+}
+
+test "stray quotes in notes never make an animal's line vanish" (seed: u32) {
+  var rng = random.new(seed)
+  records = sound_records(edit rng)
+  var notes: List<Text> = List.filled(records.size, "calm")
+  notes[rng.below(notes.size)] = one_of(edit rng, [`"calm`, `"`, "\"calm\nsold"])
+  notes[rng.below(notes.size)] = one_of(edit rng, [`hip 52"`, `"`, `52" hip`])
+  var columns = herd_book(edit rng, records).filter(column => column[0].ends_with("ID"))
+  columns.insert(rng.below(columns.size + 1), ["Notes"] + notes)
+
+  reading = read(as_csv(columns).replace(",", one_of(edit rng, [",", ", ", ";", "\t"])))
+  if reading is not :unreadable(_) { expect_herd(reading, records) }
 }
 
 fn warnings_on(reading: Reading) -> Text {
