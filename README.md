@@ -30,7 +30,9 @@ Give each animal a line, in any order, with its name, its sire and its dam. You 
 
 ### Where the brief was silent
 
-- **Separators** are tabs, semicolons, bars or commas, or spaces if the text has none of those. Under a heading, its separator is tried before any but a tab. Between spaces a blank can't be seen, so there a line needs something in every column. A cell can't run over two lines.
+- **Separators** are tabs, semicolons, bars or commas, or spaces if the text has none of those. Under a heading, its separator is tried before any but a tab. Between spaces a blank can't be seen, so there a line needs something in every column.
+- **A note** in an ignored column may have a quotation mark, as `hip 52"` does, or line breaks if it's between quotes. A name may have neither, and quotes mean nothing between spaces. Line numbers are always those of the box.
+- **A quote is refused** if it opens a cell and never closes, or runs on over what would be a full animal's line. A line of a real note, such as `calm, red, polled`, can't be told from one, so it's refused too.
 - **Marks** from an email or a list are no part of any name, if every animal's line begins with one and then a space or tab. A mark is `>`, `-`, `*`, `•`, or a number with `.` or `)`, and there may be several, as in `> 1. ` or `>> `. If even one animal's line has none, they all stay in the names.
 - **What only looks like a mark** stays if the heading has a column for it: a dash under Sire or Dam, or `1.` under `No.`. Between tabs, a list whose lines all leave out their last column can't be told from that.
 - **A comment** begins with `#` and a space. But `# 12, Duke, Rose` is an animal's line, since its first word has a digit and it has a separator.
@@ -76,7 +78,7 @@ The proofs begin once the text has been cut into rows of animal, sire and dam, a
 
 ## What's only tested
 
-- **Cutting the text into rows.** Generated pedigrees are written in any order, with each separator, with no heading or several, and with notes and other animals in further columns, and are read back. Headings are known by a list of titles, and one that has too few of them is read as an animal. The wrong column can still be taken for the animal's, if an `ID` only numbers the rows, or if parents are named as in a column whose title isn't on the list. Generated sheets check the warning for that, and that its advice works.
+- **Cutting the text into rows.** Generated pedigrees are written in any order, with each separator, with no heading or several, with or without marks, and with notes and other animals in further columns, and are read back. With stray quotes in their notes, they have to be refused or lose no animal. Headings are known by a list of titles, and one that has too few of them is read as an animal. The wrong column can still be taken for the animal's, if an `ID` only numbers the rows, or if parents are named as in a column whose title isn't on the list. Generated sheets check the warning for that, and that its advice works.
 - **Which words mean unknown, and which names match.** Rule 3 rests on this, and no list of words is complete. Each tested phrase is run through to the coefficient, as are real names that resemble them.
 - **That a good pedigree is accepted,** and that a circle is shown and not just refused. Generated text with slips in it is compared with a plain model.
 - **The limits,** at 2,500 and 2,501 animals, and at 100 and 101 generations.

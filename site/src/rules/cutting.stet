@@ -2,16 +2,41 @@
 import csv
 import ./headings { parent_columns }
 import ./names
+import ./quoting
 
 // Lines count from 1.
 pub data Problem { line: Size, message: Text }
 
-// `rival` is the separator that the line would have had, if its heading's hadn't overruled it.
-pub data Line { number: Size, cells: List<Text>, is_cut_at_spaces: Bool, separator: csv.Separator?, rival: csv.Separator? }
+// If a quoted cell has line breaks, this covers several lines of the text, and has the first's
+// number.
+pub data Line {
+  number: Size,
+  cells: List<Text>,
+  is_cut_at_spaces: Bool = false,
+  separator: csv.Separator? = none,
+  // The separator that the line would have had, if its heading's hadn't overruled it.
+  rival: csv.Separator? = none,
+  // The cells with a stray quotation mark or a line break, which a note may have but a name may
+  // not.
+  loose: List<Size> = [],
+  run_ons: List<RunOn> = [],
+}
+
+// A quoted cell that opens on line `number` and goes on below. Each of its lines is cut as if the
+// quotes weren't there.
+pub data RunOn { number: Size, column: Size, lines: List<List<Text>> }
+
+pub const misplaced_quote = "A quotation mark is out of place."
 
 const marks: List<csv.Separator> = [';', '|', ',']
+const all_separators: List<csv.Separator> = marks + ['\t']
 
 pub fn Line.problem(self, message: Str) -> Problem { Problem { line: @number, message } }
+
+pub fn Line.last_number(self) -> Size {
+  run_on = @run_ons.last() else return @number
+  run_on.number + run_on.lines.size - 1
+}
 
 pub fn Line.known_key(self, at: Int) -> Text? {
   cell = try @cells.get(at)
@@ -31,40 +56,103 @@ pub fn cut_lines(text: [Str], edit problems: List<Problem>) -> List<Line> {
     cells.size >= 3 and cells.any(cell => cell.has(' '))
   })
 
-  var lines = List<Line>(), heading_mark: csv.Separator? = none
-  for index, line in text {
-    if is_skipped(line, has_tab_columns) { continue }
+  // A quote may run on, so each line is cut from all that's left of the text.
+  whole = text.join("\n")
+  var cutter = Cutter { has_tab_columns }, lines = List<Line>(), start = 0, covered = 0
+  for index, written_line in text {
+    rest = whole[start..]
+    start += written_line.size + 1
     number = index + 1
+    if number <= covered or is_skipped(written_line, has_tab_columns) { continue }
 
-    // A spreadsheet's line has no tab between two names if both parents are blank.
-    bare = with_quotes_emptied(line)
-    is_one_cell = has_tab_columns and has_two(bare, '\t') and not bare.trim().has('\t')
-    own: csv.Separator? = if is_one_cell { '\t' } else { separator(bare) }
-
-    // A note may have any punctuation, so a heading's separator comes before all but a tab.
-    mark = if own != '\t' and heading_mark is some(usual) and has_two(bare, usual) {
-      heading_mark
+    line = if is_cut_at_spaces {
+      Line { number, cells: cut_at_spaces(written_line, has_long_names), is_cut_at_spaces }
     } else {
-      own
+      cutter.first_line(rest, number) catch problem {
+        problems.push(problem)
+        covered = problem.line
+        continue
+      }
     }
 
-    cells = (if is_cut_at_spaces {
-      cut_at_spaces(line, has_long_names)
+    covered = line.last_number()
+    if parent_columns(line.cells) is not none {
+      cutter.heading_mark = if line.separator == '\t' { none } else { line.separator }
+    }
+
+    if line.cells.any(cell => not cell.is_empty()) { lines.push(line) }
+  }
+
+  lines
+}
+
+type Cutter { has_tab_columns: Bool, heading_mark: csv.Separator? = none }
+
+// Returns the line's separator, and its rival.
+fn Cutter.separators(self, bare: Str) -> (csv.Separator?, csv.Separator?) {
+  // A spreadsheet's line has no tab between two names if both parents are blank.
+  is_one_cell = @has_tab_columns and has_two(bare, '\t') and not bare.trim().has('\t')
+  own: csv.Separator? = if is_one_cell { '\t' } else { separator(bare) }
+
+  // A note may have any punctuation, so a heading's separator comes before all but a tab.
+  if own != '\t' and @heading_mark is some(usual) and own != usual and has_two(bare, usual) {
+    (usual, own)
+  } else {
+    (own, none)
+  }
+}
+
+// The first line without what's quoted. Until its separator is known, a quote may follow any. But
+// one that runs on could then hide the rest of the line, so there the sheet's own is tried first.
+fn Cutter.bare_line(self, text: Str) -> Text {
+  line = text.cut('\n').0
+  if not line.has('"') { return line }
+  if quoting.first_row(line, all_separators).any(cell => quoting.of(cell) == :unclosed) {
+    usual = @heading_mark else '\t'
+    bare = quoting.emptied(text, [usual])
+    if has_two(bare, usual) { return bare }
+  }
+
+  quoting.emptied(text, all_separators)
+}
+
+fn Cutter.first_line(self, text: Str, number: Size) -> Line {
+  (found, rival) = @separators(@bare_line(text))
+  mark = found else return Line { number, cells: [names.tidy(text.cut('\n').0)] }
+
+  var line = Line { number, cells: [], separator: mark, rival }
+  for column, cell in quoting.first_row(text, [mark]) {
+    (kind, contents) = (quoting.of(cell), quoting.contents(cell))
+    if kind == :unclosed {
+      fail Problem { line: line.last_number(), message: misplaced_quote }
+    }
+
+    line.cells.push(names.tidy(contents))
+    if kind == :stray or contents.has('\n') { line.loose.push(column) }
+    if contents.has('\n') {
+      line.run_ons.push(RunOn {
+        number: line.last_number(),
+        column,
+        lines: @cut_unquoted(contents, mark),
+      })
+    }
+  }
+
+  line
+}
+
+// After the first, a line may be a comment, or have a separator of its own.
+fn Cutter.cut_unquoted(self, contents: Str, mark: csv.Separator) -> List<List<Text>> {
+  var lines = List<List<Text>>()
+  for nth, part in contents.split('\n').list() {
+    own = if nth > 0 and @separators(part).0 is some(other) and has_two(part, other) {
+      other
     } else {
-      cut_cells(line, mark)
-    }) catch _ {
-      problems.push(Problem { line: number, message: "A quotation mark is out of place." })
-      continue
+      mark
     }
 
-    if parent_columns(cells) is not none {
-      heading_mark = if mark == '\t' { none } else { mark }
-    }
-
-    if cells.any(cell => not cell.is_empty()) {
-      rival = if mark == own { none } else { own }
-      lines.push(Line { number, cells, is_cut_at_spaces, separator: mark, rival })
-    }
+    is_comment = nth > 0 and not part.is_blank() and is_skipped(part, @has_tab_columns)
+    lines.push(if is_comment { [""] } else { part.split(own).list().map(names.tidy) })
   }
 
   lines
@@ -74,18 +162,13 @@ pub fn cut_lines(text: [Str], edit problems: List<Problem>) -> List<Line> {
 fn is_skipped(line: Str, has_tab_columns: Bool) -> Bool {
   remark = line.trim().strip_prefix("# ") else return line.trim() is "" | "#"
   is_tag = names.plain_words(remark).first() is some(word) and names.has_digit(word)
-  has_cells = separator(line) is not none or remark.contains("  ") or (has_tab_columns and has_two(line, '\t'))
+  has_cells = separator(line) is not none
+    or remark.contains("  ")
+    or (has_tab_columns and has_two(line, '\t'))
   not (is_tag and has_cells)
 }
 
 fn has_two(line: Str, mark: csv.Separator) -> Bool { line.bytes.count(byte => byte == mark) >= 2 }
-
-// A quotation mark that's never closed hides nothing.
-fn with_quotes_emptied(line: Str) -> Text {
-  var pieces = line.split('"').list()
-  for at in 1..pieces.size - 1 by 2 { pieces[at] = "" }
-  pieces.join(`"`)
-}
 
 fn separator(line: Str) -> csv.Separator? {
   if marks.first_where(mark => line.has(mark) and are_tabs_beside(line, mark)) is some(found) {
@@ -103,19 +186,6 @@ fn are_tabs_beside(line: Str, mark: csv.Separator) -> Bool {
   }
 
   true
-}
-
-fn cut_cells(line: Str, found: csv.Separator?) -> List<Text> {
-  mark = found else return [names.tidy(line)]
-  pieces = line.split(mark).list()
-  if not line.has('"') { return pieces.map(names.tidy) }
-  csv.rows(pieces.map(piece => trim_outside_quotes(piece)).join("{Char(mark)}"), mark)
-    .flat_map(row => row.map(cell => names.tidy(cell)))
-}
-
-fn trim_outside_quotes(piece: Str) -> Str {
-  opened = if piece.trim().starts_with(`"`) { piece.trim_start() } else { piece }
-  if piece.trim().ends_with(`"`) { opened.trim_end() } else { opened }
 }
 
 // In columns that are lined up with spaces, a single space is part of a name.

@@ -29,8 +29,11 @@ pub fn without_spare(line: Str, heading: Line, is_list: Bool) -> Str {
 
 // Whether these lines all have a bullet, and the heading has no room for it. Blank cells on the
 // right only show that if every line has one too many.
-pub fn is_list(lines: [Str], heading: Line) -> Bool {
-  if lines.is_empty() or lines.any(line => first_mark(without_quoting(line)) is none) { return false }
+pub fn is_list(lines: [Text], heading: Line) -> Bool {
+  if lines.is_empty() or lines.any(line => first_mark(without_quoting(line)) is none) {
+    return false
+  }
+
   rows = lines.map(line => cells_under(heading, without_quoting(line)))
   width = heading.cells.size
   rows.all(cells => cells.size > width) or rows.any(cells => filled_width(cells) > width)
@@ -49,7 +52,10 @@ fn are_cells(marks: [Str], cells: [Text], heading: Line) -> Bool {
 }
 
 fn can_have(titles: [Text], at: Size, mark: Str) -> Bool {
-  if parent_columns(titles) is some((sire, dam)) and (at == sire or at == dam) { return mark == "-" }
+  if parent_columns(titles) is some((sire, dam)) and (at == sire or at == dam) {
+    return mark == "-"
+  }
+
   mark != ">" and positions(titles).filter(other => is_animal_title(titles[other])) != [at]
 }
 

@@ -4,7 +4,7 @@ import ./headings {
   parent_columns, positions,
 }
 import ./herd { Role }
-import ./cutting { Line, Problem, cut_lines }
+import ./cutting { Line, Problem, RunOn, cut_lines, misplaced_quote }
 import ./list_marks
 import ./names
 
@@ -30,6 +30,10 @@ pub fn read(text: Str) -> (List<Row>, List<Problem>, List<LikelierColumn>) {
     columns = sheet.columns() catch problem {
       problems.push(problem)
       continue
+    }
+
+    if sheet.heading is some(heading) and columns.hidden_line(heading) is some(problem) {
+      problems.push(problem)
     }
 
     problems.extend(sheet.disagreements(:sire, columns.sire))
@@ -64,9 +68,15 @@ fn without_marks(written: [Str]) -> List<Str> {
   // Any problems are found again in the second reading.
   var problems = List<Problem>(), end = lines.size
   for sheet in reverse sheets(cut_lines(lines, edit problems)) {
-    animals = sheet.lines.map(line => line.number - 1)
     if sheet.heading is some(heading) {
-      is_list = list_marks.is_list(animals.map(at => written[at]), heading)
+      // Where a note runs on, the line's later cells are below it.
+      unbroken = sheet.lines.map(line => {
+        var whole: Text = written[line.number - 1]
+        for below in lines[line.number..line.last_number()] { whole.add(below) }
+        whole
+      })
+
+      is_list = list_marks.is_list(unbroken, heading)
       for at in heading.number..end {
         lines[at] = list_marks.without_spare(written[at], heading, is_list)
       }
@@ -74,7 +84,9 @@ fn without_marks(written: [Str]) -> List<Str> {
       end = heading.number - 1
     }
 
-    if animals.any(at => lines[at] == written[at]) { return written }
+    if sheet.lines.any(line => lines[line.number - 1] == written[line.number - 1]) {
+      return written
+    }
   }
 
   lines
@@ -82,6 +94,8 @@ fn without_marks(written: [Str]) -> List<Str> {
 
 fn Columns.row(self, line: Line) -> Row {
   cells = line.cells
+  if @hidden_line(line) is some(problem) { fail problem }
+  if line.loose.any(at => @has_name(at)) { fail line.problem(misplaced_quote) }
 
   // Between spaces an empty cell can't be seen, so a short line might lack any of its columns.
   if not @fit(cells) or (line.is_cut_at_spaces and cells.size < @count) {
@@ -96,10 +110,52 @@ fn Columns.row(self, line: Line) -> Row {
   Row { line: line.number, animal: cells[@animal], sire: cells[@sire], dam: cells[@dam] }
 }
 
+fn Columns.has_name(self, at: Int) -> Bool { at == @animal or at == @sire or at == @dam }
+fn Columns.last_name(self) -> Size { max(@animal, max(@sire, @dam)) }
+
+// A quote that was left open may be closed by an inch mark further down, with animals in between.
+fn Columns.hidden_line(self, line: Line) -> Problem? {
+  number = try line.run_ons.filter_map(run_on => @first_hidden(run_on, line.cells.size)).first()
+  line.problem(
+    "{misplaced_quote} It runs on over line {number}, which could be an animal’s. Close it, or put the note on one line."
+  )
+}
+
+fn Columns.first_hidden(self, run_on: RunOn, width: Size) -> Size? {
+  // The last line goes on after the quote, and so may its names, if the quote doesn't end in one.
+  last = run_on.lines.size - 1
+  closing = run_on.lines[last].size - 1
+  reach = if @has_name(closing) { closing } else { closing + width - 1 - run_on.column }
+  ends_on_full_line = @last_name() <= reach
+
+  for nth, cells in run_on.lines {
+    is_hidden = if nth == last {
+      ends_on_full_line and @finds_name(cells, 0)
+    } else {
+      // It may be a whole line, or the rest of the one that the quote began in.
+      (nth > 0 and @are_filled(cells, 0))
+        or (ends_on_full_line and @are_filled(cells, run_on.column))
+    }
+
+    // The animals under another heading may have fewer columns than these.
+    if is_hidden or (nth > 0 and parent_columns(cells) is not none) { return run_on.number + nth }
+  }
+
+  none
+}
+
+// These take cells that begin in column `start`.
+fn Columns.finds_name(self, cells: [Text], start: Size) -> Bool {
+  positions(cells).any(at => @has_name(start + at) and not cells[at].is_empty())
+}
+
+fn Columns.are_filled(self, cells: [Text], start: Size) -> Bool {
+  @finds_name(cells, start) and start + cells.size > @last_name()
+}
+
 // A spreadsheet may add empty cells on the right.
 fn Columns.fit(self, cells: [Text]) -> Bool {
-  cells.size > max(@animal, max(@sire, @dam))
-    and cells[min(@count, cells.size)..].all(cell => cell.is_empty())
+  cells.size > @last_name() and cells[min(@count, cells.size)..].all(cell => cell.is_empty())
 }
 
 // Each heading begins a sheet.

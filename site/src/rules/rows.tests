@@ -225,3 +225,58 @@ test "a mark doesn't fill a short line, and a line of marks isn't dropped" {
     == ["Rusty/Boone/Hazel", "bad 3"]
   expect cut("3. 1. 2.") == ["3./1./2."]
 }
+
+test "a quote that never closes is refused on its own line, and hides none" {
+  later = each("calm", `"calm"`, `52" hip`, `""`)
+  expect cut("Animal,Sire,Dam,Notes\nX,S,D,\"calm\nS,A,B,{later}") == ["S/A/B", "bad 2"]
+  expect cut("Animal,Sire,Dam,Notes,More\nX,S,D,\"a\nb\",\"c\nS,A,B") == ["S/A/B", "bad 3"]
+}
+
+test "a quote can't run on over an animal's line, however that's written" {
+  hidden = each(
+    "S,A,B\nsold",
+    "S,A,B",
+    "S,,\n",
+    "S; A; B\n",
+    "S\tA\tB\t52",
+    "S,A,B,big, hip 52",
+    "# 40,A,B\n",
+  )
+  expect cut("Animal,Sire,Dam,Notes\nX,S,D,\"calm\n{hidden}\"") == ["bad 2"]
+  expect cut("Animal,Sire,Dam,\"Notes\n{hidden}\"") == ["bad 1"]
+}
+
+test "nor over a narrower sheet" {
+  expect cut("Lot,Sex,ID,Sire,Dam,Notes\n1,M,X,S,D,\"calm\nID,Sire,Dam,Notes\nS,A,B,52\"")
+    == ["bad 2"]
+}
+
+test "nor where the notes come before a name" {
+  expect cut("Notes,Animal,Sire,Dam\n\"calm,X,S,D\nhip 52\",S,A,B") == ["bad 2"]
+  expect cut("Animal,Notes,Sire,Dam\nX,\"calm,S,D\nS,hip 52\",A,B") == ["bad 2"]
+  expect cut("Animal,Notes,Sire,Dam\nX,\"calm\nS,hip 52\",A,B") == ["bad 2"]
+  expect cut("Sire,Dam,Notes,Animal\nS,D,\"calm\nA,B,hip 52\",S") == ["bad 2"]
+  expect cut("Lot,Notes,ID,Sire,Dam\n1,\"calm\nsold,X,S,D\n2,hip 52\",S,A,B") == ["bad 2"]
+  expect cut("Sire,Dam,Notes,Animal\nS,D,\"calm, polled\nsold\",X") == ["X/S/D"]
+}
+
+test "the cells after a note don't make its last line an animal's" {
+  note = each("\"calm\nsold\"", "\"calm, red, polled\nsold, in May\"")
+  expect cut("Animal,Sire,Dam,Notes,Sex,\"Birth\nyear\"\nX,S,D,{note},M,2020\noops")
+    == ["X/S/D", "bad 5"]
+  expect cut("Notes,Animal,Sire,Dam\n{note},X,S,D") == ["X/S/D"]
+}
+
+test "a quotation mark after a comma opens no quote between tabs" {
+  expect cut("Notes\tID\tSire\tDam\ncalm, \"big\tX\tS\tD\nID\tSire\tDam\tNotes\nS\tA\tB\t52\"")
+    == ["X/S/D", "S/A/B"]
+}
+
+test "a note can run on in a list" {
+  expect cut("Notes\tID\tSire\tDam\n1.\t\"calm\nsold\"\tX\tS\tD") == ["X/S/D"]
+}
+
+test "a name can't have a stray quote or a line break" {
+  expect cut(each(`X,S",D`, `X,S,"D,hip 52" tall`, "X,S,\"D\nE\"")) == ["bad 1"]
+  expect cut(`X,"Big ""Red""",D`) == [`X/Big "Red"/D`]
+}
