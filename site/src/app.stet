@@ -33,7 +33,7 @@ view Page() {
 }
 
 view Results(accepted: Accepted, analysis: Analysis) {
-  <Headline analysis={analysis}/>
+  <Headline accepted={accepted} analysis={analysis}/>
   <Gauge analysis={analysis}/>
   <Warnings accepted={accepted} analysis={analysis}/>
   <Chart analysis={analysis}/>

@@ -37,6 +37,8 @@ test "the report has the figure, its loops and what's unknown" {
     Inbreeding coefficient of Comet: 15/32 (46.88%)
     More than for a calf of a sire and his daughter (25%).
 
+    Common ancestors with no line of their own: “Foljambe” (3.13%), “Lady Maynard” (1.56%). Each was taken for one animal by its name alone. If a name means unknown, write ? instead.
+
     4 loops, with the common ancestor in brackets:
     19/64: [Favourite] – Young Phoenix
     1/8: Favourite – [Phoenix] – Young Phoenix
@@ -71,4 +73,19 @@ test "a likelier column is named on the page and in the report, and the advice w
   expect tab.copied() is some(report) and report.contains(warning)
   enter(tab, "Extra,Animal,Sire,Dam\n{lines}")
   expect figure(tab) == ["12.5%", "1/8"] and tab.count(css(".alert.warning")) == 0
+}
+
+test "a common ancestor is in the note by the figure until it has a line, or is unknown" {
+  lines = "X, S, D\nS, U, M1\nD, U, M2"
+  note = "Common ancestors with no line of their own: “U” (12.5%). Each was taken for one animal by its name alone. If a name means unknown, write ? instead."
+  tab = open_with(lines)
+  tab.click("Copy report")
+  expect figure(tab) == ["12.5%", "1/8"] and tab.texts(css(".headline [role=note]")) == [note]
+  expect tab.count(css(".alert.warning")) == 0
+  expect tab.copied() is some(report) and report.contains(note)
+
+  enter(tab, "{lines}\nU, ?, ?")
+  expect figure(tab) == ["12.5%", "1/8"] and tab.count(css(".headline [role=note]")) == 0
+  enter(tab, lines.replace("U", "?"))
+  expect figure(tab) == ["0%"] and tab.count(css(".headline [role=note]")) == 0
 }

@@ -51,6 +51,15 @@ pub fn warnings(accepted: Accepted, analysis: Analysis) -> List<Text> {
   found
 }
 
+// Nearly every inbred pedigree has such ancestors, so this isn't among the warnings.
+pub fn note(accepted: Accepted, analysis: Analysis) -> Text? {
+  shares = analysis.sources
+    .filter(source => not accepted.herd.records.has(analysis.name(source.ancestor)))
+    .map(source => "“{analysis.name(source.ancestor)}” ({source.contribution.percent()})")
+  if shares.is_empty() { return none }
+  "Common ancestors with no line of their own: {some_of(shares)}. Each was taken for one animal by its name alone. If a name means unknown, write ? instead."
+}
+
 // The parents of several animals that have no parents on record, and may have no real name either.
 fn shared_descriptions(pedigree: Pedigree) -> List<Text> {
   var calves = List.filled(pedigree.animals.size, 0)

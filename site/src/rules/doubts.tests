@@ -102,3 +102,18 @@ test "a dash for an unknown parent isn't a mark, and nor is a tag before a name"
   expect findings("12 Rusty, 7 Boone, 9 Hazel\n7 Boone, Chief, ?\n9 Hazel, Chief, ?")
     == ("12 Rusty 12.5%", [])
 }
+
+test "the note has the largest shares first, and is cut short" {
+  // S and D are half siblings through Top, and their dams have the same eight great-grandparents.
+  var lines: List<Text> = ["X, S, D", "S, Top, S1", "D, Top, D1"]
+  for side in ["S", "D"] {
+    for n in 1..8 {
+      above = if n < 4 { side } else { "F" }
+      lines.push("{side}{n}, {above}{2 * n}, {above}{2 * n + 1}")
+    }
+  }
+
+  :accepted(found) = reading.read(lines.join("\n")) else panic("it was refused")
+  noted = note(found, analyze(found.herd, "X") else panic("it's small")) else ""
+  expect noted.contains(": “Top” (12.5%), “F") and noted.contains("(0.2%) and 4 more. Each")
+}

@@ -13,6 +13,7 @@ pub fn report(accepted: Accepted, analysis: Analysis, depth: Int) -> Text {
       "Inbreeding coefficient of {analysis.name(analysis.subject)}: {wording.both_ways(coefficient)}",
       wording.comparison(coefficient),
     ],
+    if doubts.note(accepted, analysis) is some(note) { [note] } else { [] },
     loop_lines(analysis),
     [wording.unknown_places(Completeness(analysis.pedigree, analysis.subject, depth))],
     doubts.warnings(accepted, analysis),

@@ -1,10 +1,12 @@
 // The coefficient, and how it compares with matings that a breeder knows.
 import ../rules/analysis { Analysis }
+import ../rules/doubts
+import ../rules/reading { Accepted }
 import ../rules/wording
 import ../session
 import ./share_bar { ShareBar }
 
-pub view Headline(analysis: Analysis) {
+pub view Headline(accepted: Accepted, analysis: Analysis) {
   name = analysis.name(analysis.subject)
   coefficient = analysis.breakdown.coefficient
 
@@ -28,5 +30,6 @@ pub view Headline(analysis: Analysis) {
     </p>
     <p class="comparison">{wording.comparison(coefficient)}</p>
     <ShareBar analysis={analysis}/>
+    if doubts.note(accepted, analysis) is some(note) { <p class="hint" role="note">{note}</p> }
   </section>
 }
