@@ -47,7 +47,7 @@ Give each animal a line, in any order, with its name, its sire and its dam. You 
   - only in accents, leading zeros or a remark in brackets, as `7` and `007`, or `Duke` and `Duke (AI)` do;
   - or by one slip, as `Chief` and `Cheif` do. That's a letter added, dropped or changed, or two neighbors swapped, in a word that has no digit, keeps its first letter, and has five letters or more in both.
 
-  The last two don't count between a sire and a dam, and don't add up, so `Cheif` and `Chief (AI)` get no warning.
+  The last two don't count between a sire and a dam, and don't add up, so `Cheif` and `Chief (AI)` get no warning. Where many names are alike, not every pair of them is listed.
 - **There's no figure** while a line can't be read, two lines disagree about a parent, or an animal is both a sire and a dam. A repeated line may fill a gap. Lines that disagree are refused with both their numbers, and a circle through one of them may not show until that's mended.
 - **Warnings and notes** come with a figure, and never change it. Each lists five things at most, and counts the rest.
 - **The subject** is at first the animal with the longest line of ancestors. A warning names the lines that aren't in its pedigree.
@@ -85,7 +85,7 @@ The proofs begin once the text has been cut into rows of animal, sire and dam, a
 - **That the definition is the right one.** It's compared with textbook figures, and with handing genes down small generated pedigrees in every possible way.
 - **That the listed loops are the shortest,** and the order of the loops and the ancestors.
 - **How the coefficient is shared among the ancestors, and the counts of loops.** They're compared with the listed loops on small pedigrees, and with a second method on those of up to 150 animals, whose loops are too many to list.
-- **The gauge, the warnings, the choice of subject,** and writing fractions and percentages.
+- **The gauge, the warnings, the note, the choice of subject,** and writing fractions and percentages. The search for slips is compared with trying every one.
 - **All that the page draws and does.** Page tests read back its figures, lists, chart, gauge and report.
 
 ## What else is checked

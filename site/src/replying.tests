@@ -89,3 +89,11 @@ test "a common ancestor is in the note by the figure until it has a line, or is 
   enter(tab, lines.replace("U", "?"))
   expect figure(tab) == ["0%"] and tab.count(css(".headline [role=note]")) == 0
 }
+
+test "a slip in a name is pointed out on the page and in the report" {
+  warning = "Spelled nearly alike, but counted as different animals: “Chief” and “Cheif”."
+  tab = open_with("> 1. X, S, D\n> 2. S, Chief, M1\n> 3. D, Cheif, M2")
+  tab.click("Copy report")
+  expect figure(tab) == ["0%"] and tab.texts(css(".alert.warning")) == [warning]
+  expect tab.copied() is some(report) and report.contains(warning)
+}

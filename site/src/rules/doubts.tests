@@ -117,3 +117,15 @@ test "the note has the largest shares first, and is cut short" {
   noted = note(found, analyze(found.herd, "X") else panic("it's small")) else ""
   expect noted.contains(": “Top” (12.5%), “F") and noted.contains("(0.2%) and 4 more. Each")
 }
+
+test "names that are nearly alike get a warning, and stay two animals" {
+  (one, other) = each(
+    ("Chief", "Cheif"),
+    ("Domino", "Dominoe"),
+    ("7", "007"),
+    ("Eclair", "Éclair"),
+    ("Duke", "Duke (AI)"),
+  )
+  expect findings("X, S, D\nS, {one}, M1\nD, {other}, M2")
+    == ("X 0%", ["Spelled nearly alike, but counted as different animals: “{one}” and “{other}”."])
+}

@@ -1,6 +1,7 @@
 // Turns pasted text into a herd, or says why it's refused.
 import ./cutting { Problem }
 import ./herd { Herd, Parents, Role }
+import ./likeness { lookalikes }
 import ./names
 import ./pedigree { Circle, Pedigree, ancestry, has_no_circle, is_circle }
 import ./rows { LikelierColumn, Row }
@@ -14,7 +15,7 @@ pub type Accepted {
   pub readonly herd: Herd,
   // The animal with the longest line of ancestors, whose pedigree this most likely is.
   pub readonly likely_subject: Text,
-  // Pairs of names that differ only in spacing or punctuation. Such a slip would hide a loop.
+  // Pairs of names that are spelled nearly alike. Such a slip would hide a loop.
   pub readonly lookalikes: List<(Text, Text)>,
   // Parents that count as unknown, though they may have a name. That would hide a loop too.
   pub readonly set_aside: List<Link>,
@@ -237,16 +238,6 @@ fn Reader.link_between(self, child: Text, parent: Text) -> Link {
 fn deepest(pedigree: Pedigree) -> Text? {
   depths = pedigree.depths()
   pedigree.animals[try depths.find(try depths.max())].name
-}
-
-fn lookalikes(pedigree: Pedigree) -> List<(Text, Text)> {
-  var by_outline = Map<Text, Text>(), pairs = List<(Text, Text)>()
-  for animal in pedigree.animals {
-    first = by_outline.get_or_insert(names.outline(animal.name), animal.name)
-    if first != animal.name { pairs.push((first, animal.name)) }
-  }
-
-  pairs
 }
 
 fn set_aside(found: [Row]) -> List<Link> {
