@@ -67,6 +67,7 @@ main {
 .hint { font-size: 0.8125rem; color: var(--muted-foreground) }
 
 .editor { grid-column: span 4; --code-min-height: 13.5rem; --code-max-height: 13.5rem }
+.editor > button { align-self: start }
 .headline, .gauge, .loops, .questions { grid-column: span 4 }
 .chart, .ancestors { grid-column: 1 / span 8 }
 .notice { grid-column: span 8 }

@@ -28,6 +28,80 @@ test "a late Undo doesn't lose what's been entered since" {
   expect tab.value("Pedigree lines") == "Bo, Al, Di"
 }
 
+const bring_back = "Bring back my lines"
+
+fn open_example(tab: BrowserTab, example: Example) {
+  tab.click("Examples")
+  tab.click(example.title)
+}
+
+test "replaced lines can be brought back after two examples, a minute and a reload" {
+  tab = open_with("Rusty, Boone, Hazel")
+  expect not tab.is_visible(bring_back)
+  open_example(tab, :comet)
+  open_example(tab, :patchy)
+  wait(1m)
+  tab.reload()
+  expect tab.is_visible(bring_back) and not open_tab("/").is_visible(bring_back)
+
+  tab.click("Clear")
+  enter(tab, "Max, Old, Bess")
+  tab.click(bring_back)
+  expect tab.value("Pedigree lines") == "Rusty, Boone, Hazel"
+  expect tab.is_visible("Inbreeding coefficient of Rusty")
+  tab.click(bring_back)
+  expect tab.value("Pedigree lines") == "Max, Old, Bess"
+}
+
+test "lines can be brought back even if the browser won't save them" {
+  tab = open_with(own_lines)
+  tab.set_storage_full(true)
+  tab.click("Clear")
+  wait(1m)
+  tab.click(bring_back)
+  expect tab.value("Pedigree lines") == own_lines
+}
+
+test "whatever replaces them, it's the last lines of her own that come back" {
+  set_time_limit(120s)
+  var rng = random.new(1), box: Text = "# 0", kept: Text? = none
+  tab = open_with(box)
+  for step in 1..=40 {
+    // Her own lines are comments, and the example's aren't.
+    (own, before) = ("# {step}", copy box)
+    move = rng.below(7)
+    match move {
+      0 => tab.reload()
+      1 => {
+        tab.type("Pedigree lines", own)
+        box = own
+      }
+      2 => {
+        tab.click("Clear")
+        box = ""
+      }
+      3 => {
+        open_example(tab, :patchy)
+        box = Example.patchy.text
+      }
+      4 => {
+        tab.add_file("{step}.csv", "text/csv", own.bytes)
+        tab.drop_files(css(".editor"), ["{step}.csv"])
+        wait(1s)
+        box = own
+      }
+      else => if kept is some(lines) and lines != box {
+        tab.click(bring_back)
+        box = lines
+      }
+    }
+
+    if move > 1 and box != before and before.starts_with("#") { kept = before }
+    expect tab.value("Pedigree lines") == box
+    expect tab.is_visible(bring_back) == (kept is not none and kept != box)
+  }
+}
+
 test "lines that were just typed survive a reload" {
   tab = open_tab("/")
   tab.type("Pedigree lines", own_lines)

@@ -18,6 +18,13 @@ pub fn save(written: Str) {
   @saved.set(written)
 }
 
+live saved_replaced = storage.slot<Text>("tab-replaced", "", area: :session)
+
+// The last lines of the vet's own that were replaced in this tab.
+pub live replaced: Text? = @saved_replaced.found
+
+pub fn keep_replaced(written: Str) { @saved_replaced.set(written) }
+
 pub live outcome = read(@text)
 
 // A choice that was made within one bull's pedigree doesn't carry over to the next bull's.

@@ -1,4 +1,5 @@
 // The box that a pedigree is pasted into.
+import icons { Icon }
 import uploads
 import extra/code_view { CodeField, Mark }
 import widgets/menus
@@ -24,8 +25,8 @@ fn show(text: Str) {
   session.start_over(text)
 }
 
-// The browser's own undo can't bring back what's replaced here, so a toast offers to. Undoing is a
-// replacement too, and gets the same offer if something has been typed since.
+// The browser's own undo can't bring back what's replaced here, so it's kept, and a toast offers to.
+// Undoing is a replacement too, and gets the same offer if something has been typed since.
 action replace_draft(text: Text) {
   overlap if running
 
@@ -34,6 +35,7 @@ action replace_draft(text: Text) {
     outgoing = copy @draft
     show(incoming)
     if outgoing == text or not is_worth_keeping(outgoing) { return }
+    session.keep_replaced(outgoing)
     if not await toasts.show_with_button("Your lines were replaced.", "Undo") { return }
     incoming = outgoing
   }
@@ -99,6 +101,17 @@ pub view Editor() {
       on.paste={event.stop_propagation()}
     />
     <p id="format" class="hint">"Animal, sire, dam on each line. Use ? if unknown."</p>
+    if session.replaced is some(lines) and lines != @draft {
+      <button
+        class="small"
+        on.click={
+          replace_draft(lines)
+          Window.focus("pedigree")
+        }
+      >
+        <Icon name={icons.undo_2}/>"Bring back my lines"
+      </button>
+    }
   </uploads.DropZone>
 }
 
