@@ -31,10 +31,10 @@ Give each animal a line, in any order, with its name, its sire and its dam. You 
 ### Where the brief was silent
 
 - **Separators** are tabs, semicolons, bars or commas, or spaces if the text has none of those. Under a heading, its separator is tried before any but a tab. Between spaces a blank can't be seen, so there a line needs something in every column.
-- **A note** in an ignored column may have a quotation mark, as `hip 52"` does, or line breaks if it's between quotes. A name may have neither, and quotes mean nothing between spaces. Line numbers are always those of the box.
+- **A spreadsheet's note** in an ignored column may have a quotation mark, as `hip 52"` does, or line breaks if it's between quotes. A name may have neither, and quotes mean nothing between spaces. Line numbers are always those of the box.
 - **A quote is refused** if it opens a cell and never closes, or runs on over what would be a full animal's line. A line of a real note, such as `calm, red, polled`, can't be told from one, so it's refused too.
 - **Marks** from an email or a list are no part of any name, if every animal's line begins with one and then a space or tab. A mark is `>`, `-`, `*`, `•`, or a number with `.` or `)`, and there may be several, as in `> 1. ` or `>> `. If even one animal's line has none, they all stay in the names.
-- **What only looks like a mark** stays if the heading has a column for it: a dash under Sire or Dam, or `1.` under `No.`. Between tabs, a list whose lines all leave out their last column can't be told from that.
+- **What only looks like a mark** stays if the heading has a column for it: a dash under Sire or Dam, or `1.` under `No.`. That goes by counting cells, so between tabs it can be wrong if every line has one fewer than its heading, or a blank one more.
 - **A comment** begins with `#` and a space. But `# 12, Duke, Rose` is an animal's line, since its first word has a digit and it has a separator.
 - **A heading** such as `ID, Dam, Sire` sets the columns until the next one, and others such as `Sex` or `MGS` are ignored. It's refused if it lacks Sire or Dam, as `Animal, Sire, MGS` does, or leaves it unclear which column is the animal's. The titles are in site/src/rules/headings.stet.
 - **If an ignored column has more of the different parents' names** than the animal's column does, a warning names both, and says how to have the other read. Any ignored column counts, even `Sex`, but a parent's own second column doesn't. A wrong column that has as many gets no warning.
@@ -49,7 +49,7 @@ Give each animal a line, in any order, with its name, its sire and its dam. You 
 
   The last two don't count between a sire and a dam, and don't add up, so `Cheif` and `Chief (AI)` get no warning. Where many names are alike, not every pair of them is listed.
 - **There's no figure** while a line can't be read, two lines disagree about a parent, or an animal is both a sire and a dam. A repeated line may fill a gap. Lines that disagree are refused with both their numbers, and a circle through one of them may not show until that's mended.
-- **Warnings and notes** come with a figure, and never change it. Each lists five things at most, and counts the rest.
+- **Warnings and notes** only come with a figure, and never change it. Each lists five things at most, and counts the rest.
 - **The subject** is at first the animal with the longest line of ancestors. A warning names the lines that aren't in its pedigree.
 - **The gauge** counts places in 3, 5 or 8 generations, so a repeated ancestor counts each time. The coefficient always uses every generation.
 - **The 1,000 shortest loops are listed.** Any others are counted, and added up exactly on one line.

@@ -15,7 +15,8 @@ pub fn without_any(line: Str) -> Str {
 pub fn without_spare(line: Str, heading: Line, is_list: Bool) -> Str {
   from line
 
-  width = cells_under(heading, without_quoting(line)).size
+  // A list's bullet takes up the line's first cell, so it's gone once there's a cell fewer.
+  width = cells_under(heading, without_reply_marks(line)).size
   var rest = line
   while first_mark(rest) is some((_, after)) {
     cells = cells_under(heading, rest)
@@ -27,14 +28,14 @@ pub fn without_spare(line: Str, heading: Line, is_list: Bool) -> Str {
   without_any(line)
 }
 
-// Whether these lines all have a bullet, and the heading has no room for it. Blank cells on the
-// right only show that if every line has one too many.
+// Whether these lines all have a bullet, which is any mark but ">", and the heading has no room for
+// it. Blank cells on the right only show that if every line has one too many.
 pub fn is_list(lines: [Text], heading: Line) -> Bool {
-  if lines.is_empty() or lines.any(line => first_mark(without_quoting(line)) is none) {
+  if lines.is_empty() or lines.any(line => first_mark(without_reply_marks(line)) is none) {
     return false
   }
 
-  rows = lines.map(line => cells_under(heading, without_quoting(line)))
+  rows = lines.map(line => cells_under(heading, without_reply_marks(line)))
   width = heading.cells.size
   rows.all(cells => cells.size > width) or rows.any(cells => filled_width(cells) > width)
 }
@@ -72,7 +73,7 @@ fn filled_width(cells: [Text]) -> Int {
   cells.find_last_where(cell => not cell.is_empty()).map(at => at + 1) else 0
 }
 
-fn without_quoting(line: Str) -> Str {
+fn without_reply_marks(line: Str) -> Str {
   var rest = line
   while first_mark(rest) is some((">", after)) { rest = after }
   rest

@@ -25,8 +25,8 @@ fn show(text: Str) {
   session.start_over(text)
 }
 
-// The browser's own undo can't bring back what's replaced here, so it's kept, and a toast offers to.
-// Undoing is a replacement too, and gets the same offer if something has been typed since.
+// The browser's own undo can't bring back what's replaced here, so it's kept, and a toast offers
+// to. Undoing is a replacement too, and gets the same offer if something has been typed since.
 action replace_draft(text: Text) {
   overlap if running
 
