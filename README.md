@@ -31,7 +31,7 @@ Give each animal a line, in any order, with its name, its sire and its dam. You 
 ### Where the brief was silent
 
 - **Separators** are tabs, semicolons, bars or commas, or spaces if the text has none of those. Under a heading, its separator is tried before any but a tab. Between spaces a blank can't be seen, so there a line needs something in every column.
-- **A spreadsheet's note** in an ignored column may have a quotation mark, as `hip 52"` does, or line breaks if it's between quotes. A name may have neither, and quotes mean nothing between spaces. Line numbers are always those of the box.
+- **A spreadsheet's note** in an ignored column may have a stray quotation mark, as `hip 52"` does, or line breaks if it's between quotes. A name may have neither, and quotes mean nothing between spaces. Line numbers are always those of the box.
 - **A quote is refused** if it opens a cell and never closes, or runs on over what would be a full animal's line. A line of a real note, such as `calm, red, polled`, can't be told from one, so it's refused too.
 - **Marks** from an email or a list are no part of any name, if every animal's line begins with one and then a space or tab. A mark is `>`, `-`, `*`, `•`, or a number with `.` or `)`, and there may be several, as in `> 1. ` or `>> `. If even one animal's line has none, they all stay in the names.
 - **What only looks like a mark** stays if the heading has a column for it: a dash under Sire or Dam, or `1.` under `No.`. That goes by counting cells, so between tabs it can be wrong if every line has one fewer than its heading, or a blank one more.
