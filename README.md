@@ -20,6 +20,7 @@ Give each animal a line, in any order, with its name, its sire and its dam. You 
 - **Select an ancestor's own inbreeding** in the table to take that apart too, or choose any animal that has a line.
 - **Copy report** gives the findings as text for the rancher, with every warning and note, and questions about the nearest gaps.
 - **Bring back my lines** returns the last lines of your own that Clear, an example or a file replaced.
+- **List bulls and cows** under "Mating plan" for a table of every pair's figure, and a plan of which bull goes with which cows. Select a pair to take its calf apart. **Copy plan** gives the plan as text.
 
 ## The rules that it keeps
 
@@ -27,6 +28,24 @@ Give each animal a line, in any order, with its name, its sire and its dam. You 
 2. A loop contributes exactly (½)ⁿ × (1 + F), where n counts its animals and F is the common ancestor's own inbreeding. The contributions add up to the coefficient.
 3. Unknown parents are never the same animal.
 4. A pedigree that makes any animal its own ancestor is refused, and the loop is shown.
+5. The plan never exceeds the ceiling or a bull's limit, and every cow is either placed once or named as left out.
+6. A pair's figure is exactly what a line for its calf would give.
+
+### The mating plan
+
+- **The lists** have one name to a line, and blank lines are skipped. Names match as in the pedigree, even those that are only parents there. A bull may have a comma or tab and then his limit, a whole number from 0 up. With nothing there, he has no limit. A name may have commas or be in quotes, and the longest that the pedigree has is the one that's read.
+- **The ceiling** is a percentage from 0 to 100, with two decimals at most, and may end in `%`. It's 6.25 at first. A pair is over it if its exact fraction is greater, so one that's shown as 6.25% can be over 6.25.
+- **The table** has every pair, in the lists' order. A pair has "thin records" if the bull or the cow has an unknown parent, which changes no figure or choice.
+- **A selected pair's calf** is taken apart like any animal, but never enters the lines, and gets no warning about uncounted ones. It follows each edit, and is shown while the table has its pair. Clear, an example, a file or choosing another animal puts it away.
+- **The plan** places as many cows as the ceiling and the limits allow, and among such plans has the least total of exact figures. The same input gives the same plan. A cow is left out because every bull is over the ceiling, or because those within it are full.
+- **The plan and its copy** carry the warnings about wrong columns and look-alike names. On paper the plan begins a new sheet. The table isn't printed, since a wide one would lose bulls.
+- **There's no table or plan** while the pedigree is refused, a list is empty, or any of these stands. Each is given with its list and line:
+  - a name that isn't in the pedigree, or means unknown;
+  - an animal that's listed twice, in one list or both;
+  - a dam among the bulls, or a sire among the cows;
+  - a bad limit or ceiling;
+  - over 30 bulls or 1,000 cows, or a calf beyond the limits on one animal's pedigree. Some other animal's being too large doesn't stop the plan.
+- **The lists and the ceiling** are remembered as the latest text is. Clear, examples and files leave them alone.
 
 ### Where the brief was silent
 
@@ -34,7 +53,7 @@ Give each animal a line, in any order, with its name, its sire and its dam. You 
 - **A spreadsheet's note** in an ignored column may have a stray quotation mark, as `hip 52"` does, or line breaks if it's between quotes. A name may have neither, and quotes mean nothing between spaces. Line numbers are always those of the box.
 - **A quote is refused** if it opens a cell and never closes, or runs on over what would be a full animal's line. A line of a real note, such as `calm, red, polled`, can't be told from one, so it's refused too.
 - **Marks** from an email or a list are no part of any name, if every animal's line begins with one and then a space or tab. A mark is `>`, `-`, `*`, `•`, or a number with `.` or `)`, and there may be several, as in `> 1. ` or `>> `. If even one animal's line has none, they all stay in the names.
-- **What only looks like a mark** stays if the heading has a column for it: a dash under Sire or Dam, or `1.` under `No.`. That goes by counting cells, so between tabs it can be wrong if every line has one fewer than its heading, or a blank one more.
+- **What only looks like a mark** stays if the heading has a column for it: a dash under Sire or Dam, or `1.` under `No.`. That goes by counting cells, so between tabs it can be wrong if every line has one fewer than its heading. If every line has only blank cells too many, it's read the way that gives more parents a line. In a tie, numbers stay under a title such as `No.`, `#` or `Row`.
 - **A comment** begins with `#` and a space. But `# 12, Duke, Rose` is an animal's line, since its first word has a digit and it has a separator.
 - **A heading** such as `ID, Dam, Sire` sets the columns until the next one, and others such as `Sex` or `MGS` are ignored. It's refused if it lacks Sire or Dam, as `Animal, Sire, MGS` does, or leaves it unclear which column is the animal's. The titles are in site/src/rules/headings.stet.
 - **If an ignored column has more of the different parents' names** than the animal's column does, a warning names both, and says how to have the other read. Any ignored column counts, even `Sex`, but a parent's own second column doesn't. A wrong column that has as many gets no warning.
@@ -51,8 +70,9 @@ Give each animal a line, in any order, with its name, its sire and its dam. You 
 - **There's no figure** while a line can't be read, two lines disagree about a parent, or an animal is both a sire and a dam. A repeated line may fill a gap. Lines that disagree are refused with both their numbers, and a circle through one of them may not show until that's mended.
 - **Warnings and notes** only come with a figure, and never change it. Each lists five things at most, and counts the rest.
 - **The subject** is at first the animal with the longest line of ancestors. A warning names the lines that aren't in its pedigree.
-- **The gauge** counts places in 3, 5 or 8 generations, so a repeated ancestor counts each time. The coefficient always uses every generation.
-- **The 1,000 shortest loops are listed.** Any others are counted, and added up exactly on one line.
+- **The gauge** counts places in 3, 5 or 8 generations, so a repeated ancestor counts each time. The coefficient always uses every generation. The questions for the rancher, and the count of further gaps, keep to the gauge's generations.
+- **Long lines wrap in the box.** A chart whose names would be too small to read starts zoomed in on its subject, and can be dragged or zoomed out.
+- **The 1,000 shortest loops are listed.** Any others are counted, and added up exactly on one line, with their percentage.
 - **One animal's pedigree** may have 2,500 animals and 100 generations. 110 animals take about 0.3 seconds, and a pedigree near the limits can hold the page for 10 to 20.
 - **The latest text** is kept in the browser for the next visit, and each tab keeps its own through a reload. Nothing is sent anywhere.
 - **Replaced lines** are kept by their tab, through a reload, until it's closed. Only the last are kept, and an empty box or an unedited example never takes their place. Bringing them back is a replacement too. Typing or pasting over lines isn't, and is left to the browser's own undo.
