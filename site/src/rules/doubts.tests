@@ -129,3 +129,8 @@ test "names that are nearly alike get a warning, and stay two animals" {
   expect findings("X, S, D\nS, {one}, M1\nD, {other}, M2")
     == ("X 0%", ["Spelled nearly alike, but counted as different animals: “{one}” and “{other}”."])
 }
+
+test "a numbered sheet is read rightly though only its heading lacks a trailing tab" {
+  lines = "1.\tRusty\tBoone\tHazel\t\n2.\tBoone\tChief\tDolly\t\n3.\tHazel\tDuke\tDolly\t"
+  expect findings("No.\tAnimal\tSire\tDam\n{lines}") == ("Rusty 12.5%", [])
+}

@@ -21,6 +21,9 @@ const traits: List<Text> = [
   "sex", "gender", "age", "born", "birth", "year", "weight", "pen", "gen", "generation", "parity",
 ]
 
+// These may head a column that numbers the rows, and so may "#" or a blank.
+const numbering_titles: List<Text> = ["no", "nr", "num", "number", "row", "line", "item", "lot"]
+
 const all_titles: List<Text> = animal_titles + relatives + traits
 
 // What follows one of these in a title says how the column names its animals.
@@ -78,6 +81,9 @@ pub fn is_about_something_else(title: Str) -> Bool {
 }
 
 pub fn is_animal_title(title: Str) -> Bool { is_title(title, animal_titles) }
+pub fn is_numbering_title(title: Str) -> Bool {
+  names.outline(title).is_empty() or is_title(title, numbering_titles)
+}
 
 fn is_title(cell: Str, titles: [Text]) -> Bool {
   outline = names.outline(cell)

@@ -1,7 +1,7 @@
 // The marks that an email or a list puts before a line, as in "> 1. ".
 import unicode
 import ./cutting { Line, cut_at_spaces }
-import ./headings { is_animal_title, parent_columns, positions }
+import ./headings { is_animal_title, is_numbering_title, parent_columns, positions }
 import ./names
 
 // A line such as "3. 1. 2." may be an animal's, so it isn't made a blank one.
@@ -29,15 +29,25 @@ pub fn without_spare(line: Str, heading: Line, is_list: Bool) -> Str {
 }
 
 // Whether these lines all have a bullet, which is any mark but ">", and the heading has no room for
-// it. Blank cells on the right only show that if every line has one too many.
-pub fn is_list(lines: [Text], heading: Line) -> Bool {
+// it. If the only cells too many are blank, they may be the last column's or just trailing tabs.
+// Then it goes by `gain`, which is how many more parents have a line if the bullet isn't a cell.
+pub fn is_list(lines: [Text], heading: Line, gain: fn() -> Int) -> Bool {
   if lines.is_empty() or lines.any(line => first_mark(without_reply_marks(line)) is none) {
     return false
   }
 
   rows = lines.map(line => cells_under(heading, without_reply_marks(line)))
   width = heading.cells.size
-  rows.all(cells => cells.size > width) or rows.any(cells => filled_width(cells) > width)
+  if rows.any(cells => filled_width(cells) > width) { return true }
+  if rows.any(cells => cells.size <= width) { return false }
+
+  gained = gain()
+  if gained != 0 { return gained > 0 }
+  not (is_numbering_title(heading.cells[0]) and rows.all(cells => is_number_mark(cells[0])))
+}
+
+fn is_number_mark(cell: Str) -> Bool {
+  names.has_digit(cell) and first_mark(cell) is some((_, ""))
 }
 
 // Whether each of the line's marks is a whole cell, in a column that could have it.

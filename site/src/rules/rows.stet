@@ -76,7 +76,10 @@ fn without_marks(written: [Str]) -> List<Str> {
         whole
       })
 
-      is_list = list_marks.is_list(unbroken, heading)
+      is_list = list_marks.is_list(unbroken, heading, () => {
+        sheet.parents_with_lines() - sheet.moved_right().parents_with_lines()
+      })
+
       for at in heading.number..end {
         lines[at] = list_marks.without_spare(written[at], heading, is_list)
       }
@@ -90,6 +93,22 @@ fn without_marks(written: [Str]) -> List<Str> {
   }
 
   lines
+}
+
+// The sheet as it would be if each line's mark had been its first cell.
+fn Sheet.moved_right(self) -> Sheet {
+  var moved = self
+  for edit line in moved.lines { line.cells.insert(0, "") }
+  moved
+}
+
+fn Sheet.parents_with_lines(self) -> Int {
+  columns = @columns() catch _ { return 0 }
+  @count_in(columns.animal, @parents_in(columns.sire, columns.dam))
+}
+
+fn Sheet.parents_in(self, sire: Size, dam: Size) -> Set<Text> {
+  Set.of(@lines.flat_map(line => [sire, dam].filter_map(at => line.known_key(at))))
 }
 
 fn Columns.row(self, line: Line) -> Row {
@@ -202,7 +221,7 @@ fn Sheet.animal_column(self, titles: [Text], sire: Size, dam: Size) -> Size? {
   others = positions(titles).filter(at => not is_about_something_else(titles[at]))
   if others.size == 1 { return others[0] }
 
-  parents = Set.of(@lines.flat_map(line => [sire, dam].filter_map(at => line.known_key(at))))
+  parents = @parents_in(sire, dam)
   with_parents = others.filter(at => {
     @lines.any(line => line.known_key(at) is some(name) and parents.has(name))
   })

@@ -212,6 +212,25 @@ test "a mark that has a column of its own doesn't move the others" {
   expect cut("{title}_Animal_Sire_Dam_Born\n{mark}_X_S_D_2020".replace("_", gap)) == ["X/S/D"]
 }
 
+test "nor does it where every line has trailing tabs that the heading lacks" {
+  (title, mark, end) = (each("No.", "#", "Pen"), each("1.", "1)", "-", "> 1."), each("_", "__"))
+  text = "{title}_Animal_Sire_Dam\n{mark}_X_S_D{end}\n{mark}_S_A_B{end}"
+  expect cut(text.replace("_", "\t")) == ["X/S/D", "S/A/B"]
+}
+
+test "if no parent has a line, a number stays under a title for numbers" {
+  title = each("No.", "#", "", "Row", "Lot No")
+  expect cut("{title}\tAnimal\tSire\tDam\n1.\tX\tS\tD\t") == ["X/S/D"]
+}
+
+test "a list whose last column is all blank is still a list" {
+  mark = each("1.", "-")
+  expect cut("Animal\tSire\tDam\n{mark}\tX\tS\t") == ["X/S/"]
+  expect cut("Breed\tAnimal\tSire\tDam\tNotes\n{mark}\tAngus\tX\tS\tD\t") == ["X/S/D"]
+  expect cut("Tag\tName\tSire\tDam\tNotes\n{mark}\t7\tX\tS\tD\t") == ["7/S/D"]
+  expect cut("No.\tAnimal\tSire\tDam\n{mark}\t7\tX\tS\t\n{mark}\t8\tS\tA\t") == ["X/S/", "S/A/"]
+}
+
 test "a bullet isn't taken for a cell where a line has a blank one, or lacks its note" {
   expect cut("Sire\tDam\tAnimal\n- \tD\tX\n- A\tB\tD") == ["X//D", "D/A/B"]
   expect cut("Sex\tID\tSire\tDam\tNotes\n- 1.\tM\tX\tS\tD\n- 2.\tF\tD\tA\tB\tcalm")
