@@ -11,6 +11,23 @@ test "the nearest unknown parents become questions" {
   expect tab.is_visible("The chart marks 4 more.") and tab.count(css(".alert.warning")) == 0
 }
 
+test "the questions keep to the gauge's generations, on the page and in the report" {
+  // Only B0 and C0 have unknown parents, and those are 8 generations back.
+  var text = "X, B6, C6"
+  for n in 0..6 { text.add("\nB{n + 1}, B{n}, C{n}\nC{n + 1}, B{n}, C{n}") }
+  tab = open_with(text)
+  tab.click("Copy report")
+  expect tab.is_visible("No parent is missing in 5 generations.")
+  expect tab.count(css(".questions li")) == 0 and tab.copied()?.contains("Who was") == false
+
+  tab.click("8 generations")
+  enter(tab, "{text}\nB0, Old, Bess")
+  tab.click("Copy report")
+  expect tab.texts(css(".questions li .hint")) == ["8 generations back", "8 generations back"]
+  expect not tab.has_text(css(".questions"), "The chart marks")
+  expect tab.copied()?.ends_with("\n\nWho was C0’s sire?\nWho was C0’s dam?") == true
+}
+
 test "a misspelled name is pointed out" {
   tab = open_with(Example.linebred.text.replace("\nBig Timber,", "\nBigTimber,"))
   expect tab.texts(css(".alert.warning")) == [
@@ -46,7 +63,11 @@ test "the report has the figure, its loops and what's unknown" {
     1/64: Favourite – Bolingbroke – Young Strawberry – [Lady Maynard] – Phoenix – Young Phoenix
 
     All 14 places in 3 generations are known.
+    """
 
+  tab.click("5 generations")
+  tab.click("Copy report")
+  expect (tab.copied() else "").split_text("\n\n").list().last() == """
     Who was Foljambe’s sire?
     Who was Foljambe’s dam?
     Who was Lady Maynard’s sire?

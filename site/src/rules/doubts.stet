@@ -96,9 +96,9 @@ fn some_of(items: [Text]) -> Text {
   "{items[..most_named].join(", ")} and {items.size - most_named} more"
 }
 
-// Returns the nearest unknown parents, and how many others there are.
-pub fn nearest_gaps(analysis: Analysis) -> (List<Gap>, Int) {
-  all = gaps(analysis.pedigree, analysis.subject)
+// Returns the nearest unknown parents in this many generations, and how many others those have.
+pub fn nearest_gaps(analysis: Analysis, depth: Int) -> (List<Gap>, Int) {
+  all = gaps(analysis.pedigree, analysis.subject).filter(gap => gap.generation <= depth)
   count = min(all.size, most_gaps)
   (all[..count], all.size - count)
 }

@@ -17,7 +17,7 @@ pub fn report(accepted: Accepted, analysis: Analysis, depth: Int) -> Text {
     loop_lines(analysis),
     [wording.unknown_places(Completeness(analysis.pedigree, analysis.subject, depth))],
     doubts.warnings(accepted, analysis),
-    doubts.nearest_gaps(analysis).0.map(gap => wording.question(analysis, gap)),
+    doubts.nearest_gaps(analysis, depth).0.map(gap => wording.question(analysis, gap)),
   ]
   paragraphs.filter(lines => not lines.is_empty()).map(lines => lines.join("\n")).join("\n\n")
 }
