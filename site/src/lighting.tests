@@ -121,7 +121,9 @@ test "loops past the first thousand are added up on one line" {
 
   // That leaves 22 loops of 19 animals, and 1,024 of 21.
   expect tab.texts(css(".sum > *"))
-    == ["1,046 loops not listed", "139/262144", "Together", "1815/2048"]
+    == ["1,046 loops not listed", "139/262144 (0.05%)", "Together", "1815/2048"]
+  tab.click("Copy report")
+  expect tab.copied()?.contains("\n139/262144 (0.05%): 1,046 loops not listed\n") == true
 
   // The table still has them all. B0 has 512 loops of 21 animals, and none of those is listed.
   cells = tab.texts(css(".ancestors tbody :is(td, th)")).filter(cell => not cell.is_empty())

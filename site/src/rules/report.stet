@@ -31,7 +31,7 @@ fn loop_lines(analysis: Analysis) -> List<Text> {
   ]
   for found in breakdown.loops { lines.push(loop_line(analysis, found)) }
   if not breakdown.unlisted.is_zero() {
-    lines.push("{breakdown.unlisted.text()}: {wording.unlisted(analysis)}")
+    lines.push("{wording.both_ways(breakdown.unlisted)}: {wording.unlisted(analysis)}")
   }
 
   lines

@@ -25,7 +25,7 @@ pub view LoopList(analysis: Analysis) {
       </ol>
       if not breakdown.unlisted.is_zero() {
         <p class="sum unlisted">
-          <span>{wording.unlisted(analysis)}</span> <b>{breakdown.unlisted.text()}</b>
+          <span>{wording.unlisted(analysis)}</span> <b>{wording.both_ways(breakdown.unlisted)}</b>
         </p>
       }
       <p class="sum total"><span>"Together"</span> <b>{breakdown.coefficient.text()}</b></p>
