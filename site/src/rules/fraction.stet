@@ -129,7 +129,10 @@ pub fn Fraction.percent(self) -> Text {
   hundredths = (doubled + 1) / 2
   if hundredths == 0 and not @is_zero() { return "<0.01%" }
   if hundredths == 10_000 and doubled < 20_000 { return ">99.99%" }
+  write_percent(hundredths)
+}
 
+pub fn write_percent(hundredths: Int) -> Text {
   (whole, decimals) = (hundredths / 100, hundredths % 100)
   if decimals == 0 { return "{whole}%" }
   if decimals % 10 == 0 { "{whole}.{decimals / 10}%" } else { "{whole}.{decimals.zero_pad(2)}%" }

@@ -135,7 +135,7 @@ fn is_one_of(word: Str, stems: [Text]) -> Bool {
 }
 
 pub fn has_digit(text: Str) -> Bool { text.bytes.any(byte => byte.is_digit()) }
-fn has_only_digits(text: Str) -> Bool { text.bytes.all(byte => byte.is_digit()) }
+pub fn has_only_digits(text: Str) -> Bool { text.bytes.all(byte => byte.is_digit()) }
 
 // "Commercial Angus cow" could be any of them, but "Commercial cow 12" is one. A multi-sire group
 // is never one bull, even with a number.

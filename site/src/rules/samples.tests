@@ -2,6 +2,7 @@
 import random
 import ./herd { Herd, Parents }
 import ./pedigree { Pedigree, ancestry }
+import ./reading { Accepted }
 
 // Reads a shorthand such as "XSD SA?", in which a letter is an animal and ? is unknown.
 pub fn herd_of(shorthand: Str) -> Herd {
@@ -55,4 +56,26 @@ pub fn tangle(seed: u32, size: Size) -> Pedigree {
 
 fn pick(edit rng: random.Rng, choices: [Int]) -> Text? {
   if rng.below(10) == 0 { none } else { "{choices[rng.below(choices.size)]}" }
+}
+
+// A small ranch, with two bulls and six cows to put to them.
+pub const ranch = """
+  Rusty, Boone, Hazel
+  Boone, Chief, Dolly
+  Hazel, Chief, Fern
+  Tex, Duke, Opal
+  Ivy, Boone, Pearl
+  June, Duke, Fern
+  Kate, Chief, Opal
+  Lulu, ?, Dolly
+  Meg, Major, Kate
+  Nan, Major, June
+  """
+
+pub const ranch_bulls = "Rusty\nTex"
+pub const ranch_cows = "Ivy\nJune\nKate\nLulu\nMeg\nNan"
+
+pub fn accept(text: Str) -> Accepted {
+  :accepted(found) = reading.read(text) else panic("the sample was refused")
+  found
 }
