@@ -92,6 +92,11 @@ pub fn Fraction.times(self, other: Fraction) -> Fraction {
   Fraction(@numerator.mul(other.numerator), @halvings + other.halvings)
 }
 
+// One minus this chance.
+pub fn Fraction.complement(self) -> Fraction {
+  Fraction(@denominator().checked_sub(@numerator) else panic("a chance is at most 1"), @halvings)
+}
+
 pub fn Fraction.is_less_than(self, other: Fraction) -> Bool {
   halvings = max(@halvings, other.halvings)
   @numerator_over(halvings).compare(other.numerator_over(halvings)) < 0

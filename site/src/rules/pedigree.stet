@@ -37,6 +37,18 @@ pub fn Pedigree.depths(self) -> List<Int> {
   depths
 }
 
+// These animals and all their ancestors, each once and after its parents.
+pub fn Pedigree.with_ancestors(self, ids: [Id]) -> List<Id> {
+  var seen = Set<Id>(), found = List<Id>(), waiting: List<Id> = ids
+  while waiting.pop() is some(id) {
+    if not seen.add(id) { continue }
+    found.push(id)
+    waiting.extend(@animals[id].known_parents())
+  }
+
+  found.sorted()
+}
+
 pub spec fn Pedigree.is_child(self, child: Id, parent: Id) -> Bool {
   child < @animals.size and (@animals[child].sire == parent or @animals[child].dam == parent)
 }
