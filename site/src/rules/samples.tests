@@ -79,3 +79,18 @@ pub fn accept(text: Str) -> Accepted {
   :accepted(found) = reading.read(text) else panic("the sample was refused")
   found
 }
+
+// The lines of a herd whose animals are named by generation and number, as in G3N0. Bulls have even
+// numbers, and each parent is from the generation before, or now and then unknown.
+pub fn closed_herd(seed: u32, generations: Size, width: Size) -> Text {
+  var rng = random.new(seed), lines = List<Text>()
+  sexes = [0, 1].map(odd => List.filled_by(width / 2, n => 2 * n + odd))
+  for generation in 1..=generations {
+    for n in 0..width {
+      parents = sexes.map(numbers => pick(edit rng, numbers).map(it => "G{generation - 1}N{it}") else "?")
+      lines.push("G{generation}N{n}, {parents.join(", ")}")
+    }
+  }
+
+  lines.join("\n")
+}
