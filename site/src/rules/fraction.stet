@@ -103,7 +103,7 @@ pub fn Fraction.is_less_than(self, other: Fraction) -> Bool {
 }
 
 // The numerator that this fraction has when it's written over 2^halvings.
-fn Fraction.numerator_over(self, halvings: Size) -> Nat {
+pub fn Fraction.numerator_over(self, halvings: Size) -> Nat {
   require halvings >= @halvings
   claim result.value() == @scaled(halvings)
 
@@ -127,10 +127,13 @@ pub fn Fraction.part_of(self, whole: Fraction) -> F64 {
 }
 
 // Writes it as a percentage, to two decimal places at most. Rounding never turns something into
-// nothing, or nearly all into all.
-pub fn Fraction.percent(self) -> Text {
-  doubled = @numerator.mul(Nat.from_u64(20_000)).shr(@halvings).to_integer().to_int()
+// nothing, or nearly all into all. An average is no Fraction, so it's written from its total.
+pub fn Fraction.percent(self, divided_by: Size = 1) -> Text {
+  require divided_by > 0
+
+  undivided = @numerator.mul(Nat.from_u64(20_000)).shr(@halvings).to_integer().to_int()
     else panic("a chance is small")
+  doubled = undivided / divided_by
   hundredths = (doubled + 1) / 2
   if hundredths == 0 and not @is_zero() { return "<0.01%" }
   if hundredths == 10_000 and doubled < 20_000 { return ">99.99%" }

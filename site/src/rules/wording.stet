@@ -3,6 +3,7 @@ import big { Nat }
 import ./analysis { Analysis }
 import ./completeness { Completeness, Gap }
 import ./fraction { Fraction }
+import ./plan { Lot, Plan }
 
 // From the closest down. Each gives a calf a coefficient of one half to this power.
 table Mating    | halvings: Size | pair: Str {
@@ -59,6 +60,24 @@ pub fn relation(gap: Gap) -> Text {
     2 => "grand{gap.role.name}"
     3 => "great-grand{gap.role.name}"
     else => "{gap.generation} generations back"
+  }
+}
+
+pub fn placed(plan: Plan) -> Text {
+  number = plan.placed_count()
+  share = "{number.with_commas()} of {plan.pairs.cows.size.with_noun("cow", "cows")} placed"
+  if number == 0 { return "{share}." }
+  "{share}, with an average of {plan.total().percent(divided_by: number)}."
+}
+
+pub fn lot_title(plan: Plan, lot: Lot) -> Text {
+  match lot {
+    :all_over => "Left out, because every bull is over the ceiling"
+    :all_full => "Left out, because the bulls within the ceiling are full"
+    :bull(bull) => {
+      limit = plan.limits[bull].map(most => " (limit {most.with_commas()})") else ""
+      "{plan.pairs.bulls[bull].name} has {plan.cows_in(lot).size.with_noun("cow", "cows")}{limit}"
+    }
   }
 }
 

@@ -1,0 +1,113 @@
+// Which bull goes with which cows.
+import big { Integer }
+import ./ceiling { Ceiling }
+import ./fraction { Fraction }
+import ./pairs { Pair, Pairs }
+import ./sharing { share_out }
+
+// A cow goes to a bull, or is left out for one of two reasons.
+pub type Lot = bull(Size) | all_over | all_full
+
+// There's a limit for each bull, and a lot for each cow.
+pub type Plan {
+  pub readonly pairs: Pairs,
+  pub readonly ceiling: Ceiling,
+  pub readonly limits: List<Size?>,
+  lots: List<Lot>,
+}
+  claim @limits.size == @pairs.bulls.size and @lots.size == @pairs.cows.size
+  claim every bull, limit in @limits {
+    if limit is some(most) { served(@lots, bull) <= most }
+  }
+  claim every cow, lot in @lots {
+    if lot is :bull(bull) {
+      bull < @limits.size and @ceiling.allows(@pairs.figures[bull][cow])
+    }
+  }
+  // No cow is left out while a bull that she could safely go to has room.
+  claim every cow, lot in @lots {
+    every bull, limit in @limits {
+      if lot is not :bull(_) and @ceiling.allows(@pairs.figures[bull][cow]) {
+        lot == :all_full and limit == served(@lots, bull)
+      }
+    }
+  }
+
+fn served(lots: [Lot], bull: Size) -> Size { lots.count(lot => lot == :bull(bull)) }
+
+pub fn Plan.new(take pairs: Pairs, ceiling: Ceiling, take limits: List<Size?>) -> Plan {
+  require limits.size == pairs.bulls.size
+  claim result.pairs == pairs and result.ceiling == ceiling and result.limits == limits
+
+  proposed = share_out(costs(pairs, ceiling), limits)
+  lots = List.filled_by(pairs.cows.size, cow => {
+    if proposed[cow] is some(bull) { return Lot.bull(bull) }
+    if pairs.figures.any(row => ceiling.allows(row[cow])) { Lot.all_full } else { Lot.all_over }
+  })
+
+  // The search isn't proved, so its answer is checked.
+  if not keeps_rules(pairs, ceiling, limits, lots) { panic("the search keeps to the rules") }
+  Plan { pairs, ceiling, limits, lots }
+}
+
+// Over one denominator, the figures are whole numbers.
+fn costs(pairs: Pairs, ceiling: Ceiling) -> List<List<Integer?>> {
+  halvings = pairs.figures.flat_map(row => row.map(figure => figure.halvings)).max() else 0
+  List.filled_by(pairs.cows.size, cow => pairs.figures.map(row => {
+    if ceiling.allows(row[cow]) {
+      some(row[cow].numerator_over(halvings).to_integer())
+    } else {
+      none
+    }
+  }))
+}
+
+fn keeps_rules(pairs: Pairs, ceiling: Ceiling, limits: [Size?], lots: [Lot]) -> Bool {
+  for bull, limit in limits {
+    count = served(lots, bull)
+    if limit is some(most) and count > most { return false }
+    for cow, lot in lots {
+      if ceiling.allows(pairs.figures[bull][cow]) {
+        if lot == :all_over or (lot == :all_full and limit != count) { return false }
+      } else if lot == :bull(bull) {
+        return false
+      }
+    }
+  }
+
+  not lots.any(lot => lot is :bull(bull) and bull >= limits.size)
+}
+
+// Each bull's, and then the two for the cows that are left out.
+pub fn Plan.all_lots(self) -> List<Lot> {
+  claim every lot in @lots { result.has(lot) }
+  claim result.all_distinct(lot => lot)
+
+  List.filled_by(@limits.size, bull => Lot.bull(bull)) + [:all_over, :all_full]
+}
+
+// Returns them in their list's order.
+pub fn Plan.cows_in(self, lot: Lot) -> List<Size> {
+  claim every cow, hers in @lots { result.count(it => it == cow) == Int(hers == lot) }
+
+  var found = List<Size>()
+  for cow, hers in @lots {
+    if hers == lot { found.push(cow) }
+  }
+
+  found
+}
+
+pub fn Plan.has(self, pair: Pair) -> Bool { @lots[pair.cow] == :bull(pair.bull) }
+
+pub fn Plan.placed_count(self) -> Size { @lots.count(lot => lot is :bull(_)) }
+
+// The sum of the placed cows' figures.
+pub fn Plan.total(self) -> Fraction {
+  var total = Fraction.zero()
+  for cow, lot in @lots {
+    if lot is :bull(bull) { total = total.plus(@pairs.figures[bull][cow]) }
+  }
+
+  total
+}
