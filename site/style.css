@@ -74,6 +74,9 @@ main {
 main:not(:has(.ancestors)) .questions { grid-column: 1 / -1 }
 .ancestors :is(thead, tr, th, td) { background: var(--sheet) }
 
+.plan-lists { grid-column: 1 / span 4; --code-min-height: 5rem; --code-max-height: 13.5rem }
+.plan { grid-column: span 8 }
+
 /* With no results beside it, the box has room to show more of what needs mending. */
 main:has(.notice) .editor { --code-max-height: 60vh }
 
@@ -83,7 +86,7 @@ main:has(.notice) .editor { --code-max-height: 60vh }
 }
 
 @media screen and (42rem <= width <= 72rem) {
-  main > :is(.editor, .notice) { grid-column: 1 / -1 }
+  main > :is(.editor, .notice, .plan-lists, .plan) { grid-column: 1 / -1 }
   main > :is(.headline, .gauge) { grid-column: span 6 }
 }
 
@@ -92,5 +95,5 @@ main:has(.notice) .editor { --code-max-height: 60vh }
   main { padding: 0; print-color-adjust: exact }
   main > .panel { grid-column: 1 / -1; break-inside: avoid }
   main > :is(.headline, .gauge) { grid-column: span 6 }
-  .editor, .chart button, .screen-only { display: none }
+  .editor, .plan-lists, .chart button, .screen-only { display: none }
 }

@@ -10,6 +10,8 @@ import ./views/gauge { Gauge }
 import ./views/headline { Headline }
 import ./views/loop_list { LoopList }
 import ./views/masthead { Masthead }
+import ./views/mating_plan { MatingPlan }
+import ./views/plan_lists { PlanLists }
 import ./views/questions { Questions, Warnings }
 import ./views/refusals { Blank, Circular, TooLarge, Unreadable }
 
@@ -27,6 +29,8 @@ view Page() {
         <TooLarge/>
       }
     }
+    <PlanLists/>
+    <MatingPlan/>
     <toasts.ToastList/>
     <tooltips.Tooltips/>
   </main>

@@ -1,11 +1,8 @@
 // Steps that the page tests share.
 import test_tabs { BrowserTab, css, open_tab, wait }
+import ./rules/samples { ranch, ranch_bulls, ranch_cows }
 
-pub fn enter(tab: BrowserTab, text: Str) {
-  tab.type("Pedigree lines", "")
-  if not text.is_empty() { tab.paste("Pedigree lines", text) }
-  wait(1s)
-}
+pub fn enter(tab: BrowserTab, text: Str) { fill(tab, "Pedigree lines", text) }
 
 pub fn open_with(text: Str) -> BrowserTab {
   tab = open_tab("/")
@@ -15,3 +12,20 @@ pub fn open_with(text: Str) -> BrowserTab {
 
 // The coefficient as a percentage and as a fraction, or nothing if the page shows none.
 pub fn figure(tab: BrowserTab) -> List<Text> { tab.texts(css(".figure .percent, .figure b")) }
+
+pub fn fill(tab: BrowserTab, field: Str, text: Str) {
+  tab.type(field, "")
+  if not text.is_empty() { tab.paste(field, text) }
+  wait(1s)
+}
+
+pub fn open_ranch(
+  bulls: Str = ranch_bulls,
+  cows: Str = ranch_cows,
+  lines: Str = ranch,
+) -> BrowserTab {
+  tab = open_with(lines)
+  fill(tab, "Bulls", bulls)
+  fill(tab, "Cows", cows)
+  tab
+}

@@ -81,6 +81,7 @@ pub fn is_about_something_else(title: Str) -> Bool {
 }
 
 pub fn is_animal_title(title: Str) -> Bool { is_title(title, animal_titles) }
+
 pub fn is_numbering_title(title: Str) -> Bool {
   names.outline(title).is_empty() or is_title(title, numbering_titles)
 }

@@ -46,9 +46,7 @@ pub fn is_list(lines: [Text], heading: Line, gain: fn() -> Int) -> Bool {
   not (is_numbering_title(heading.cells[0]) and rows.all(cells => is_number_mark(cells[0])))
 }
 
-fn is_number_mark(cell: Str) -> Bool {
-  names.has_digit(cell) and first_mark(cell) is some((_, ""))
-}
+fn is_number_mark(cell: Str) -> Bool { names.has_digit(cell) and first_mark(cell) is some((_, "")) }
 
 // Whether each of the line's marks is a whole cell, in a column that could have it.
 fn are_cells(marks: [Str], cells: [Text], heading: Line) -> Bool {

@@ -1,8 +1,10 @@
 // Reads the lists of bulls and cows for a mating plan, or says what's wrong with them.
 import json { Json }
+import ./analysis { most_animals, most_generations }
 import ./ceiling { Ceiling }
 import ./herd { Herd, Role }
 import ./names
+import ./pairs { Pair }
 import ./quoting
 
 // What the vet has written.
@@ -30,6 +32,19 @@ pub fn Place.text(self) -> Text {
     :list(side) => side.title
     :line(side, line) => "{side.title}, line {line}"
     :ceiling => "Ceiling"
+  }
+}
+
+pub fn Place.line_of(self, side: Side) -> Size? {
+  if self is :line(own, line) and own == side { line } else { none }
+}
+
+pub fn Roster.too_large(self, pair: Pair) -> Fault {
+  (bull, cow) = (@bulls[pair.bull], @cows[pair.cow])
+  limits = "{most_animals.with_commas()} animals or {most_generations} generations"
+  Fault {
+    place: :line(:cows, cow.line),
+    message: "{cow.name}’s calf by {bull.name}, on line {bull.line} of the bulls, would have a pedigree of over {limits}.",
   }
 }
 

@@ -87,7 +87,8 @@ pub fn closed_herd(seed: u32, generations: Size, width: Size) -> Text {
   sexes = [0, 1].map(odd => List.filled_by(width / 2, n => 2 * n + odd))
   for generation in 1..=generations {
     for n in 0..width {
-      parents = sexes.map(numbers => pick(edit rng, numbers).map(it => "G{generation - 1}N{it}") else "?")
+      parents =
+        sexes.map(numbers => pick(edit rng, numbers).map(it => "G{generation - 1}N{it}") else "?")
       lines.push("G{generation}N{n}, {parents.join(", ")}")
     }
   }

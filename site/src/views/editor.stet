@@ -7,7 +7,7 @@ import widgets/toasts
 import ../examples { Example }
 import ../session
 
-const typing_pause = 400ms
+pub const typing_pause = 400ms
 
 var draft = session.text
 
@@ -115,7 +115,7 @@ pub view Editor() {
   </uploads.DropZone>
 }
 
-fn marks_on(text: Str, faulty: [Size]) -> List<Mark> {
+pub fn marks_on(text: Str, faulty: [Size]) -> List<Mark> {
   lines = text.lines()
   faulty.filter_map(line => lines.get(line - 1)
     .map(found => Mark { line, start: 0, end: found.size }))

@@ -14,6 +14,7 @@ pub view Masthead() {
     if session.outcome is :accepted(accepted) {
       <div class="row tools screen-only">
         <SubjectPicker herd={accepted.herd}/>
+        <button on.click={go_to_plan()}><Icon name={icons.arrow_down}/>"Plan matings"</button>
         if session.results is some(analysis) {
           <button class="wide-only" on.click={Window.print()}>
             <Icon name={icons.printer}/>"Print"
@@ -28,6 +29,11 @@ pub view Masthead() {
       </div>
     }
   </header>
+}
+
+fn go_to_plan() {
+  Window.focus("plan-lists")
+  Window.scroll_to("plan-lists")
 }
 
 action copy_out(text: Text) {

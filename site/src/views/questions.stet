@@ -14,7 +14,9 @@ pub view Questions(analysis: Analysis) {
 
   <section class="panel questions">
     <header><h2>"Ask the rancher"</h2> <p class="hint">"The nearest gaps matter most"</p></header>
-    if nearest.is_empty() { <p>"No parent is missing in {session.gauge_depth} generations."</p> }
+    if nearest.is_empty() {
+      <p>"No parent is missing in {session.gauge_depth} generations."</p>
+    }
     <ul>
       for at, gap in nearest key at {
         <li>

@@ -3,7 +3,7 @@ import ../rules/analysis { most_animals, most_generations }
 import ../rules/reading { Link }
 import ../rules/cutting { Problem }
 
-const most_problems_shown = 12
+pub const most_problems_shown = 12
 
 pub view Blank() {
   <section class="panel notice">

@@ -1,0 +1,53 @@
+// The bulls and cows that the vet has listed, and the plan that follows from them.
+import storage
+import ./rules/pairs { Pairing, pair_up }
+import ./rules/plan { Plan }
+import ./rules/roster { Fault, Listing, Lists }
+import ./session
+
+live saved = storage.slot("lists", Lists {})
+live saved_in_tab = storage.slot("tab-lists", Lists {}, area: :session)
+
+// These are kept as the pedigree's lines are, in session.stet.
+pub var lists: Lists = @saved_in_tab.found else @saved.value
+
+pub fn save(written: Lists) {
+  if @saved_in_tab.found == written { return }
+  @saved_in_tab.set(written)
+  @saved.set(written)
+}
+
+pub fn set_lists(written: Lists) { @lists = written }
+
+live listing: Listing? = match session.outcome {
+  :accepted(accepted) => roster.read(accepted.herd, @lists)
+  else => none
+}
+
+// The figures follow only the names, so a new limit or ceiling doesn't work them out again.
+live listed_names: (List<Text>, List<Text>)? = match @listing {
+  some(:sound(listed)) =>
+    (listed.bulls.map(it => copy it.name), listed.cows.map(it => copy it.name))
+  else => none
+}
+
+live pairing: Pairing? = if session.outcome is :accepted(accepted)
+    and @listed_names is some((bulls, cows)) {
+  pair_up(accepted.herd, bulls, cows)
+} else {
+  none
+}
+
+pub live current: Plan? = if @listing is some(:sound(listed))
+    and @pairing is some(:figured(found)) {
+  Plan(found, listed.ceiling, listed.bulls.map(bull => bull.limit))
+} else {
+  none
+}
+
+pub live faults: List<Fault> = match @listing {
+  some(:faulty(found)) => found
+  some(:sound(listed)) if @pairing is some(:too_large(found)) =>
+    found.map(pair => listed.too_large(pair))
+  else => []
+}

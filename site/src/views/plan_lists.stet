@@ -1,0 +1,42 @@
+// The boxes for the bulls, the cows and the ceiling.
+import extra/code_view { CodeField }
+import ../planning
+import ../rules/roster { Side }
+import ./editor { marks_on, typing_pause }
+
+var draft = planning.lists
+
+task follow_typing {
+  restart on @draft
+
+  planning.save(@draft)
+  await sleep(typing_pause)
+  planning.set_lists(@draft)
+}
+
+pub view PlanLists() {
+  <section id="plan-lists" class="panel plan-lists" tabindex="-1">
+    <header>
+      <h2>"Bulls and cows"</h2>
+      <label class="ceiling">
+        "Ceiling"
+        <span class="input">
+          <input aria-label="Ceiling" inputmode="decimal" value={edit @draft.ceiling}/>"%"
+        </span>
+      </label>
+    </header>
+    <Names
+      side={:bulls}
+      hint="One to a line. “Rusty, 25” limits him to 25 cows."
+      text={edit @draft.bulls}
+    />
+    <Names side={:cows} hint="One to a line, named as in the pedigree." text={edit @draft.cows}/>
+  </section>
+}
+
+view Names(side: Side, hint: Str, edit text: Text) {
+  live marks = marks_on(@text, planning.faults.filter_map(fault => fault.place.line_of(side)))
+
+  <p><b>{side.title}</b> " " <span class="hint">{hint}</span></p>
+  <CodeField aria-label={side.title} marks={@marks} value={edit @text}/>
+}
