@@ -95,5 +95,6 @@ main:has(.notice) .editor { --code-max-height: 60vh }
   main { padding: 0; print-color-adjust: exact }
   main > .panel { grid-column: 1 / -1; break-inside: avoid }
   main > :is(.headline, .gauge) { grid-column: span 6 }
+  main > .plan:not(.screen-only) { display: block; break-before: page; break-inside: auto }
   .editor, .plan-lists, .chart button, .screen-only { display: none }
 }

@@ -10,7 +10,8 @@ import ./reading { Accepted }
 const most_named = 5
 const most_gaps = 6
 
-pub fn warnings(accepted: Accepted, analysis: Analysis) -> List<Text> {
+// These are about all the lines, so a mating plan has them too.
+pub fn herd_warnings(accepted: Accepted) -> List<Text> {
   var found = List<Text>()
   columns =
     accepted.likelier_columns.map(it => "{it.ignored} has more than {it.chosen} (line {it.line})")
@@ -25,6 +26,11 @@ pub fn warnings(accepted: Accepted, analysis: Analysis) -> List<Text> {
     found.push("Spelled nearly alike, but counted as different animals: {some_of(pairs)}.")
   }
 
+  found
+}
+
+pub fn warnings(accepted: Accepted, analysis: Analysis) -> List<Text> {
+  var found = herd_warnings(accepted)
   described = shared_descriptions(analysis.pedigree).map(written => "“{written}”")
   if not described.is_empty() {
     found.push(

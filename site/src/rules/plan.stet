@@ -100,14 +100,20 @@ pub fn Plan.cows_in(self, lot: Lot) -> List<Size> {
 
 pub fn Plan.has(self, pair: Pair) -> Bool { @lots[pair.cow] == :bull(pair.bull) }
 
-pub fn Plan.placed_count(self) -> Size { @lots.count(lot => lot is :bull(_)) }
+pub fn Plan.placed(self) -> List<Pair> {
+  var found = List<Pair>()
+  for cow, lot in @lots {
+    if lot is :bull(bull) { found.push(Pair { bull, cow }) }
+  }
+
+  found
+}
+
+pub fn Plan.has_thin_records(self) -> Bool { @placed().any(pair => @pairs.has_thin_records(pair)) }
 
 // The sum of the placed cows' figures.
 pub fn Plan.total(self) -> Fraction {
   var total = Fraction.zero()
-  for cow, lot in @lots {
-    if lot is :bull(bull) { total = total.plus(@pairs.figures[bull][cow]) }
-  }
-
+  for pair in @placed() { total = total.plus(@pairs.figure(pair)) }
   total
 }

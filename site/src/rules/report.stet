@@ -3,6 +3,8 @@ import ./analysis { Analysis }
 import ./completeness { Completeness }
 import ./doubts
 import ./loops { Loop }
+import ./pairs { Pair }
+import ./plan { Lot, Plan }
 import ./reading { Accepted }
 import ./wording
 
@@ -19,6 +21,10 @@ pub fn report(accepted: Accepted, analysis: Analysis, depth: Int) -> Text {
     doubts.warnings(accepted, analysis),
     doubts.nearest_gaps(analysis, depth).0.map(gap => wording.question(analysis, gap)),
   ]
+  written(paragraphs)
+}
+
+fn written(paragraphs: [List<Text>]) -> Text {
   paragraphs.filter(lines => not lines.is_empty()).map(lines => lines.join("\n")).join("\n\n")
 }
 
@@ -41,4 +47,27 @@ fn loop_line(analysis: Analysis, found: Loop) -> Text {
   names = found.path()
     .map(id => if id == found.ancestor() { "[{analysis.name(id)}]" } else { "{analysis.name(id)}" })
   "{found.contribution.text()}: {names.join(" – ")}"
+}
+
+pub fn plan_report(accepted: Accepted, plan: Plan) -> Text {
+  var paragraphs: List<List<Text>> = [
+    ["Mating plan: {wording.placed(plan)}", wording.ceiling(plan)],
+    doubts.herd_warnings(accepted),
+  ]
+  for lot in plan.all_lots() {
+    cows = plan.cows_in(lot)
+    if lot is not :bull(_) and cows.is_empty() { continue }
+    paragraphs.push([wording.lot_title(plan, lot)] + cows.map(cow => cow_line(plan, lot, cow)))
+  }
+
+  if plan.has_thin_records() { paragraphs.push([wording.thin_records]) }
+  written(paragraphs)
+}
+
+fn cow_line(plan: Plan, lot: Lot, cow: Size) -> Text {
+  name = plan.pairs.cows[cow].name
+  :bull(bull) = lot else return "- {name}"
+  pair = Pair { bull, cow }
+  mark = if plan.pairs.has_thin_records(pair) { ", thin records" } else { "" }
+  "- {name}: {plan.pairs.figure(pair).percent()}{mark}"
 }

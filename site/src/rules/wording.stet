@@ -63,8 +63,14 @@ pub fn relation(gap: Gap) -> Text {
   }
 }
 
+pub const thin_records = "“Thin records” means that the bull or the cow has an unknown parent, so she could be his daughter."
+
+pub fn ceiling(plan: Plan) -> Text {
+  "Each figure is the calf’s inbreeding coefficient. The ceiling is {plan.ceiling.percent()}."
+}
+
 pub fn placed(plan: Plan) -> Text {
-  number = plan.placed_count()
+  number = plan.placed().size
   share = "{number.with_commas()} of {plan.pairs.cows.size.with_noun("cow", "cows")} placed"
   if number == 0 { return "{share}." }
   "{share}, with an average of {plan.total().percent(divided_by: number)}."

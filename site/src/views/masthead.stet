@@ -21,7 +21,7 @@ pub view Masthead() {
           </button>
           <button
             class="primary"
-            on.click={copy_out(report(accepted, analysis, session.gauge_depth))}
+            on.click={copy_out("report", report(accepted, analysis, session.gauge_depth))}
           >
             <Icon name={icons.clipboard}/>"Copy report"
           </button>
@@ -36,12 +36,12 @@ fn go_to_plan() {
   Window.scroll_to("plan-lists")
 }
 
-action copy_out(text: Text) {
+pub action copy_out(what: Text, text: Text) {
   restart if running
 
   if await Clipboard.write(text) {
-    toasts.show("The report is copied, ready to paste into a message.", kind: :success)
+    toasts.show("The {what} is copied, ready to paste into a message.", kind: :success)
   } else {
-    toasts.show("This browser wouldn’t copy the report.", kind: :error)
+    toasts.show("This browser wouldn’t copy the {what}.", kind: :error)
   }
 }

@@ -1,15 +1,21 @@
 // The plan, or why there isn't one.
+import icons { Icon }
 import ../planning
-import ../rules/plan { Plan }
+import ../rules/doubts
+import ../rules/pairs { Pair }
+import ../rules/plan { Lot, Plan }
+import ../rules/reading { Accepted }
+import ../rules/report { plan_report }
 import ../rules/roster { Fault }
 import ../rules/wording
 import ../session
+import ./masthead
 import ./refusals { most_problems_shown }
 
 pub view MatingPlan() {
   <section class="panel plan" class.screen-only={planning.current is none}>
-    if planning.current is some(plan) {
-      <Planned plan={plan}/>
+    if session.outcome is :accepted(accepted) and planning.current is some(plan) {
+      <Planned accepted={accepted} plan={plan}/>
     } else {
       <header><h2>"No mating plan yet"</h2></header>
       match session.outcome {
@@ -21,9 +27,39 @@ pub view MatingPlan() {
   </section>
 }
 
-view Planned(plan: Plan) {
-  <header><h2>"Mating plan"</h2></header>
+view Planned(accepted: Accepted, plan: Plan) {
+  <header>
+    <h2>"Mating plan"</h2>
+    <button class="screen-only" on.click={masthead.copy_out("plan", plan_report(accepted, plan))}>
+      <Icon name={icons.clipboard}/>"Copy plan"
+    </button>
+  </header>
   <p class="placed" role="status">{wording.placed(plan)}</p>
+  <p class="hint">{wording.ceiling(plan)}</p>
+  for warning in doubts.herd_warnings(accepted) { <p class="alert warning">{warning}</p> }
+  for at, lot in plan.all_lots() key at { <Cows plan={plan} lot={lot}/> }
+  if plan.has_thin_records() { <p class="hint">{wording.thin_records}</p> }
+}
+
+view Cows(plan: Plan, lot: Lot) {
+  cows = plan.cows_in(lot)
+
+  if lot is not :bull(_) and cows.is_empty() { return }
+
+  <div class="lot" class.left-out={lot is not :bull(_)}>
+    <h3>{wording.lot_title(plan, lot)}</h3>
+    <ul>
+      for cow in cows {
+        <li>
+          <span>{plan.pairs.cows[cow].name}</span>
+          if lot is :bull(bull) {
+            " " <b>{plan.pairs.figure(Pair { bull, cow }).percent()}</b>
+            if plan.pairs.has_thin_records(Pair { bull, cow }) { " " <small>"thin records"</small> }
+          }
+        </li>
+      }
+    </ul>
+  </div>
 }
 
 view Faults(faults: [Fault]) {

@@ -1,0 +1,84 @@
+import test_tabs { BrowserTab, css }
+import ./rules/samples { ranch }
+import ./visit { enter, fill, open_ranch }
+
+with test_tabs
+
+fn lots(tab: BrowserTab) -> Text { tab.texts(css(".lot h3, .lot li")).join(" / ") }
+
+test "the plan has each bull's cows, and a reason for each that's left out" {
+  tab = open_ranch(bulls: "Rusty, 1\nTex, 3")
+  expect lots(tab)
+    == [
+      "Rusty has 1 cow (limit 1) / Nan 3.13%",
+      "Tex has 3 cows (limit 3) / Ivy 0% / Lulu 0% thin records / Meg 6.25%",
+      "Left out, because every bull is over the ceiling / Kate",
+      "Left out, because the bulls within the ceiling are full / June",
+    ].join(" / ")
+  expect tab.has_text(css(".plan"), "The ceiling is 6.25%.")
+
+  fill(tab, "Bulls", "Rusty, 0\nTex")
+  fill(tab, "Cows", "Nan\nIvy")
+  expect lots(tab) == "Rusty has 0 cows (limit 0) / Tex has 2 cows / Nan 6.25% / Ivy 0%"
+}
+
+test "the plan is copied as text" {
+  tab = open_ranch(bulls: "Rusty, 4\nTex, 1")
+  tab.click("Copy plan")
+  expect tab.copied() == """
+    Mating plan: 5 of 6 cows placed, with an average of 4.38%.
+    Each figure is the calf’s inbreeding coefficient. The ceiling is 6.25%.
+
+    Rusty has 4 cows (limit 4)
+    - June: 6.25%
+    - Lulu: 6.25%, thin records
+    - Meg: 6.25%
+    - Nan: 3.13%
+
+    Tex has 1 cow (limit 1)
+    - Ivy: 0%
+
+    Left out, because every bull is over the ceiling
+    - Kate
+
+    “Thin records” means that the bull or the cow has an unknown parent, so she could be his daughter.
+    """
+}
+
+fn expect_warning(tab: BrowserTab, words: Str) {
+  tab.click("Copy plan")
+  shown = tab.texts(css(".plan .warning"))
+  expect shown.size == 1 and shown[0].contains(words) and tab.copied()?.contains(shown[0]) == true
+}
+
+test "the plan and its copy warn of a misspelled sire" {
+  tab = open_ranch(bulls: "Rusty", cows: "Ivy")
+  expect tab.count(css(".plan .warning")) == 0
+  enter(tab, ranch.replace("Ivy, Boone", "Ivy, Boonne"))
+  expect lots(tab) == "Rusty has 1 cow / Ivy 0%"
+  expect_warning(
+    tab,
+    "Spelled nearly alike, but counted as different animals: “Boone” and “Boonne”.",
+  )
+}
+
+test "and of a wrong column" {
+  lines = "Animal,AAA,Sire,Dam\nRex,105,103,104\nMax,103,101,201\nBess,104,101,202"
+  expect_warning(
+    open_ranch(bulls: "Rex", cows: "Bess", lines: lines),
+    "“AAA” has more than “Animal”",
+  )
+}
+
+test "a printout has the plan if there is one, without its boxes" {
+  tab = open_ranch()
+  on_screen = lots(tab)
+  tab.set_printing(true)
+  expect lots(tab) == on_screen and tab.is_visible(css(".plan"))
+  expect not tab.is_visible("Copy plan") and not tab.is_visible(css(".plan-lists"))
+
+  tab.set_printing(false)
+  fill(tab, "Cows", "")
+  tab.set_printing(true)
+  expect not tab.is_visible(css(".plan"))
+}
