@@ -72,10 +72,11 @@ main {
 .chart, .ancestors { grid-column: 1 / span 8 }
 .notice { grid-column: span 8 }
 main:not(:has(.ancestors)) .questions { grid-column: 1 / -1 }
-.ancestors :is(thead, tr, th, td) { background: var(--sheet) }
+:is(.ancestors, .pairs) :is(thead, tr, th, td) { background: var(--sheet) }
 
 .plan-lists { grid-column: 1 / span 4; --code-min-height: 5rem; --code-max-height: 13.5rem }
-.plan { grid-column: span 8 }
+.pairs, .plan { grid-column: span 8 }
+.pairs + .plan { grid-column: 1 / -1 }
 
 /* With no results beside it, the box has room to show more of what needs mending. */
 main:has(.notice) .editor { --code-max-height: 60vh }
@@ -86,7 +87,7 @@ main:has(.notice) .editor { --code-max-height: 60vh }
 }
 
 @media screen and (42rem <= width <= 72rem) {
-  main > :is(.editor, .notice, .plan-lists, .plan) { grid-column: 1 / -1 }
+  main > :is(.editor, .notice, .plan-lists, .pairs, .plan) { grid-column: 1 / -1 }
   main > :is(.headline, .gauge) { grid-column: span 6 }
 }
 

@@ -1,5 +1,6 @@
 import widgets/toasts
 import widgets/tooltips
+import ./planning
 import ./rules/analysis { Analysis }
 import ./rules/reading { Accepted }
 import ./session
@@ -11,6 +12,7 @@ import ./views/headline { Headline }
 import ./views/loop_list { LoopList }
 import ./views/masthead { Masthead }
 import ./views/mating_plan { MatingPlan }
+import ./views/pair_table { PairTable }
 import ./views/plan_lists { PlanLists }
 import ./views/questions { Questions, Warnings }
 import ./views/refusals { Blank, Circular, TooLarge, Unreadable }
@@ -30,6 +32,7 @@ view Page() {
       }
     }
     <PlanLists/>
+    if planning.current is some(plan) { <PairTable plan={plan}/> }
     <MatingPlan/>
     <toasts.ToastList/>
     <tooltips.Tooltips/>

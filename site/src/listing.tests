@@ -5,8 +5,11 @@ import ./visit { figure, fill, open_ranch }
 
 with test_tabs
 
-// The plan's first line, or else what stops it.
-fn verdict(tab: BrowserTab) -> List<Text> { tab.texts(css(".placed, .stoppers li")) }
+// The plan's first line, or else what stops it. The table comes and goes with the plan.
+fn verdict(tab: BrowserTab) -> List<Text> {
+  expect tab.count(css(".pairs")) == tab.count(css(".placed"))
+  tab.texts(css(".placed, .stoppers li"))
+}
 
 fn fields(tab: BrowserTab) -> List<Text> { ["Bulls", "Cows", "Ceiling"].map(it => tab.value(it)) }
 

@@ -98,8 +98,6 @@ pub fn Plan.cows_in(self, lot: Lot) -> List<Size> {
   found
 }
 
-pub fn Plan.has(self, pair: Pair) -> Bool { @lots[pair.cow] == :bull(pair.bull) }
-
 pub fn Plan.placed(self) -> List<Pair> {
   var found = List<Pair>()
   for cow, lot in @lots {

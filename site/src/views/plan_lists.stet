@@ -21,7 +21,8 @@ pub view PlanLists() {
       <label class="ceiling">
         "Ceiling"
         <span class="input">
-          <input aria-label="Ceiling" inputmode="decimal" value={edit @draft.ceiling}/>"%"
+          <input aria-label="Ceiling" inputmode="decimal" value={edit @draft.ceiling}/>
+          <span>"%"</span>
         </span>
       </label>
     </header>

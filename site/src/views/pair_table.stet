@@ -1,0 +1,56 @@
+// Every pair's figure, with a row for each cow and a column for each bull.
+import fields
+import extra/data_table
+import ../rules/pairs { Pair }
+import ../rules/plan { Plan }
+import ../rules/wording
+
+data Row { cow: Size, name: Text }
+
+Row is fields.Fields
+
+// A bull's column goes by his position. None sorts, so the table keeps the lists' order.
+fn columns_for(plan: Plan) -> List<data_table.Column> {
+  var columns: List<data_table.Column> = [
+    data_table.column("name", "Cow", sortable: false, width: 152),
+  ]
+  for at, bull in plan.pairs.bulls {
+    columns.push(data_table.column("{at}", bull.name, has_data: false))
+  }
+
+  columns
+}
+
+pub view PairTable(plan: Plan) {
+  live columns = columns_for(plan)
+  live rows =
+    List.filled_by(plan.pairs.cows.size, cow => Row { cow, name: plan.pairs.cows[cow].name })
+  live table = data_table.table(@rows, row => "{row.cow}", @columns, is_paged: false)
+
+  <section class="panel pairs screen-only">
+    <header><h2>"Every pair"</h2></header>
+    <data_table.Table table={@table} label="Every pair" cards={false} class="pin-first">
+      view cell(row, field) {
+        if field.to_int() is some(bull) {
+          <Cell plan={plan} pair={Pair { bull: Size(bull), cow: row.cow }}/>
+        } else {
+          <b>{row.name}</b>
+        }
+      }
+    </data_table.Table>
+    <p class="hint">
+      "“Over” means over the ceiling of {plan.ceiling.percent()}. {wording.thin_records}"
+    </p>
+  </section>
+}
+
+view Cell(plan: Plan, pair: Pair) {
+  figure = plan.pairs.figure(pair)
+  is_over = not plan.ceiling.allows(figure)
+
+  <span class="pair" class.over={is_over}>
+    {figure.percent()}
+    if is_over { " " <strong>"over"</strong> }
+    if plan.pairs.has_thin_records(pair) { " " <small>"thin records"</small> }
+  </span>
+}
