@@ -1,5 +1,6 @@
 import test_tabs { BrowserTab, css, wait }
-import ./visit { fill, open_ranch }
+import ./rules/samples { ranch, ranch_cows }
+import ./visit { enter, figure, fill, open_ranch }
 
 with test_tabs
 
@@ -52,4 +53,50 @@ test "the names stay in sight while it scrolls, and leave room for a figure" {
   expect (cow.x - frame.x).abs() < 2.0 and cow.y < frame.y + frame.height
   expect cow.x + cow.width <= bull.x and not tab.overflows_horizontally(css("html"))
   expect tab.bounding_box(css(".pairs b", text: cows[59])).width <= cow.width
+}
+
+const rusty_with_ivy = "Rusty with Ivy: 15.63%, over"
+
+test "selecting a pair takes its calf apart, and leaves the lines alone" {
+  tab = open_ranch()
+  expect tab.count(css(".alert.warning")) == 1
+  tab.click(rusty_with_ivy)
+  expect figure(tab) == ["15.63%", "5/32"] and tab.is_focused(css("#headline"))
+  expect tab.texts(css("#loops .path, #loops b"))
+    == ["Rusty – Boone – Ivy", "1/8", "Rusty – Hazel – Chief – Boone – Ivy", "1/32"]
+  expect tab.count(css(".animal")) == 9 and tab.has_text(css(".gauge"), "50 of the 62 places")
+  expect tab.has_text(css(".headline [role=note]"), "own: “Chief” (3.13%). Each")
+  expect tab.count(css(".alert.warning")) == 0 and tab.value("Pedigree lines") == ranch
+  tab.click("Copy report")
+  expect tab.copied()?.starts_with("Inbreeding coefficient of a Rusty × Ivy calf: 5/32") == true
+  expect tab.copied()?.contains("not counted") == false
+
+  enter(tab, ranch.replace("Ivy, Boone", "Ivy, Major"))
+  expect figure(tab) == ["0%"] and table_rows(tab)[1] == "Ivy | 0% | 0%"
+}
+
+test "a pair stays selected however the lists are ordered, but only while the table has it" {
+  tab = open_ranch()
+  tab.click(rusty_with_ivy)
+  fill(tab, "Cows", "Nan\nIvy")
+  enter(tab, ranch.upper_ascii())
+  expect figure(tab) == ["15.63%", "5/32"]
+  expect tab.texts(css(".pair[aria-current=true]")) == ["15.63% over"]
+  fill(tab, "Cows", each("Nan", "{ranch_cows}\nIvvy"))
+  expect figure(tab) == ["12.5%", "1/8"] and not tab.is_visible("Back to the table")
+}
+
+fn is_on_screen(tab: BrowserTab, target: Str) -> Bool { 0.0 <= tab.bounding_box(target).y < 820.0 }
+
+test "the calf comes into sight, and there's a way back to its pair or to the first animal" {
+  tab = open_ranch()
+  tab.resize(each(1440, 390), 844)
+  tab.click(rusty_with_ivy)
+  expect is_on_screen(tab, "Back to the table")
+  tab.click("Back to the table")
+  expect figure(tab) == ["12.5%", "1/8"]
+  expect tab.is_focused(rusty_with_ivy) and is_on_screen(tab, rusty_with_ivy)
+  tab.click(rusty_with_ivy)
+  tab.click("Back to Rusty")
+  expect figure(tab) == ["12.5%", "1/8"]
 }

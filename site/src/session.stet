@@ -1,8 +1,10 @@
 // What the vet has pasted and chosen, and what follows from it.
 import storage
 import ./examples { Example }
+import ./planning
 import ./rules/analysis { Analysis, analyze }
 import ./rules/loops { Loop }
+import ./rules/pairs { Pair, analyze_calf }
 import ./rules/reading { Accepted, read }
 
 live saved = storage.slot<Text>("pedigree", Example.linebred.text)
@@ -32,7 +34,25 @@ type Choice { name: Text, within: Text }
 
 var chosen_subject: Choice? = none
 
+// A pair is kept by its names, and its calf is the subject for as long as the table has them.
+var chosen_mates: (Text, Text)? = none
+
+pub live shown_pair: Pair? = if @chosen_mates is some((bull, cow))
+    and planning.current is some(plan) {
+  plan.pairs.find(bull, cow)
+} else {
+  none
+}
+
+// Their spelling may have changed since they were chosen.
+live shown_mates: (Text, Text)? = if @shown_pair is some(pair) {
+  planning.current?.pairs.names_of(pair)
+} else {
+  none
+}
+
 pub live results: Analysis? = match @outcome {
+  :accepted(accepted) if @shown_mates is some((bull, cow)) => analyze_calf(accepted.herd, bull, cow)
   :accepted(accepted) => analyze(accepted.herd, subject_in(accepted, @chosen_subject))
   else => none
 }
@@ -47,6 +67,11 @@ fn subject_in(accepted: Accepted, chosen: Choice?) -> Text {
 pub fn choose_subject(name: Str) {
   within = @outcome.likely_subject() else return
   @chosen_subject = Choice { name, within }
+  choose_mates(none)
+}
+
+pub fn choose_mates(mates: (Text, Text)?) {
+  @chosen_mates = mates
   clear_loop()
 }
 
@@ -55,7 +80,7 @@ pub fn set_text(written: Str) { @text = written }
 pub fn start_over(written: Str) {
   @text = written
   @chosen_subject = none
-  clear_loop()
+  choose_mates(none)
 }
 
 // The chosen loop is kept by its names, so that it stays lit while other lines are edited.

@@ -2,6 +2,7 @@
 import ./analysis { Analysis, analyze, most_animals, most_generations }
 import ./fraction { Fraction }
 import ./herd { Herd, Parents }
+import ./names
 import ./pedigree { Id, Pedigree, ancestry }
 import ./relatives
 
@@ -31,13 +32,26 @@ pub fn pair_up(herd: Herd, bull_names: [Text], cow_names: [Text]) -> Pairing {
 
 pub fn Pairs.figure(self, pair: Pair) -> Fraction { @figures[pair.bull][pair.cow] }
 
+pub fn Pairs.names_of(self, pair: Pair) -> (Text, Text) {
+  (@bulls[pair.bull].name, @cows[pair.cow].name)
+}
+
+pub fn Pairs.find(self, bull: Str, cow: Str) -> Pair? {
+  Pair { bull: try position(@bulls, bull), cow: try position(@cows, cow) }
+}
+
+fn position(mates: [Mate], name: Str) -> Size? {
+  wanted = names.key(name)
+  mates.find_where(it => names.key(it.name) == wanted)
+}
+
 // Then the two may be parent and child, with nothing to show it.
 pub fn Pairs.has_thin_records(self, pair: Pair) -> Bool {
   @bulls[pair.bull].has_unknown_parent or @cows[pair.cow].has_unknown_parent
 }
 
-fn ids_of(pedigree: Pedigree, names: [Text]) -> List<Id> {
-  names.map(name => pedigree.find(name) else panic("an animal is in its own pedigree"))
+fn ids_of(pedigree: Pedigree, listed: [Text]) -> List<Id> {
+  listed.map(name => pedigree.find(name) else panic("an animal is in its own pedigree"))
 }
 
 fn mate(pedigree: Pedigree, id: Id) -> Mate {

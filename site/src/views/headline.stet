@@ -4,6 +4,7 @@ import ../rules/doubts
 import ../rules/reading { Accepted }
 import ../rules/wording
 import ../session
+import ./pair_table
 import ./share_bar { ShareBar }
 
 pub view Headline(accepted: Accepted, analysis: Analysis) {
@@ -13,6 +14,11 @@ pub view Headline(accepted: Accepted, analysis: Analysis) {
   <section id="headline" class="panel headline" tabindex="-1">
     <header>
       <h2>"Inbreeding coefficient of {name}"</h2>
+      if session.shown_pair is some(pair) {
+        <button class="link screen-only" on.click={pair_table.go_back_to(pair)}>
+          "Back to the table"
+        </button>
+      }
       if session.outcome.likely_subject() is some(first) and first != name {
         <button class="link screen-only" on.click={session.choose_subject(first)}>
           "Back to {first}"

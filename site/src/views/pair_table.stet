@@ -4,6 +4,7 @@ import extra/data_table
 import ../rules/pairs { Pair }
 import ../rules/plan { Plan }
 import ../rules/wording
+import ../session
 
 data Row { cow: Size, name: Text }
 
@@ -27,8 +28,8 @@ pub view PairTable(plan: Plan) {
     List.filled_by(plan.pairs.cows.size, cow => Row { cow, name: plan.pairs.cows[cow].name })
   live table = data_table.table(@rows, row => "{row.cow}", @columns, is_paged: false)
 
-  <section class="panel pairs screen-only">
-    <header><h2>"Every pair"</h2></header>
+  <section id="pairs" class="panel pairs screen-only" tabindex="-1">
+    <header><h2>"Every pair"</h2> <p class="hint">"Select one to take its calf apart"</p></header>
     <data_table.Table table={@table} label="Every pair" cards={false} class="pin-first">
       view cell(row, field) {
         if field.to_int() is some(bull) {
@@ -47,10 +48,31 @@ pub view PairTable(plan: Plan) {
 view Cell(plan: Plan, pair: Pair) {
   figure = plan.pairs.figure(pair)
   is_over = not plan.ceiling.allows(figure)
+  (bull, cow) = plan.pairs.names_of(pair)
+  is_thin = plan.pairs.has_thin_records(pair)
+  marks = "{if is_over { ", over" } else { "" }}{if is_thin { ", thin records" } else { "" }}"
 
-  <span class="pair" class.over={is_over}>
+  <button
+    id="pair-{pair.bull}-{pair.cow}"
+    class="plain pair"
+    class.over={is_over}
+    aria-label="{bull} with {cow}: {figure.percent()}{marks}"
+    aria-current={session.shown_pair == pair}
+    on.click={
+      session.choose_mates((bull, cow))
+      Window.focus("headline")
+    }
+  >
     {figure.percent()}
     if is_over { " " <strong>"over"</strong> }
-    if plan.pairs.has_thin_records(pair) { " " <small>"thin records"</small> }
-  </span>
+    if is_thin { " " <small>"thin records"</small> }
+  </button>
+}
+
+pub fn go_back_to(pair: Pair) {
+  session.choose_mates(none)
+
+  // The pair's own button isn't drawn if the table has been scrolled far from it.
+  Window.focus("pairs")
+  Window.focus("pair-{pair.bull}-{pair.cow}")
 }
