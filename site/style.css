@@ -79,7 +79,12 @@ main:not(:has(.ancestors)) .questions { grid-column: 1 / -1 }
 .pairs + .plan { grid-column: 1 / -1 }
 
 /* With no results beside it, the box has room to show more of what needs mending. */
-main:has(.notice) .editor { --code-max-height: 60vh }
+main:has(.notice) .editor:not(.has-long-lines) { --code-max-height: 60vh }
+
+@media screen and (min-width: 72rem) {
+  .has-long-lines, .has-long-lines ~ .notice { grid-column: 1 / -1 }
+  .has-long-lines ~ :is(.headline, .gauge) { grid-column: span 6 }
+}
 
 @media screen and (max-width: 62rem) {
   main { padding-inline: 0.75rem }

@@ -1,7 +1,7 @@
 import random
 import test_tabs { BrowserTab, css, open_tab, wait }
 import ./examples { Example }
-import ./visit { enter, figure, open_with }
+import ./visit { enter, figure, open_with, registered_lines }
 
 with test_tabs
 
@@ -153,6 +153,29 @@ test "a spreadsheet's CSV file can be dropped in, and one that isn't text change
   }
 
   expect tab.has_text(css(".toast"), "That file isn’t plain text.")
+}
+
+test "registered names fit the box, in one row if the screen is wide" {
+  tab = open_with(registered_lines())
+  for (width, rows) in [(1440, 1.0), (390, 3.0)] {
+    tab.resize(width, 844)
+    expect not tab.overflows_horizontally("Pedigree lines")
+      and not tab.overflows_horizontally(css(".box"))
+    expect tab.bounding_boxes(css(".line")).all(line => line.height == 20.0 * rows)
+  }
+}
+
+test "a fault is marked on its line, and the caret is on the line whose number is beside it" {
+  tab = open_with("{registered_lines()}\n\nA, B\nC, D, E")
+  tab.resize(each(390, 700), 844)
+  expect tab.attribute(css(".faulty"), "data-number") == "33"
+  tab.scroll_by(css(".box"), 0.0, 9000.0)
+  down = tab.bounding_box(css(".faulty")).y - tab.bounding_box(css(".box")).y
+  tab.point_at(css(".box"), 200.0, down + 10.0)
+  tab.pointer_down()
+  tab.pointer_up()
+  tab.press("x")
+  expect tab.value("Pedigree lines").lines()[32] == "A, Bx"
 }
 
 test "nothing that's done at random makes the page panic" {

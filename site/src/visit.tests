@@ -29,3 +29,15 @@ pub fn open_ranch(
   fill(tab, "Cows", cows)
   tab
 }
+
+// Five full generations of registered names. The parents of each number are twice it, and one more.
+pub fn registered_lines() -> Text {
+  List
+    .filled_by(
+      31,
+      at => [at + 1, 2 * at + 2, 2 * at + 3]
+        .map(n => "Three Forks Final Design {200 + n}B")
+        .join(", "),
+    )
+    .join("\n")
+}

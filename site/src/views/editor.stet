@@ -1,11 +1,11 @@
 // The box that a pedigree is pasted into.
 import icons { Icon }
 import uploads
-import extra/code_view { CodeField, Mark }
 import widgets/menus
 import widgets/toasts
 import ../examples { Example }
 import ../session
+import ./wrapping_field { WrappingField }
 
 pub const typing_pause = 400ms
 
@@ -59,10 +59,17 @@ action open_first(files: List<File>) {
   }
 }
 
-live marks = marks_on(@draft, session.outcome.faulty_lines())
+// A longer line would take up several rows beside the results, so the box goes above them.
+const most_letters_beside = 60
+
+live has_long_lines = session.text.lines().any(line => line.char_count() > most_letters_beside)
 
 pub view Editor() {
-  <uploads.DropZone class="panel editor" on.files={open_first(value)}>
+  <uploads.DropZone
+    class="panel editor"
+    class.has-long-lines={@has_long_lines}
+    on.files={open_first(value)}
+  >
     <header>
       <h2>"Pedigree"</h2>
       <menus.Menu class="small">
@@ -91,13 +98,13 @@ pub view Editor() {
     </header>
     // A spreadsheet copies a picture of its cells with their text. The drop zone would take that
     // for a file, so it isn't told of a paste.
-    <CodeField
+    <WrappingField
       id="pedigree"
       aria-label="Pedigree lines"
       aria-describedby="format"
       placeholder="Animal, sire, dam"
-      marks={@marks}
-      value={edit @draft}
+      faulty={session.outcome.faulty_lines()}
+      text={edit @draft}
       on.paste={event.stop_propagation()}
     />
     <p id="format" class="hint">"Animal, sire, dam on each line. Use ? if unknown."</p>
@@ -113,10 +120,4 @@ pub view Editor() {
       </button>
     }
   </uploads.DropZone>
-}
-
-pub fn marks_on(text: Str, faulty: [Size]) -> List<Mark> {
-  lines = text.lines()
-  faulty.filter_map(line => lines.get(line - 1)
-    .map(found => Mark { line, start: 0, end: found.size }))
 }

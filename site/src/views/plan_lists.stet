@@ -1,8 +1,8 @@
 // The boxes for the bulls, the cows and the ceiling.
-import extra/code_view { CodeField }
+import extra/code_view { CodeField, Mark }
 import ../planning
 import ../rules/roster { Side }
-import ./editor { marks_on, typing_pause }
+import ./editor { typing_pause }
 
 var draft = planning.lists
 
@@ -40,4 +40,10 @@ view Names(side: Side, hint: Str, edit text: Text) {
 
   <p><b>{side.title}</b> " " <span class="hint">{hint}</span></p>
   <CodeField aria-label={side.title} marks={@marks} value={edit @text}/>
+}
+
+fn marks_on(text: Str, faulty: [Size]) -> List<Mark> {
+  lines = text.lines()
+  faulty.filter_map(line => lines.get(line - 1)
+    .map(found => Mark { line, start: 0, end: found.size }))
 }
