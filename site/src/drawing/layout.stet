@@ -4,7 +4,7 @@ import ../rules/herd { Role }
 import ../rules/pedigree { Id, Pedigree }
 import ../rules/trail { Trail }
 import ./layers { Layers }
-import ./shape { Shape }
+import ./shape { Shape, tight_style }
 
 const lane_height = 18.0
 
@@ -49,8 +49,8 @@ pub fn Layout.new(pedigree: Pedigree, subject: Id, drawn: [Descent]) -> Layout {
   lanes = lanes_for(subject, drawn)
   names = lanes.keys().map(id => copy pedigree.animals[id].name)
   roomy = lay_out(copy lanes, drawn, Shape(:roomy, names))
-  slim = lay_out(lanes, drawn, Shape(:slim, names))
-  if slim.frame_width() < roomy.frame_width() { slim } else { roomy }
+  tight = lay_out(lanes, drawn, Shape(tight_style(names), names))
+  if tight.frame_width() < roomy.frame_width() { tight } else { roomy }
 }
 
 pub fn Layout.frame_width(self) -> F64 { max(@width, @height * frame_ratio) }

@@ -1,13 +1,21 @@
 // The size of the cards on a chart, and how a name fits on one.
 import ../rules/names { words }
 
-const letter_width = 7.8
 const padding = 16.0
 
 // Roomy cards have two lines. Slim ones have one, and suit a chart with many animals in a column.
-pub table Style | height: F64 | row_gap: F64 | column_gap: F64 | most_letters: Int {
-  roomy         | 42.0        | 46.0         | 54.0            | 18
-  slim          | 24.0        | 10.0         | 70.0            | 30
+// Stacked ones take their place where names are long, and have two tight lines.
+pub table Style | height: F64 | row_gap: F64 | column_gap: F64 | most_letters: Int
+    | letter_width: F64 {
+  roomy   | 42.0 | 46.0 | 54.0 | 18 | 7.8
+  slim    | 24.0 | 10.0 | 70.0 | 30 | 7.8
+  stacked | 34.0 | 6.0  | 38.0 | 30 | 7.0
+}
+
+const most_letters_unstacked = 20
+
+pub fn tight_style(names: [Text]) -> Style {
+  if longest(names) > most_letters_unstacked { :stacked } else { :slim }
 }
 
 pub data Shape { style: Style, letters: Int }
@@ -18,7 +26,7 @@ pub fn Shape.new(style: Style, names: [Text]) -> Shape {
   Shape { style, letters: (needed.max() else 0).clamp(11, style.most_letters) }
 }
 
-pub fn Shape.width(self) -> F64 { F64(@letters) * letter_width + padding }
+pub fn Shape.width(self) -> F64 { F64(@letters) * @style.letter_width + padding }
 pub fn Shape.height(self) -> F64 { @style.height }
 pub fn Shape.row_height(self) -> F64 { @style.height + @style.row_gap }
 pub fn Shape.left_of(self, column: Int) -> F64 { F64(column) * (@width() + @style.column_gap) }

@@ -12,6 +12,13 @@ svg { display: block; width: 100%; height: 100%; text-anchor: middle }
 /* A pedigree fans out to the right, so the zoom buttons go in the empty corner on the left. */
 .frame :global(div:has(> button)) { inset-inline: 0 auto }
 
+.frame > p.hint { inset: 0 auto auto 0; padding: 0 0.375rem; background: var(--sheet); pointer-events: none }
+
+/* Paper can't be dragged, so it gets the whole chart unless the vet has chosen a part. */
+@media print {
+  .frame :global(.untouched :has(> svg[role="img"])) { transform: none !important; scale: none !important; translate: none !important }
+}
+
 .descent { fill: none; stroke: var(--input); stroke-width: 1.25 }
 
 .has-lit .descent { opacity: 0.25 }
