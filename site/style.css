@@ -71,7 +71,9 @@ main {
 .headline, .gauge, .loops, .questions { grid-column: span 4 }
 .chart, .ancestors { grid-column: 1 / span 8 }
 .notice { grid-column: span 8 }
-main:not(:has(.ancestors)) .questions { grid-column: 1 / -1 }
+
+/* A `main:has()` rule would restyle the whole of a large chart whenever a row is added anywhere. */
+.loops + .questions { grid-column: 1 / -1 }
 :is(.ancestors, .pairs) :is(thead, tr, th, td) { background: var(--sheet) }
 
 .plan-lists { grid-column: 1 / span 4; --code-min-height: 5rem; --code-max-height: 13.5rem }
@@ -79,7 +81,7 @@ main:not(:has(.ancestors)) .questions { grid-column: 1 / -1 }
 .pairs + .plan { grid-column: 1 / -1 }
 
 /* With no results beside it, the box has room to show more of what needs mending. */
-main:has(.notice) .editor:not(.has-long-lines) { --code-max-height: 60vh }
+.editor.has-no-results:not(.has-long-lines) { --code-max-height: 60vh }
 
 @media screen and (min-width: 72rem) {
   .has-long-lines, .has-long-lines ~ .notice { grid-column: 1 / -1 }

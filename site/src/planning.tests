@@ -1,5 +1,5 @@
 import test_tabs { BrowserTab, css }
-import ./rules/samples { ranch }
+import ./rules/samples { closed_herd, ranch }
 import ./visit { enter, fill, open_ranch }
 
 with test_tabs
@@ -81,4 +81,25 @@ test "a printout has the plan if there is one, without its boxes" {
   fill(tab, "Cows", "")
   tab.set_printing(true)
   expect not tab.is_visible(css(".plan"))
+}
+
+test "30 bulls and 1,000 cows are planned, and the page and the copy name each cow once" {
+  set_time_limit(300s)
+  bulls = List.filled_by(30, n => "G15N{2 * n}, 30")
+  cows = List.filled_by(1000, n => "G{15 - n / 83}N{2 * (n % 83) + 1}")
+  tab = open_ranch(bulls: bulls.join("\n"), cows: cows.join("\n"), lines: closed_herd(1, 15, 166))
+  expect tab.texts(css(".placed"))[0].starts_with("900 of 1,000 cows placed")
+  expect tab.texts(css(".lot h3")).count(it => it.ends_with("has 30 cows (limit 30)")) == 30
+
+  tab.click("Copy plan")
+  copied = (tab.copied() else "").lines()
+    .filter_map(line => line.cut(':').0.strip_prefix("- ").map(name => "{name}"))
+  expect copied.sorted() == cows.sorted() and tab.texts(css(".lot li span")) == copied
+}
+
+test "nothing that's done at random to a plan makes the page panic" {
+  set_time_limit(120s)
+  tab = open_ranch()
+  tab.click("Tex with Nan: 6.25%")
+  tab.run_random_steps(40)
 }

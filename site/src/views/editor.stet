@@ -67,6 +67,7 @@ live has_long_lines = session.text.lines().any(line => line.char_count() > most_
 pub view Editor() {
   <uploads.DropZone
     class="panel editor"
+    class.has-no-results={session.results is none}
     class.has-long-lines={@has_long_lines}
     on.files={open_first(value)}
   >
