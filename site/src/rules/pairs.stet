@@ -10,6 +10,7 @@ pub data Mate { name: Text, has_unknown_parent: Bool }
 
 // A bull or a cow goes by its position here. Each bull has a row of figures, with one for each cow.
 pub data Pairs { bulls: List<Mate>, cows: List<Mate>, figures: List<List<Fraction>> }
+  where figures.size == bulls.size and figures.all(row => row.size == cows.size)
 
 pub data Pair { bull: Size, cow: Size }
 

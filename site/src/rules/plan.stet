@@ -32,6 +32,10 @@ pub type Plan {
       }
     }
   }
+  // Nor is she said to have found no room if no bull was within the ceiling.
+  claim every cow, lot in @lots {
+    if lot == :all_full { @pairs.figures.any(row => @ceiling.allows(row[cow])) }
+  }
 
 fn served(lots: [Lot], bull: Size) -> Size { lots.count(lot => lot == :bull(bull)) }
 
@@ -46,7 +50,17 @@ pub fn Plan.new(take pairs: Pairs, ceiling: Ceiling, take limits: List<Size?>) -
   })
 
   // The search isn't proved, so its answer is checked.
-  if not keeps_rules(pairs, ceiling, limits, lots) { panic("the search keeps to the rules") }
+  if lots.any(lot => lot is :bull(bull) and bull >= limits.size) { panic("each bull is listed") }
+  for bull, limit in limits {
+    invariant every done in 0..bull {
+      suits_bull(lots, done, limits[done], pairs.figures[done], ceiling)
+    }
+
+    if not suits_bull(lots, bull, limit, pairs.figures[bull], ceiling) {
+      panic("the search keeps to the rules")
+    }
+  }
+
   Plan { pairs, ceiling, limits, lots }
 }
 
@@ -62,20 +76,21 @@ fn costs(pairs: Pairs, ceiling: Ceiling) -> List<List<Integer?>> {
   }))
 }
 
-fn keeps_rules(pairs: Pairs, ceiling: Ceiling, limits: [Size?], lots: [Lot]) -> Bool {
-  for bull, limit in limits {
-    count = served(lots, bull)
-    if limit is some(most) and count > most { return false }
-    for cow, lot in lots {
-      if ceiling.allows(pairs.figures[bull][cow]) {
-        if lot == :all_over or (lot == :all_full and limit != count) { return false }
-      } else if lot == :bull(bull) {
-        return false
-      }
+fn suits_bull(
+  lots: [Lot],
+  bull: Size,
+  limit: Size?,
+  figures: [Fraction],
+  ceiling: Ceiling,
+) -> Bool {
+  count = served(lots, bull)
+  count <= (limit else count) and figures.size == lots.size and every cow, lot in lots {
+    if ceiling.allows(figures[cow]) {
+      lot is :bull(_) or (lot == :all_full and limit == count)
+    } else {
+      lot != :bull(bull)
     }
   }
-
-  not lots.any(lot => lot is :bull(bull) and bull >= limits.size)
 }
 
 // Each bull's, and then the two for the cows that are left out.
@@ -83,7 +98,12 @@ pub fn Plan.all_lots(self) -> List<Lot> {
   claim every lot in @lots { result.has(lot) }
   claim result.all_distinct(lot => lot)
 
-  List.filled_by(@limits.size, bull => Lot.bull(bull)) + [:all_over, :all_full]
+  all = List.filled_by(@limits.size, bull => Lot.bull(bull)) + [:all_over, :all_full]
+  prove every lot in @lots {
+    if lot is :bull(bull) { all[bull] == lot }
+  }
+
+  all
 }
 
 // Returns them in their list's order.
@@ -92,6 +112,10 @@ pub fn Plan.cows_in(self, lot: Lot) -> List<Size> {
 
   var found = List<Size>()
   for cow, hers in @lots {
+    invariant every other, theirs in @lots {
+      found.count(it => it == other) == Int(other < cow and theirs == lot)
+    }
+
     if hers == lot { found.push(cow) }
   }
 
