@@ -9,7 +9,7 @@ pub table Style | height: F64 | row_gap: F64 | column_gap: F64 | most_letters: I
     | letter_width: F64 {
   roomy   | 42.0 | 46.0 | 54.0 | 18 | 7.8
   slim    | 24.0 | 10.0 | 70.0 | 30 | 7.8
-  stacked | 34.0 | 6.0  | 38.0 | 30 | 7.0
+  stacked | 34.0 | 6.0  | 38.0 | 20 | 7.0
 }
 
 const most_letters_unstacked = 20
@@ -63,3 +63,7 @@ expect Shape(:roomy, ["EXAR Precision 3000"]).label("EXAR Precision 3000")
   == ["EXAR", "Precision 3000"]
 
 expect Shape(:slim, []).label("Élan Bennett Revolution X51") == ["Élan …n X51"]
+
+// A calf is named after both its parents, and mustn't make every card twice as wide.
+expect Shape(:stacked, ["a Three Forks Final Design 201B × Three Forks Blackcap 14C calf"]).letters
+  == 20
