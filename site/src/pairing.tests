@@ -53,6 +53,11 @@ test "the names stay in sight while it scrolls, and leave room for a figure" {
   expect (cow.x - frame.x).abs() < 2.0 and cow.y < frame.y + frame.height
   expect cow.x + cow.width <= bull.x and not tab.overflows_horizontally(css("html"))
   expect tab.bounding_box(css(".pairs b", text: cows[59])).width <= cow.width
+
+  // The lists may shrink while it's scrolled to their ends.
+  fill(tab, "Cows", cows[0])
+  fill(tab, "Bulls", bulls[0])
+  expect table_rows(tab) == ["Cow | {bulls[0]}", "{cows[0]} | 0% thin records"]
 }
 
 const rusty_with_ivy = "Rusty with Ivy: 15.63%, over"
@@ -99,4 +104,12 @@ test "the calf comes into sight, and there's a way back to its pair or to the fi
   tab.click(rusty_with_ivy)
   tab.click("Back to Rusty")
   expect figure(tab) == ["12.5%", "1/8"]
+}
+
+test "replacing the lines puts the calf away" {
+  tab = open_ranch()
+  tab.click(rusty_with_ivy)
+  tab.click("Clear")
+  tab.click("Bring back my lines")
+  expect figure(tab) == ["12.5%", "1/8"] and table_rows(tab).size == 7
 }
