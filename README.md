@@ -20,7 +20,7 @@ Give each animal a line, in any order, with its name, its sire and its dam. You 
 - **Select an ancestor's own inbreeding** in the table to take that apart too, or choose any animal that has a line.
 - **Copy report** gives the findings as text for the rancher, with every warning and note, and questions about the nearest gaps.
 - **Bring back my lines** returns the last lines of your own that Clear, an example or a file replaced.
-- **List bulls and cows** under "Mating plan" for a table of every pair's figure, and a plan of which bull goes with which cows. Select a pair to take its calf apart. **Copy plan** gives the plan as text.
+- **List bulls and cows** below the results, where "Plan matings" leads, for a table of every pair's figure, and a plan of which bull goes with which cows. Select a pair to take its calf apart. **Copy plan** gives the plan as text.
 
 ## The rules that it keeps
 
@@ -46,6 +46,7 @@ Give each animal a line, in any order, with its name, its sire and its dam. You 
   - a bad limit or ceiling;
   - over 30 bulls or 1,000 cows, or a calf beyond the limits on one animal's pedigree. Some other animal's being too large doesn't stop the plan.
 - **The lists and the ceiling** are remembered as the latest text is. Clear, examples and files leave them alone.
+- **A plan for 20 bulls and 500 cows,** from 2,500 lines 15 generations deep, takes 1 to 3 seconds. One for 30 and 1,000, from 99 generations, can hold the page for about 12.
 
 ### Where the brief was silent
 
@@ -71,7 +72,7 @@ Give each animal a line, in any order, with its name, its sire and its dam. You 
 - **Warnings and notes** only come with a figure, and never change it. Each lists five things at most, and counts the rest.
 - **The subject** is at first the animal with the longest line of ancestors. A warning names the lines that aren't in its pedigree.
 - **The gauge** counts places in 3, 5 or 8 generations, so a repeated ancestor counts each time. The coefficient always uses every generation. The questions for the rancher, and the count of further gaps, keep to the gauge's generations.
-- **Long lines wrap in the box.** A chart whose names would be too small to read starts zoomed in on its subject, and can be dragged or zoomed out.
+- **Long lines wrap in the box.** A chart whose names would be too small to read starts zoomed in on its subject, or on a lit loop's common ancestor, and can be dragged or zoomed out. It's printed whole unless you've moved it.
 - **The 1,000 shortest loops are listed.** Any others are counted, and added up exactly on one line, with their percentage.
 - **One animal's pedigree** may have 2,500 animals and 100 generations. 110 animals take about 0.3 seconds, and a pedigree near the limits can hold the page for 10 to 20.
 - **The latest text** is kept in the browser for the next visit, and each tab keeps its own through a reload. Nothing is sent anywhere.
@@ -96,6 +97,14 @@ The proofs begin once the text has been cut into rows of animal, sire and dam, a
 - The listed contributions and that remainder add up to exactly the coefficient. There's no remainder unless the list is full.
 - The common ancestors' totals add up to exactly the coefficient, however many loops there are. No ancestor has two totals, and each one's own inbreeding is that of the definition.
 
+**From the pairs' figures to a plan**
+
+The search for a plan isn't proved. Its answer is checked on every call, and one that failed the check wouldn't be shown. These are proved of any plan that passes, for the figures, ceiling and limits that it was given.
+
+- No cow has a bull whose exact figure with her is over the ceiling, and no bull has more cows than his limit.
+- Each cow is in just one group, once: a bull's, or one of the two that are left out.
+- A cow is only left out for a reason that's true. Either every bull is over the ceiling, or some are within it and all of those are full.
+
 ## What's only tested
 
 - **Cutting the text into rows.** Generated pedigrees are written in any order, with each separator, with no heading or several, with or without marks, and with notes and other animals in further columns, and are read back. With stray quotes in their notes, they have to be refused or lose no animal. Headings are known by a list of titles, and one that has too few of them is read as an animal. The wrong column can still be taken for the animal's, if an `ID` only numbers the rows, or if parents are named as in a column whose title isn't on the list. Generated sheets check the warning for that, and that its advice works.
@@ -105,8 +114,11 @@ The proofs begin once the text has been cut into rows of animal, sire and dam, a
 - **That the definition is the right one.** It's compared with textbook figures, and with handing genes down small generated pedigrees in every possible way.
 - **That the listed loops are the shortest,** and the order of the loops and the ancestors.
 - **How the coefficient is shared among the ancestors, and the counts of loops.** They're compared with the listed loops on small pedigrees, and with a second method on those of up to 150 animals, whose loops are too many to list.
+- **That a pair's figure is what a line for its calf gives,** which is rule 6, and so rule 3 in the table. The table has a faster method, which is compared with the proved one on generated herds with unknown parents, and on 100 generations.
+- **That the search finds a plan, with the most cows and then the least total.** It's compared with trying every plan for up to 3 bulls and 5 cows, and with Stet's graph library for 8 and 30.
+- **Reading the lists and the ceiling,** each fault that stops a plan, thin records, the number placed and their average.
 - **The gauge, the warnings, the note, the choice of subject,** and writing fractions and percentages. The search for slips is compared with trying every one.
-- **All that the page draws and does.** Page tests read back its figures, lists, chart, gauge and report.
+- **All that the page draws and does.** Page tests read back its figures, lists, chart, gauge, table, plan and reports.
 
 ## What else is checked
 
@@ -115,11 +127,12 @@ The proofs begin once the text has been cut into rows of animal, sire and dam, a
 
 ## The code
 
-In site/src, rules/ has the reading and the genetics, and drawing/ has the geometry. Neither has any state. rules/proofs/ has lemmas that only the prover reads. session.stet has what's been pasted and chosen, and views/ draws it.
+In site/src, rules/ has the reading and the genetics, and drawing/ has the geometry. Neither has any state. rules/proofs/ has lemmas that only the prover reads. session.stet has what's been pasted and chosen, planning.stet has the lists and their plan, and views/ draws them.
 
 The page uses Stet's look, code field, zoomable frame, data table, uploads, combobox, menu, toasts, tooltips and icons. These were left:
 
-- **data_table, for the loops.** They're the terms of a sum in a fixed order, and each is one button, so they're a list. The common ancestors do use it.
+- **data_table, for the loops.** They're the terms of a sum in a fixed order, and each is one button, so they're a list. The common ancestors and the pairs do use it.
+- **The code field, for the pedigree.** Its lines don't wrap, so it cut off the dams. The bulls and the cows do use it.
 - **tree_view** would show a repeated ancestor twice, where the chart has to join them.
 - **panes** fill a fixed frame, and these panels have to reflow for a phone or for paper.
 - **dialog, tabs and shortcuts.** Undo takes the place of "Are you sure?", everything is on one screen, and the only shortcut is Escape.
