@@ -17,7 +17,7 @@ pub type Plan {
 }
   claim @limits.size == @pairs.bulls.size and @lots.size == @pairs.cows.size
   claim every bull, limit in @limits {
-    if limit is some(most) { served(@lots, bull) <= most }
+    if limit is some(most) { @lots.count(it => it == :bull(bull)) <= most }
   }
   claim every cow, lot in @lots {
     if lot is :bull(bull) {
@@ -28,7 +28,7 @@ pub type Plan {
   claim every cow, lot in @lots {
     every bull, limit in @limits {
       if lot is not :bull(_) and @ceiling.allows(@pairs.figures[bull][cow]) {
-        lot == :all_full and limit == served(@lots, bull)
+        lot == :all_full and limit == @lots.count(it => it == :bull(bull))
       }
     }
   }
@@ -36,8 +36,6 @@ pub type Plan {
   claim every cow, lot in @lots {
     if lot == :all_full { @pairs.figures.any(row => @ceiling.allows(row[cow])) }
   }
-
-fn served(lots: [Lot], bull: Size) -> Size { lots.count(lot => lot == :bull(bull)) }
 
 pub fn Plan.new(take pairs: Pairs, ceiling: Ceiling, take limits: List<Size?>) -> Plan {
   require limits.size == pairs.bulls.size
@@ -83,7 +81,7 @@ fn suits_bull(
   figures: [Fraction],
   ceiling: Ceiling,
 ) -> Bool {
-  count = served(lots, bull)
+  count = lots.count(lot => lot == :bull(bull))
   count <= (limit else count) and figures.size == lots.size and every cow, lot in lots {
     if ceiling.allows(figures[cow]) {
       lot is :bull(_) or (lot == :all_full and limit == count)
