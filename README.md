@@ -20,7 +20,7 @@ Give each animal a line, in any order, with its name, its sire and its dam. You 
 - **Select an ancestor's own inbreeding** in the table to take that apart too, or choose any animal that has a line.
 - **Copy report** gives the findings as text for the rancher, with every warning and note, and questions about the nearest gaps.
 - **Bring back my lines** returns the last lines of your own that Clear, an example or a file replaced.
-- **List bulls and cows** below the results, where "Plan matings" leads, for a table of every pair's figure, and a plan of which bull goes with which cows. Select a pair to take its calf apart. **Copy plan** gives the plan as text.
+- **List bulls and cows** below the results, where "Plan matings" leads, for a table of every pair's figure, and a plan of which bull goes with which cows. A cow's line may choose her bull, as in `Nan, Tex`. Select a pair to take its calf apart. **Copy plan** gives the plan as text.
 
 ## The rules that it keeps
 
@@ -30,19 +30,23 @@ Give each animal a line, in any order, with its name, its sire and its dam. You 
 4. A pedigree that makes any animal its own ancestor is refused, and the loop is shown.
 5. The plan never exceeds the ceiling or a bull's limit, and every cow is either placed once or named as left out.
 6. A pair's figure is exactly what a line for its calf would give.
+7. A cow with a chosen bull never goes to another bull, and choosing one changes no pair's figure.
 
 ### The mating plan
 
-- **The lists** have one name to a line, and blank lines are skipped. Names match as in the pedigree, even those that are only parents there. A bull may have a comma or tab and then his limit, a whole number from 0 up. With nothing there, he has no limit. A name may have commas or be in quotes, and the longest that the pedigree has is the one that's read.
+- **The lists** have one name to a line, and blank lines are skipped. Names match as in the pedigree, even those that are only parents there. A bull may have a comma or tab and then his limit, a whole number from 0 up. With nothing there, he has no limit. A cow may have a comma or tab and then her chosen bull, and with nothing there she has none. A name may have commas or be in quotes, and the longest that the pedigree has is the one that's read. On a cow's line a sire's name doesn't count for that, and a tab is only read as a blank within her name if what's before it is no cow's name.
 - **The ceiling** is a percentage from 0 to 100, with two decimals at most, and may end in `%`. It's 6.25 at first. A pair is over it if its exact fraction is greater, so one that's shown as 6.25% can be over 6.25.
 - **The table** has every pair, in the lists' order. A pair has "thin records" if the bull or the cow has an unknown parent, which changes no figure or choice.
 - **A selected pair's calf** is taken apart like any animal, but never enters the lines, and gets no warning about uncounted ones. It follows each edit, and is shown while the table has its pair. Clear, an example, a file or choosing another animal puts it away.
-- **The plan** places as many cows as the ceiling and the limits allow, and among such plans has the least total of exact figures. The same input gives the same plan. A cow is left out because every bull is over the ceiling, or because those within it are full.
-- **The plan and its copy** carry the warnings about wrong columns and look-alike names. On paper the plan begins a new sheet. The table isn't printed, since a wide one would lose bulls.
+- **The plan** places as many cows as the ceiling and the limits allow, and among such plans has the least total of exact figures. The same input gives the same plan. A cow with no chosen bull is left out because every bull is over the ceiling, or because those within it are full.
+- **A cow with a chosen bull** is put with him first, and the others are shared out around her. She counts toward his limit, the number placed and the average. The pair is marked "chosen" in the table, the plan, its copy and its printout.
+- **A choice doesn't override the ceiling or a limit,** because of rule 5. If her chosen bull is over the ceiling, she's left out. If he's chosen for more cows than his limit, he keeps those with the lowest figures, or in a tie the first listed, and the rest are left out. The plan gives that reason, and names him.
+- **The plan and its copy** carry the warnings about wrong columns and look-alike names, and name every look-alike pair that was found. On paper the plan begins a new sheet. The table isn't printed, since a wide one would lose bulls.
 - **There's no table or plan** while the pedigree is refused, a list is empty, or any of these stands. Each is given with its list and line:
   - a name that isn't in the pedigree, or means unknown;
   - an animal that's listed twice, in one list or both;
   - a dam among the bulls, or a sire among the cows;
+  - a chosen bull that isn't in the list of bulls;
   - a bad limit or ceiling;
   - over 30 bulls or 1,000 cows, or a calf beyond the limits on one animal's pedigree. Some other animal's being too large doesn't stop the plan.
 - **The lists and the ceiling** are remembered as the latest text is. Clear, examples and files leave them alone.
@@ -69,7 +73,7 @@ Give each animal a line, in any order, with its name, its sire and its dam. You 
 
   The last two don't count between a sire and a dam, and don't add up, so `Cheif` and `Chief (AI)` get no warning. Where many names are alike, not every pair of them is listed.
 - **There's no figure** while a line can't be read, two lines disagree about a parent, or an animal is both a sire and a dam. A repeated line may fill a gap. Lines that disagree are refused with both their numbers, and a circle through one of them may not show until that's mended.
-- **Warnings and notes** only come with a figure, and never change it. Each lists five things at most, and counts the rest.
+- **Warnings and notes** only come with a figure, and never change it. Each lists five things at most, and counts the rest, except for the plan's look-alike names.
 - **The subject** is at first the animal with the longest line of ancestors. A warning names the lines that aren't in its pedigree.
 - **The gauge** counts places in 3, 5 or 8 generations, so a repeated ancestor counts each time. The coefficient always uses every generation. The questions for the rancher, and the count of further gaps, keep to the gauge's generations.
 - **Long lines wrap in the box.** A chart whose names would be too small to read starts zoomed in on its subject, or on a lit loop's common ancestor, and can be dragged or zoomed out. It's printed whole unless you've moved it.
