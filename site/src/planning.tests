@@ -70,6 +70,20 @@ test "and of a wrong column" {
   )
 }
 
+test "they name every look-alike pair, where one animal's warning and report keep to five" {
+  bars = List.filled_by(6, n => "K{n + 1}, Bar {n + 1}, ?\nL{n + 1}, Bar-{n + 1}, ?")
+  tab = open_ranch(lines: "{ranch}\n{bars.join("\n")}\nOlga, Rustty, Pearl")
+  five = List.filled_by(5, n => "“Bar {n + 1}” and “Bar-{n + 1}”").join(", ")
+  expect_warning(tab, "animals: {five}, “Bar 6” and “Bar-6”, “Rusty” and “Rustty”.")
+
+  tab.type("Choose another animal", "Rusty")
+  tab.press("enter")
+  tab.click("Copy report")
+  short = "Spelled nearly alike, but counted as different animals: {five} and 2 more."
+  expect tab.is_visible(short) and tab.copied()?.contains(short) == true
+  expect tab.copied()?.starts_with("Inbreeding coefficient of Rusty:") == true
+}
+
 test "a printout has the plan if there is one, without its boxes" {
   tab = open_ranch()
   on_screen = lots(tab)

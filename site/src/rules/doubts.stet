@@ -10,8 +10,13 @@ import ./reading { Accepted }
 const most_named = 5
 const most_gaps = 6
 
+// A plan rests on the whole herd, so any look-alike pair may be the one that matters.
+pub fn plan_warnings(accepted: Accepted) -> List<Text> {
+  herd_warnings(accepted, most_pairs: accepted.lookalikes.size)
+}
+
 // These are about all the lines, so a mating plan has them too.
-pub fn herd_warnings(accepted: Accepted) -> List<Text> {
+fn herd_warnings(accepted: Accepted, most_pairs: Size = most_named) -> List<Text> {
   var found = List<Text>()
   columns =
     accepted.likelier_columns.map(it => "{it.ignored} has more than {it.chosen} (line {it.line})")
@@ -23,7 +28,9 @@ pub fn herd_warnings(accepted: Accepted) -> List<Text> {
 
   if not accepted.lookalikes.is_empty() {
     pairs = accepted.lookalikes.map(((first, second)) => "“{first}” and “{second}”")
-    found.push("Spelled nearly alike, but counted as different animals: {some_of(pairs)}.")
+    found.push(
+      "Spelled nearly alike, but counted as different animals: {some_of(pairs, most: most_pairs)}."
+    )
   }
 
   found
@@ -97,9 +104,9 @@ fn set_aside_in(accepted: Accepted, pedigree: Pedigree) -> List<Text> {
   found
 }
 
-fn some_of(items: [Text]) -> Text {
-  if items.size <= most_named { return items.join(", ") }
-  "{items[..most_named].join(", ")} and {items.size - most_named} more"
+fn some_of(items: [Text], most: Size = most_named) -> Text {
+  if items.size <= most { return items.join(", ") }
+  "{items[..most].join(", ")} and {items.size - most} more"
 }
 
 // Returns the nearest unknown parents in this many generations, and how many others those have.

@@ -52,7 +52,7 @@ fn loop_line(analysis: Analysis, found: Loop) -> Text {
 pub fn plan_report(accepted: Accepted, plan: Plan) -> Text {
   var paragraphs: List<List<Text>> = [
     ["Mating plan: {wording.placed(plan)}", wording.ceiling(plan)],
-    doubts.herd_warnings(accepted),
+    doubts.plan_warnings(accepted),
   ]
   for lot in plan.all_lots() {
     cows = plan.cows_in(lot)
