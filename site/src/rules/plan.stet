@@ -41,7 +41,7 @@ pub fn Plan.new(take pairs: Pairs, ceiling: Ceiling, take limits: List<Size?>) -
   require limits.size == pairs.bulls.size
   claim result.pairs == pairs and result.ceiling == ceiling and result.limits == limits
 
-  proposed = share_out(costs(pairs, ceiling), limits)
+  proposed = share_out(costs(pairs, ceiling), limits, List.filled(pairs.cows.size, none))
   lots = List.filled_by(pairs.cows.size, cow => {
     if proposed[cow] is some(bull) { return Lot.bull(bull) }
     if pairs.figures.any(row => ceiling.allows(row[cow])) { Lot.all_full } else { Lot.all_over }

@@ -7,7 +7,12 @@ import big { Integer }
 
 // Takes each cow's cost with each bull, or none where she mustn't go to him. Returns her bull, so
 // that as many are placed as can be, and then at the least total cost. No cost may be negative.
-pub fn share_out(take costs: List<List<Integer?>>, limits: [Size?]) -> List<Size?> {
+// A cow with a chosen bull goes to him or to none, and comes before the others.
+pub fn share_out(
+  take costs: List<List<Integer?>>,
+  limits: [Size?],
+  choices: [Size?],
+) -> List<Size?> {
   // One more pen holds the cows that are left out, and costs more than all the rest together.
   var penalty = Integer.from_int(1)
   for row in costs {
@@ -24,7 +29,11 @@ pub fn share_out(take costs: List<List<Integer?>>, limits: [Size?]) -> List<Size
     places: List.filled(costs.size, none),
   }
 
-  for cow in 0..costs.size { ranch.add(cow, costs) }
+  ranch.add_chosen(choices, costs)
+  for cow, choice in choices {
+    if choice is none { ranch.add(cow, costs) }
+  }
+
   ranch.places.map(pen => if pen == limits.size { none } else { pen })
 }
 
@@ -46,6 +55,23 @@ type Pen {
 fn Pen.is_full(self) -> Bool { @limit == @count }
 
 type Ranch { pens: List<Pen>, places: List<Size?> }
+
+// If a bull hasn't room for all that chose him, he gets the cheapest. They're given no moves, so no
+// later chain can shift them.
+fn Ranch.add_chosen(edit self, choices: [Size?], costs: [List<Integer?>]) {
+  var wanted = List<(Size, Move)>()
+  for cow, choice in choices {
+    pen = choice else continue
+    wanted.push((pen, Move { cow, extra: costs[cow][pen] else continue }))
+  }
+
+  wanted.sort_with((a, b) => is_cheaper(a.1, b.1))
+  for (pen, move) in wanted {
+    if @pens[pen].is_full() { continue }
+    @places[move.cow] = pen
+    @pens[pen].count += 1
+  }
+}
 
 fn Ranch.add(edit self, cow: Size, costs: [List<Integer?>]) {
   (chains, end) = @search(cow, costs[cow])
