@@ -40,7 +40,7 @@ live pairing: Pairing? = if session.outcome is :accepted(accepted)
 
 pub live current: Plan? = if @listing is some(:sound(listed))
     and @pairing is some(:figured(found)) {
-  Plan(found, listed.ceiling, listed.bulls.map(bull => bull.limit))
+  Plan(found, listed.ceiling, listed.bulls.map(bull => bull.limit), List.filled(listed.cows.size, none))
 } else {
   none
 }

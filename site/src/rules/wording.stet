@@ -80,6 +80,8 @@ pub fn lot_title(plan: Plan, lot: Lot) -> Text {
   match lot {
     :all_over => "Left out, because every bull is over the ceiling"
     :all_full => "Left out, because the bulls within the ceiling are full"
+    :chosen_over => "Left out, because the chosen bull is over the ceiling"
+    :chosen_full => "Left out, because the chosen bull is full"
     :bull(bull) => {
       limit = plan.limits[bull].map(most => " (limit {most.with_commas()})") else ""
       "{plan.pairs.bulls[bull].name} has {plan.cows_in(lot).size.with_noun("cow", "cows")}{limit}"
