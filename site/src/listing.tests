@@ -40,6 +40,14 @@ test "a fault takes the plan away, says where it is, and leaves the rest of the 
   expect figure(tab) == ["12.5%", "1/8"] and tab.count(css(".animal")) == 6
 }
 
+test "the hint shows how to choose a bull, and he has to be in the list" {
+  tab = open_ranch(cows: "{ranch_cows}, Tex")
+  expect tab.has_text(css(".plan-lists"), "“Nan, Tex” chooses Tex as her bull.")
+  expect verdict(tab) == ["5 of 6 cows placed, with an average of 3.75%."]
+  fill(tab, "Bulls", "Rusty")
+  expect verdict(tab) == ["Cows, line 6 Nan’s chosen bull, “Tex”, isn’t in the list of bulls."]
+}
+
 test "there's no plan while the pedigree is refused" {
   tab = open_ranch(lines: "{ranch}\n{each("Chief, Rusty, ?", "Chief, Old")}")
   expect verdict(tab).is_empty()

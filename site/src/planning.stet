@@ -24,7 +24,7 @@ live listing: Listing? = match session.outcome {
   else => none
 }
 
-// The figures follow only the names, so a new limit or ceiling doesn't work them out again.
+// The figures follow only the names, so a new limit, choice or ceiling doesn't redo them.
 live listed_names: (List<Text>, List<Text>)? = match @listing {
   some(:sound(listed)) =>
     (listed.bulls.map(it => copy it.name), listed.cows.map(it => copy it.name))
@@ -40,7 +40,7 @@ live pairing: Pairing? = if session.outcome is :accepted(accepted)
 
 pub live current: Plan? = if @listing is some(:sound(listed))
     and @pairing is some(:figured(found)) {
-  Plan(found, listed.ceiling, listed.bulls.map(bull => bull.limit), List.filled(listed.cows.size, none))
+  Plan(found, listed.ceiling, listed.bulls.map(bull => bull.limit), listed.cows.map(cow => cow.choice))
 } else {
   none
 }

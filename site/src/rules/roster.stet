@@ -17,8 +17,9 @@ pub table Side | title: Str | most: Int | wrong_role: Role {
   cows         | "Cows"     | 1000      | :sire
 }
 
-// The name is spelled as in the herd. Only a bull can have a limit.
-pub data Entry { line: Size, name: Text, limit: Size? = none }
+// The name is spelled as in the herd. Only a bull can have a limit, and only a cow a choice, which
+// is her bull's position in his list.
+pub data Entry { line: Size, name: Text, limit: Size? = none, choice: Size? = none }
 
 pub data Roster { bulls: List<Entry>, cows: List<Entry>, ceiling: Ceiling }
 
@@ -49,7 +50,12 @@ pub fn Roster.too_large(self, pair: Pair) -> Fault {
 }
 
 pub fn read(herd: Herd, lists: Lists) -> Listing {
-  var reader = Reader { known: by_key(herd) }
+  known = by_key(herd)
+  var reader = Reader {
+    most_commas: known.map((key, _) => key.bytes.count(it => it == ',')).max() else 0,
+    known,
+  }
+
   bulls = reader.read_list(:bulls, lists.bulls)
   cows = reader.read_list(:cows, lists.cows)
   ceiling = Ceiling.read(lists.ceiling) else {
@@ -81,7 +87,11 @@ fn by_key(herd: Herd) -> Map<Text, Known> {
 
 type Reader {
   known: Map<Text, Known>,
+  // In any one name. It saves trying every cut of a line that has a whole herd on it.
+  most_commas: Size,
   listed: Map<Text, (Side, Size)> = Map(),
+  // Each bull's position, by his name's key. One whose line is at fault is still in the list.
+  bulls: Map<Text, Size> = Map(),
   faults: List<Fault> = [],
 }
 
@@ -113,7 +123,8 @@ fn Reader.read_list(edit self, side: Side, text: Str) -> List<Entry> {
 
 fn Reader.read_entry(edit self, side: Side, line: Size, text: Str) -> Entry {
   place = Place.line(side, line)
-  (written, limit) = if side == :bulls { @cut_off_limit(text) } else { (cell(text), "") }
+  (written, rest) = if side == :bulls { @cut_off_limit(text) } else { @cut_off_choice(text) }
+  if side == :bulls { @bulls[names.key(written)] = @bulls.size }
   if names.is_unknown(written) {
     fail Fault {
       place,
@@ -138,22 +149,51 @@ fn Reader.read_entry(edit self, side: Side, line: Size, text: Str) -> Entry {
   }
 
   @listed[name] = (side, line)
-  if not names.has_only_digits(limit) {
-    fail Fault { place, message: "{name}’s limit is “{limit}”. Write a whole number from 0 up." }
+  if rest.is_empty() { return Entry { line, name } }
+  if side == :cows {
+    choice = @bulls.get(names.key(rest)) else fail Fault {
+      place,
+      message: "{name}’s chosen bull, “{rest}”, isn’t in the list of bulls.",
+    }
+
+    return Entry { line, name, choice }
+  }
+
+  if not names.has_only_digits(rest) {
+    fail Fault { place, message: "{name}’s limit is “{rest}”. Write a whole number from 0 up." }
   }
 
   // A number that's too large to count in could never be reached, so it's as good as no limit.
-  Entry { line, name, limit: if limit.to_int() is some(number) { Size.of(number) } else { none } }
+  Entry { line, name, limit: if rest.to_int() is some(number) { Size.of(number) } else { none } }
 }
 
-// A name may have commas of its own, so the longest that's in the pedigree is taken.
 fn Reader.cut_off_limit(self, text: Str) -> (Text, Text) {
-  if text.cut('\t') is (name, some(limit)) {
-    return (cell(name.trim().strip_suffix(",") else name), cell(limit))
+  @cut_after_name(text, name => @knows(name))
+}
+
+fn Reader.cut_off_choice(self, text: Str) -> (Text, Text) {
+  (name, choice) = @cut_after_name(text, it => @may_be_cow(it))
+
+  // With no cow's name at its start, the line may still be one name, even with a tab in it.
+  is_one_name = not @may_be_cow(name) and (@knows(cell(text)) or quoting.of(text) == :quoted)
+  if is_one_name { (cell(text), "") } else { (name, choice) }
+}
+
+fn Reader.knows(self, name: Str) -> Bool { @known.has(names.key(name)) }
+
+fn Reader.may_be_cow(self, name: Str) -> Bool {
+  @known.get(names.key(name)) is some(found) and found.role != Role.sire
+}
+
+// A name may have commas of its own, so the longest is taken.
+fn Reader.cut_after_name(self, text: Str, is_name: fn(Str) -> Bool) -> (Text, Text) {
+  if text.cut('\t') is (name, some(rest)) {
+    return (cell(name.trim().strip_suffix(",") else name), cell(rest))
   }
 
-  var end = text.size
-  while not @known.has(names.key(cell(text[..end]))) { end = text[..end].find_last(',') else break }
+  parts = text.split(',').list()
+  var end = parts[..min(parts.size, @most_commas + 1)].join(",").size
+  while not is_name(cell(text[..end])) { end = text[..end].find_last(',') else break }
   (cell(text[..end]), cell(text[end..].strip_prefix(",") else ""))
 }
 

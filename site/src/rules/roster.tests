@@ -5,6 +5,7 @@ fn listed(bulls: Str, cows: Str, lines: Str = ranch, ceiling: Str = "6.25") -> L
   match read(accept(lines).herd, Lists { bulls, cows, ceiling }) {
     :faulty(faults) => faults.map(fault => "{fault.place.text()}: {fault.message}")
     :sound(roster) => (roster.bulls + roster.cows).map(entry => {
+      if entry.choice is some(bull) { return "{entry.name}>{roster.bulls[bull].name}" }
       if entry.limit is some(limit) { "{entry.name}={limit}" } else { "{entry.name}" }
     })
   }
@@ -30,10 +31,72 @@ test "a comma or a number in a name isn't a limit, and a limit isn't part of a n
   expect listed(bull, "Rose, II", lines: lines)[0] == "Duke, Jr.=3"
 }
 
+test "a chosen bull follows a comma or a tab, and matches as other names do" {
+  line = "Nan{each(",", " , ", "\t", ",\t", "\t\t")}{each("Tex", " tEX ", `"Tex"`)}"
+  expect listed("\nRusty, 4\n\nTex", "{line}\nIvy\nLulu\trusty")
+    == ["Rusty=4", "Tex", "Nan>Tex", "Ivy", "Lulu>Rusty"]
+}
+
+test "with nothing after it, she has none" {
+  expect listed("Tex", "Nan{each(",", "\t", " , ", ",\t", ",\u{a0}", `, ""`)}") == ["Tex", "Nan"]
+}
+
+const commas = "Olga, Jr\tDuke, Jr\tOlga\nJr\t12\tRose\nRose 12\tRose, Jr\tBig Sky"
+
+test "the longest cow's name is read, and her bull's may have commas too" {
+  (line, meant) = each(
+    ("Olga, Jr", "Olga, Jr"),
+    ("Olga, Jr,", "Olga, Jr"),
+    ("Olga, Jr, Jr", "Olga, Jr>Jr"),
+    ("Olga, Jr, Duke, Jr", "Olga, Jr>Duke, Jr"),
+    (`"Olga, Jr", "Duke, Jr"`, "Olga, Jr>Duke, Jr"),
+    ("Olga, Duke, Jr", "Olga>Duke, Jr"),
+    (`"Olga", Jr`, "Olga>Jr"),
+    ("Olga\tJr", "Olga>Jr"),
+    ("Rose 12", "Rose 12"),
+    ("Rose\t12", "Rose>12"),
+    // "Rose, Jr" is a sire, and "Big" is nobody.
+    ("Rose, Jr", "Rose>Jr"),
+    ("Big\tSky", "Big Sky"),
+  )
+  expect listed("Jr\nDuke, Jr\n12", line, lines: commas) == ["Jr", "Duke, Jr", "12", meant]
+}
+
+test "a sire with a comma in his name is still refused as a sire" {
+  expect listed("Jr", "Duke, Jr", lines: commas)
+    == ["Cows, line 1: Duke, Jr is a sire in the pedigree, so can’t be among the cows."]
+}
+
+test "a chosen bull has to be in the list of bulls" {
+  (bulls, chosen) = each(
+    (ranch_bulls, "Duke"),
+    (ranch_bulls, "Texx"),
+    (ranch_bulls, "?"),
+    (ranch_bulls, "3"),
+    (ranch_bulls, "Ivy"),
+    (ranch_bulls, "Tex, Rusty"),
+    ("Rusty", "Tex"),
+  )
+  expect listed(bulls, "{ranch_cows}, {chosen}")
+    == ["Cows, line 6: Nan’s chosen bull, “{chosen}”, isn’t in the list of bulls."]
+}
+
+test "a fault on his own line isn't blamed on her" {
+  expect listed("Texx", "Nan, Texx") == ["Bulls, line 1: “Texx” isn’t in the pedigree."]
+}
+
+test "she can't be listed again for another bull" {
+  expect listed(ranch_bulls, "{ranch_cows}, Tex\nNan, Rusty")
+    == ["Cows, line 7: Nan is already listed, on line 6 of the cows."]
+}
+
 test "a cow that's missing, unknown, listed twice or a sire is refused on her line" {
   (cow, message) = each(
     ("Ivvy", "“Ivvy” isn’t in the pedigree."),
-    ("Pearl, 2", "“Pearl, 2” isn’t in the pedigree."),
+    ("Pearl, 2", "Pearl’s chosen bull, “2”, isn’t in the list of bulls."),
+    ("Ivvy, Tex", "“Ivvy” isn’t in the pedigree."),
+    (`"Olga, Jr"`, "“Olga, Jr” isn’t in the pedigree."),
+    ("Duke, Tex", "Duke is a sire in the pedigree, so can’t be among the cows."),
     ("unknown", "“unknown” means unknown. List only animals that the pedigree names."),
     ("IVY", "Ivy is already listed, on line 1 of the cows."),
     ("Tex", "Tex is already listed, on line 2 of the bulls."),
