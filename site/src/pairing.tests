@@ -1,13 +1,8 @@
 import test_tabs { BrowserTab, css, wait }
 import ./rules/samples { ranch, ranch_cows }
-import ./visit { enter, figure, fill, open_ranch }
+import ./visit { enter, figure, fill, open_ranch, table_rows }
 
 with test_tabs
-
-fn table_rows(tab: BrowserTab) -> List<Text> {
-  cells = tab.texts(css(".pairs :is(th, td)")).filter(cell => not cell.is_empty())
-  cells.chunks(tab.count(css(".pairs thead th"))).list().map(row => row.join(" | "))
-}
 
 test "the table has every pair's figure and marks, whatever the limits" {
   tab = open_ranch(bulls: each("Rusty\nTex", "Rusty, 0\nTex, 0"))

@@ -1,10 +1,8 @@
 import test_tabs { BrowserTab, css }
 import ./rules/samples { closed_herd, ranch }
-import ./visit { enter, fill, open_ranch }
+import ./visit { enter, fill, lots, open_ranch }
 
 with test_tabs
-
-fn lots(tab: BrowserTab) -> Text { tab.texts(css(".lot h3, .lot li")).join(" / ") }
 
 test "the plan has each bull's cows, and a reason for each that's left out" {
   tab = open_ranch(bulls: "Rusty, 1\nTex, 3")

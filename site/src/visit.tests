@@ -30,6 +30,13 @@ pub fn open_ranch(
   tab
 }
 
+pub fn lots(tab: BrowserTab) -> Text { tab.texts(css(".lot h3, .lot li")).join(" / ") }
+
+pub fn table_rows(tab: BrowserTab) -> List<Text> {
+  cells = tab.texts(css(".pairs :is(th, td)")).filter(cell => not cell.is_empty())
+  cells.chunks(tab.count(css(".pairs thead th"))).list().map(row => row.join(" | "))
+}
+
 // Five full generations of registered names. The parents of each number are twice it, and one more.
 pub fn registered_lines() -> Text {
   List

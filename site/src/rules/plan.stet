@@ -183,6 +183,8 @@ pub fn Plan.placed(self) -> List<Pair> {
   found
 }
 
+pub fn Plan.is_chosen(self, pair: Pair) -> Bool { @choices[pair.cow] == pair.bull }
+
 pub fn Plan.has_thin_records(self) -> Bool { @placed().any(pair => @pairs.has_thin_records(pair)) }
 
 // The sum of the placed cows' figures.

@@ -66,8 +66,12 @@ pub fn plan_report(accepted: Accepted, plan: Plan) -> Text {
 
 fn cow_line(plan: Plan, lot: Lot, cow: Size) -> Text {
   name = plan.pairs.cows[cow].name
-  :bull(bull) = lot else return "- {name}"
+  :bull(bull) = lot else {
+    return if wording.unmet_choice(plan, cow) is some(choice) { "- {name}: {choice}" } else { "- {name}" }
+  }
+
   pair = Pair { bull, cow }
-  mark = if plan.pairs.has_thin_records(pair) { ", thin records" } else { "" }
-  "- {name}: {plan.pairs.figure(pair).percent()}{mark}"
+  chosen = if plan.is_chosen(pair) { ", chosen" } else { "" }
+  thin = if plan.pairs.has_thin_records(pair) { ", thin records" } else { "" }
+  "- {name}: {plan.pairs.figure(pair).percent()}{chosen}{thin}"
 }

@@ -76,6 +76,11 @@ pub fn placed(plan: Plan) -> Text {
   "{share}, with an average of {plan.total().percent(divided_by: number)}."
 }
 
+// For a cow that's left out.
+pub fn unmet_choice(plan: Plan, cow: Size) -> Text? {
+  "{plan.pairs.bulls[try plan.choices[cow]].name} was chosen"
+}
+
 pub fn lot_title(plan: Plan, lot: Lot) -> Text {
   match lot {
     :all_over => "Left out, because every bull is over the ceiling"

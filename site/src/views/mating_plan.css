@@ -9,3 +9,5 @@ li { margin: 0 }
 .lot ul { columns: 15rem; column-gap: 2.5rem; column-rule: 1px solid var(--border) }
 .lot li { display: grid; grid-template-columns: 1fr auto; gap: 0 0.75rem; break-inside: avoid }
 .lot small { grid-column: 1 / -1; margin-top: -0.25rem; text-align: end; color: var(--muted-foreground) }
+.lot .chosen { font-weight: 700; color: var(--foreground) }
+.left-out .chosen { text-align: start }

@@ -53,8 +53,12 @@ view Cows(plan: Plan, lot: Lot) {
         <li>
           <span>{plan.pairs.cows[cow].name}</span>
           if lot is :bull(bull) {
-            " " <b>{plan.pairs.figure(Pair { bull, cow }).percent()}</b>
-            if plan.pairs.has_thin_records(Pair { bull, cow }) { " " <small>"thin records"</small> }
+            pair = Pair { bull, cow }
+            " " <b>{plan.pairs.figure(pair).percent()}</b>
+            if plan.is_chosen(pair) { " " <small class="chosen">"chosen"</small> }
+            if plan.pairs.has_thin_records(pair) { " " <small>"thin records"</small> }
+          } else if wording.unmet_choice(plan, cow) is some(choice) {
+            " " <small class="chosen">{choice}</small>
           }
         </li>
       }

@@ -19,4 +19,5 @@
 .pair:hover { box-shadow: inset 0 0 0 1px var(--input) }
 .pair[aria-current="true"] { box-shadow: inset 0 0 0 2px var(--foreground) }
 .pair small { display: block; color: var(--muted-foreground) }
+.pair .chosen { font-weight: 700; color: var(--foreground) }
 .over { background: var(--destructive-soft); color: var(--destructive) }

@@ -50,7 +50,12 @@ view Cell(plan: Plan, pair: Pair) {
   is_over = not plan.ceiling.allows(figure)
   (bull, cow) = plan.pairs.names_of(pair)
   is_thin = plan.pairs.has_thin_records(pair)
-  marks = "{if is_over { ", over" } else { "" }}{if is_thin { ", thin records" } else { "" }}"
+  is_chosen = plan.is_chosen(pair)
+  marks = [
+    if is_over { ", over" } else { "" },
+    if is_chosen { ", chosen" } else { "" },
+    if is_thin { ", thin records" } else { "" },
+  ].join("")
 
   <button
     id="pair-{pair.bull}-{pair.cow}"
@@ -65,6 +70,7 @@ view Cell(plan: Plan, pair: Pair) {
   >
     {figure.percent()}
     if is_over { " " <strong>"over"</strong> }
+    if is_chosen { " " <small class="chosen">"chosen"</small> }
     if is_thin { " " <small>"thin records"</small> }
   </button>
 }
