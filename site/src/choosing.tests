@@ -1,5 +1,5 @@
 import test_tabs { BrowserTab, css }
-import ./rules/samples { ranch, ranch_cows }
+import ./rules/samples { closed_herd, ranch, ranch_cows }
 import ./visit { figure, fill, lots, open_ranch, table_rows }
 
 with test_tabs
@@ -119,4 +119,35 @@ test "a choice can't pass the ceiling or a limit, so she's left out and the plan
 
   fill(tab, "Ceiling", "15.63")
   expect lots(tab).starts_with("Rusty has 2 cows / Ivy 15.63% chosen / Meg 6.25% / Tex")
+}
+
+test "of 1,000 cows and 30 bulls, none that has a chosen bull goes to another" {
+  set_time_limit(300s)
+  bulls = List.filled_by(30, n => "G15N{2 * n}")
+  cows = List.filled_by(1000, n => "G{15 - n / 83}N{2 * (n % 83) + 1}")
+
+  // Every third cow chooses one of ten bulls, which is more than they have room for.
+  choices = List.filled_by(1000, n => if n % 3 == 0 { copy bulls[n % 10] } else { "" })
+  tab = open_ranch(
+    bulls: bulls.map(bull => "{bull}, 30").join("\n"),
+    cows: List.filled_by(1000, n => "{cows[n]}, {choices[n]}").join("\n"),
+    lines: closed_herd(1, 15, 166),
+  )
+  tab.click("Copy plan")
+  var title = "", named = List<Text>(), met = 0
+  for line in (tab.copied() else "").lines() {
+    entry = line.strip_prefix("- ") else {
+      title = line
+      continue
+    }
+
+    name = entry.cut(':').0
+    named.push(name)
+    choice = choices[cows.find_where(cow => cow == name) else panic("she's listed")]
+    expect entry.contains("chosen") == not choice.is_empty()
+    if choice.is_empty() { continue }
+    if title.starts_with("{choice} has") { met += 1 } else { expect title.starts_with("Left out") }
+  }
+
+  expect named.sorted() == cows.sorted() and met == 300
 }
