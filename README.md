@@ -103,11 +103,13 @@ The proofs begin once the text has been cut into rows of animal, sire and dam, a
 
 **From the pairs' figures to a plan**
 
-The search for a plan isn't proved. Its answer is checked on every call, and one that failed the check wouldn't be shown. These are proved of any plan that passes, for the figures, ceiling and limits that it was given.
+The search for a plan isn't proved. Its answer is checked on every call, and one that failed the check wouldn't be shown. These are proved of any plan that passes, for the figures, ceiling, limits and chosen bulls that it was given.
 
 - No cow has a bull whose exact figure with her is over the ceiling, and no bull has more cows than his limit.
-- Each cow is in just one group, once: a bull's, or one of the two that are left out.
-- A cow is only left out for a reason that's true. Either every bull is over the ceiling, or some are within it and all of those are full.
+- Each cow is in just one group, once: a bull's, or one of the four that are left out.
+- A cow with no chosen bull is only left out for a reason that's true. Either every bull is over the ceiling, or some are within it and all of those are full.
+- A cow with a chosen bull never goes to another. She goes to him unless he's over the ceiling, or is full with cows that he was chosen for, and then she's given the true reason.
+- Making a plan changes none of the figures, whatever is chosen.
 
 ## What's only tested
 
@@ -119,8 +121,8 @@ The search for a plan isn't proved. Its answer is checked on every call, and one
 - **That the listed loops are the shortest,** and the order of the loops and the ancestors.
 - **How the coefficient is shared among the ancestors, and the counts of loops.** They're compared with the listed loops on small pedigrees, and with a second method on those of up to 150 animals, whose loops are too many to list.
 - **That a pair's figure is what a line for its calf gives,** which is rule 6, and so rule 3 in the table. The table has a faster method, which is compared with the proved one on generated herds with unknown parents, and on 100 generations.
-- **That the search finds a plan, with the most cows and then the least total.** It's compared with trying every plan for up to 3 bulls and 5 cows, and with Stet's graph library for 8 and 30.
-- **Reading the lists and the ceiling,** each fault that stops a plan, thin records, the number placed and their average.
+- **That the search finds a plan, with the most cows and then the least total.** It's compared with trying every plan for up to 3 bulls and 5 cows, with chosen bulls and without, and with Stet's graph library for 8 and 30 without. That covers which cows a bull keeps if he's chosen for too many.
+- **Reading the lists and the ceiling,** which bull a cow's line chooses, each fault that stops a plan, the marks for chosen pairs and thin records, the number placed and their average.
 - **The gauge, the warnings, the note, the choice of subject,** and writing fractions and percentages. The search for slips is compared with trying every one.
 - **All that the page draws and does.** Page tests read back its figures, lists, chart, gauge, table, plan and reports.
 
