@@ -38,7 +38,7 @@ Give each animal a line, in any order, with its name, its sire and its dam. You 
 - **The ceiling** is a percentage from 0 to 100, with two decimals at most, and may end in `%`. It's 6.25 at first. A pair is over it if its exact fraction is greater, so one that's shown as 6.25% can be over 6.25.
 - **The table** has every pair, in the lists' order. A pair has "thin records" if the bull or the cow has an unknown parent, which changes no figure or choice.
 - **A selected pair's calf** is taken apart like any animal, but never enters the lines, and gets no warning about uncounted ones. It follows each edit, and is shown while the table has its pair. Clear, an example, a file or choosing another animal puts it away.
-- **The plan** places as many cows as the ceiling and the limits allow, and among such plans has the least total of exact figures. The same input gives the same plan. A cow with no chosen bull is left out because every bull is over the ceiling, or because those within it are full.
+- **The plan** places as many cows as the ceiling, the limits and the chosen bulls allow, and among such plans has the least total of exact figures. The same input gives the same plan. A cow with no chosen bull is left out because every bull is over the ceiling, or because those within it are full.
 - **A cow with a chosen bull** is put with him first, and the others are shared out around her. She counts toward his limit, the number placed and the average. The pair is marked "chosen" in the table, the plan, its copy and its printout.
 - **A choice doesn't override the ceiling or a limit,** because of rule 5. If her chosen bull is over the ceiling, she's left out. If he's chosen for more cows than his limit, he keeps those with the lowest figures, or in a tie the first listed, and the rest are left out. The plan gives that reason, and names him.
 - **The plan and its copy** carry the warnings about wrong columns and look-alike names, and name every look-alike pair that was found. On paper the plan begins a new sheet. The table isn't printed, since a wide one would lose bulls.
