@@ -40,7 +40,12 @@ live pairing: Pairing? = if session.outcome is :accepted(accepted)
 
 pub live current: Plan? = if @listing is some(:sound(listed))
     and @pairing is some(:figured(found)) {
-  Plan(found, listed.ceiling, listed.bulls.map(bull => bull.limit), listed.cows.map(cow => cow.choice))
+  Plan(
+    found,
+    listed.ceiling,
+    listed.bulls.map(bull => bull.limit),
+    listed.cows.map(cow => cow.choice),
+  )
 } else {
   none
 }

@@ -67,7 +67,11 @@ pub fn plan_report(accepted: Accepted, plan: Plan) -> Text {
 fn cow_line(plan: Plan, lot: Lot, cow: Size) -> Text {
   name = plan.pairs.cows[cow].name
   :bull(bull) = lot else {
-    return if wording.unmet_choice(plan, cow) is some(choice) { "- {name}: {choice}" } else { "- {name}" }
+    return if wording.unmet_choice(plan, cow) is some(choice) {
+      "- {name}: {choice}"
+    } else {
+      "- {name}"
+    }
   }
 
   pair = Pair { bull, cow }

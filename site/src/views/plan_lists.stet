@@ -31,7 +31,11 @@ pub view PlanLists() {
       hint="One to a line. “Rusty, 25” limits him to 25 cows."
       text={edit @draft.bulls}
     />
-    <Names side={:cows} hint="One to a line, named as in the pedigree. “Nan, Tex” chooses Tex as her bull." text={edit @draft.cows}/>
+    <Names
+      side={:cows}
+      hint="One to a line, named as in the pedigree. “Nan, Tex” chooses Tex as her bull."
+      text={edit @draft.cows}
+    />
   </section>
 }
 
