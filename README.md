@@ -84,32 +84,34 @@ Give each animal a line, in any order, with its name, its sire and its dam. You 
 
 ## What's proved
 
-The proofs begin once the text has been cut into rows of animal, sire and dam, and end before anything is drawn. They cover the calls that return. They take names.stet's word for which names match and which mean unknown.
+The proofs begin once the text has been cut into rows of animal, sire and dam, and end before anything is drawn. So they don't say that the right columns were read, or which names match and which mean unknown, and a mistake there gives a wrong figure. Nor do they promise that there will be an answer.
 
 **From the rows to a pedigree**
 
-- If the text is accepted, every row's animal and known parents are in the herd, and every parent in the herd is on a row for that animal. A parent that's only written as unknown stays unknown.
-- Names that match are one animal, and no animal is both a sire and a dam.
-- In an accepted herd, nobody is their own ancestor. A circle that's reported ends where it began, and each of its steps is on a row with the line number that it gives.
-- A pedigree gives each animal just the parents that the herd does, and has one animal for each name.
+- If the text is accepted, no row's animal or parent is lost, and no parent is made up. A parent that's only written as unknown stays unknown.
+- In accepted text, names that match are one animal. No animal is both a sire and a dam, or its own ancestor.
+- If an animal is refused as its own ancestor, the circle that's shown ends where it began, and each step is on the line that it names.
+- In the pedigree that's taken apart, each animal comes once, with just the parents that the rows give it.
 
-**From a pedigree to its figures**
+**From one animal's pedigree to its figures**
 
-- The coefficient equals a definition that follows two genes back by tossing coins (`matches`, in kinship.stet). By that definition it never reaches 100%, and two families that no named parent joins share nothing, however many parents are unknown.
+These cover the animal that's taken apart. The figures in the table of pairs and in the plan come from a faster method, which is only tested. So is giving a selected pair's calf its two parents.
+
+- The coefficient equals a definition of rule 1, which follows two genes back and tosses a coin to choose each parent (`matches`, in kinship.stet). It never reaches 100%. Two families that no named parent joins share nothing, however many parents are unknown.
 - Each listed loop climbs from the sire and from the dam to one ancestor, and its two sides share no other animal. Its contribution is that of rule 2.
-- For an accepted herd, no loop is listed twice, and every loop is listed unless there's an unlisted remainder.
-- The listed contributions and that remainder add up to exactly the coefficient. There's no remainder unless the list is full.
+- No loop is listed twice. Every loop is listed, unless the list is full at 1,000 and has a remainder for the rest.
+- The listed contributions and that remainder add up to exactly the coefficient.
 - The common ancestors' totals add up to exactly the coefficient, however many loops there are. No ancestor has two totals, and each one's own inbreeding is that of the definition.
 
 **From the pairs' figures to a plan**
 
-The search for a plan isn't proved. Its answer is checked on every call, and one that failed the check wouldn't be shown. These are proved of any plan that passes, for the figures, ceiling, limits and chosen bulls that it was given.
+The search for a plan isn't proved. Each plan is checked before it's shown, and these are proved of any that passes. They take the pairs' figures on trust, and the ceiling, limits and chosen bulls as they were read.
 
 - No cow has a bull whose exact figure with her is over the ceiling, and no bull has more cows than his limit.
-- Each cow is in just one group, once: a bull's, or one of the four that are left out.
+- Each cow comes just once, with a bull or among those left out.
 - A cow with no chosen bull is only left out for a reason that's true. Either every bull is over the ceiling, or some are within it and all of those are full.
 - A cow with a chosen bull never goes to another. She goes to him unless he's over the ceiling, or is full with cows that he was chosen for, and then she's given the true reason.
-- Making a plan changes none of the figures, whatever is chosen.
+- A plan keeps the figures that it was given. That a choice on a cow's line doesn't change those, as rule 7 says, is only tested.
 
 ## What's only tested
 
