@@ -1,6 +1,6 @@
 import test_tabs { BrowserTab, css }
 import ./rules/samples { closed_herd, ranch }
-import ./visit { enter, fill, lots, open_ranch }
+import ./visit { enter, fill, lots, open_ranch, table_rows }
 
 with test_tabs
 
@@ -80,6 +80,21 @@ test "they name every look-alike pair, where one animal's warning and report kee
   short = "Spelled nearly alike, but counted as different animals: {five} and 2 more."
   expect tab.is_visible(short) and tab.copied()?.contains(short) == true
   expect tab.copied()?.starts_with("Inbreeding coefficient of Rusty:") == true
+}
+
+test "a slip in a sire's name is in a quiet note, in the plan, its copy and its printout" {
+  note = "Sires with no line of their own: “Chief” (sire of Tex), “Txe” (sire of Ivy). Each was taken for a separate bull with unknown parents. Check the spelling, or give him a line."
+  tab = open_ranch(bulls: "Tex", cows: "Ivy", lines: "Tex, Chief, Hazel\nIvy, Txe, Pearl")
+  tab.click("Copy plan")
+  expect tab.texts(css(".plan [role=note]")) == [note] and tab.copied()?.contains(note) == true
+  expect lots(tab) == "Tex has 1 cow / Ivy 0%" and tab.count(css(".plan .alert")) == 0
+  tab.set_printing(true)
+  expect tab.is_visible(note)
+
+  tab.set_printing(false)
+  enter(tab, "Tex, Chief, Hazel\nIvy, Tex, Pearl\nChief, ?, ?")
+  expect table_rows(tab) == ["Cow | Tex", "Ivy | 25% over"]
+  expect tab.count(css(".plan [role=note]")) == 0
 }
 
 test "a printout has the plan if there is one, without its boxes" {
