@@ -31,6 +31,7 @@ Give each animal a line, in any order, with its name, its sire and its dam. You 
 5. The plan never exceeds the ceiling or a bull's limit, and every cow is either placed once or named as left out.
 6. A pair's figure is exactly what a line for its calf would give.
 7. A cow with a chosen bull never goes to another bull, and choosing one changes no pair's figure.
+8. A listed animal's known sire has a line, is listed, or is in the plan's note.
 
 ### The mating plan
 
@@ -42,6 +43,8 @@ Give each animal a line, in any order, with its name, its sire and its dam. You 
 - **A cow with a chosen bull** is put with him first, and the others are shared out around her. She counts toward his limit, the number placed and the average. The pair is marked "chosen" in the table, the plan, its copy and its printout.
 - **A choice doesn't override the ceiling or a limit,** because of rule 5. If her chosen bull is over the ceiling, she's left out. If he's chosen for more cows than his limit, he keeps those with the lowest figures, or in a tie the first listed, and the rest are left out. The plan gives that reason, and names him.
 - **The plan and its copy** carry the warnings about wrong columns and look-alike names, and name every look-alike pair that was found. On paper the plan begins a new sheet. The table isn't printed, since a wide one would lose bulls.
+- **A quiet note** in the plan, its copy and its printout names each sire of a listed animal who has no line and isn't a listed bull. Left-out cows count too. He was taken for a separate bull with unknown parents, though `Txe` may be a slip for `Tex`. Each comes with his listed calves, bulls first and in the lists' order, of which five are named and the rest counted. Those with the fewest come first, ties go by their first calf, and no sire is left off. With no such sire there's no note, and it changes no figure, mark or pairing.
+- **The note doesn't show** a slip in a dam's name, one further back than a listed animal's sire, or one that makes the name of a listed bull or of an animal with a line.
 - **There's no table or plan** while the pedigree is refused, a list is empty, or any of these stands. Each is given with its list and line:
   - a name that isn't in the pedigree, or means unknown;
   - an animal that's listed twice, in one list or both;
@@ -73,7 +76,7 @@ Give each animal a line, in any order, with its name, its sire and its dam. You 
 
   The last two don't count between a sire and a dam, and don't add up, so `Cheif` and `Chief (AI)` get no warning. Where many names are alike, not every pair of them is listed.
 - **There's no figure** while a line can't be read, two lines disagree about a parent, or an animal is both a sire and a dam. A repeated line may fill a gap. Lines that disagree are refused with both their numbers, and a circle through one of them may not show until that's mended.
-- **Warnings and notes** only come with a figure, and never change it. Each lists five things at most, and counts the rest, except for the plan's look-alike names.
+- **Warnings and notes** only come with a figure, and never change it. Each lists five things at most, and counts the rest, except for the plan's look-alike names and the sires in its note.
 - **The subject** is at first the animal with the longest line of ancestors. A warning names the lines that aren't in its pedigree.
 - **The gauge** counts places in 3, 5 or 8 generations, so a repeated ancestor counts each time. The coefficient always uses every generation. The questions for the rancher, and the count of further gaps, keep to the gauge's generations.
 - **Long lines wrap in the box.** A chart whose names would be too small to read starts zoomed in on its subject, or on a lit loop's common ancestor, and can be dragged or zoomed out. It's printed whole unless you've moved it.
@@ -113,6 +116,10 @@ The search for a plan isn't proved. Each plan is checked before it's shown, and 
 - A cow with a chosen bull never goes to another. She goes to him unless he's over the ceiling, or is full with cows that he was chosen for, and then she's given the true reason.
 - A plan keeps the figures that it was given. That a choice on a cow's line doesn't change those, as rule 7 says, is only tested.
 
+**The sires for the plan's note**
+
+- Each listed animal's known sire has a line, is a listed bull, or is among those found for the note, with that calf. None of those has a line or is a listed bull. Putting them in order and into words, which is the rest of rule 8, is only tested.
+
 ## What's only tested
 
 - **Cutting the text into rows.** Generated pedigrees are written in any order, with each separator, with no heading or several, with or without marks, and with notes and other animals in further columns, and are read back. With stray quotes in their notes, they have to be refused or lose no animal. Headings are known by a list of titles, and one that has too few of them is read as an animal. The wrong column can still be taken for the animal's, if an `ID` only numbers the rows, or if parents are named as in a column whose title isn't on the list. Generated sheets check the warning for that, and that its advice works.
@@ -125,6 +132,7 @@ The search for a plan isn't proved. Each plan is checked before it's shown, and 
 - **That a pair's figure is what a line for its calf gives,** which is rule 6, and so rule 3 in the table. The table has a faster method, which is compared with the proved one on generated herds with unknown parents, and on 100 generations.
 - **That the search finds a plan, with the most cows and then the least total.** It's compared with trying every plan for up to 3 bulls and 5 cows, with chosen bulls and without, and with Stet's graph library for 8 and 30 without. That covers which cows a bull keeps if he's chosen for too many.
 - **Reading the lists and the ceiling,** which bull a cow's line chooses, each fault that stops a plan, the marks for chosen pairs and thin records, the number placed and their average.
+- **The plan's note.** Generated herds with slips in their sires' names are planned, and the copy's note is compared with a plain model.
 - **The gauge, the warnings, the note, the choice of subject,** and writing fractions and percentages. The search for slips is compared with trying every one.
 - **All that the page draws and does.** Page tests read back its figures, lists, chart, gauge, table, plan and reports.
 

@@ -44,6 +44,8 @@ test "the marks are in the copy and the printout, and last through a reload" {
     Mating plan: 5 of 6 cows placed, with an average of 4.38%.
     Each figure is the calf’s inbreeding coefficient. The ceiling is 6.25%.
 
+    Sires with no line of their own: “Chief” (sire of Kate), “Duke” (sire of Tex, June), “Major” (sire of Meg, Nan). Each was taken for a separate bull with unknown parents. Check the spelling, or give him a line.
+
     Rusty has 3 cows
     - June: 6.25%
     - Lulu: 6.25%, chosen, thin records

@@ -27,6 +27,8 @@ test "the plan is copied as text" {
     Mating plan: 5 of 6 cows placed, with an average of 4.38%.
     Each figure is the calf’s inbreeding coefficient. The ceiling is 6.25%.
 
+    Sires with no line of their own: “Chief” (sire of Kate), “Duke” (sire of Tex, June), “Major” (sire of Meg, Nan). Each was taken for a separate bull with unknown parents. Check the spelling, or give him a line.
+
     Rusty has 4 cows (limit 4)
     - June: 6.25%
     - Lulu: 6.25%, thin records

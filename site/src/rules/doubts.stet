@@ -4,8 +4,10 @@
 import ./analysis { Analysis }
 import ./completeness { Gap, gaps }
 import ./names
+import ./pairs { Pairs }
 import ./pedigree { Pedigree }
 import ./reading { Accepted }
+import ./sires { unrecorded_sires }
 
 const most_named = 5
 const most_gaps = 6
@@ -13,6 +15,16 @@ const most_gaps = 6
 // A plan rests on the whole herd, so any look-alike pair may be the one that matters.
 pub fn plan_warnings(accepted: Accepted) -> List<Text> {
   herd_warnings(accepted, most_pairs: accepted.lookalikes.size)
+}
+
+// Most herds have such sires, so this isn't among the warnings. Any one may be the slip, so all are
+// named.
+pub fn plan_note(accepted: Accepted, pairs: Pairs) -> Text? {
+  (bulls, cows) = (pairs.bulls.map(it => copy it.name), pairs.cows.map(it => copy it.name))
+  named = unrecorded_sires(accepted.herd, bulls, cows)
+    .map(sire => "“{sire.name}” (sire of {some_of(sire.calves)})")
+  if named.is_empty() { return none }
+  "Sires with no line of their own: {named.join(", ")}. Each was taken for a separate bull with unknown parents. Check the spelling, or give him a line."
 }
 
 // These are about all the lines, so a mating plan has them too.

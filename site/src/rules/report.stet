@@ -53,6 +53,7 @@ pub fn plan_report(accepted: Accepted, plan: Plan) -> Text {
   var paragraphs: List<List<Text>> = [
     ["Mating plan: {wording.placed(plan)}", wording.ceiling(plan)],
     doubts.plan_warnings(accepted),
+    if doubts.plan_note(accepted, plan.pairs) is some(note) { [note] } else { [] },
   ]
   for lot in plan.all_lots() {
     cows = plan.cows_in(lot)

@@ -37,6 +37,7 @@ view Planned(accepted: Accepted, plan: Plan) {
   <p class="placed" role="status">{wording.placed(plan)}</p>
   <p class="hint">{wording.ceiling(plan)}</p>
   for warning in doubts.plan_warnings(accepted) { <p class="alert warning">{warning}</p> }
+  if doubts.plan_note(accepted, plan.pairs) is some(note) { <p class="hint" role="note">{note}</p> }
   for at, lot in plan.all_lots() key at { <Cows plan={plan} lot={lot}/> }
   if plan.has_thin_records() { <p class="hint">{wording.thin_records}</p> }
 }
