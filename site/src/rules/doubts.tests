@@ -134,3 +134,7 @@ test "a numbered sheet is read rightly though only its heading lacks a trailing 
   lines = "1.\tRusty\tBoone\tHazel\t\n2.\tBoone\tChief\tDolly\t\n3.\tHazel\tDuke\tDolly\t"
   expect findings("No.\tAnimal\tSire\tDam\n{lines}") == ("Rusty 12.5%", [])
 }
+
+test "a textbook's Sire and Dam have their calf's figure" {
+  expect findings("Sire, Chief, Rose\nDam, Chief, Lily\nX, Sire, Dam") == ("X 12.5%", [])
+}

@@ -13,6 +13,11 @@ fn copied_plan(lines: Str, bulls: Str, cows: Str) -> Text {
   )
 }
 
+fn figures(lines: Str, bull: Text, cows: [Text]) -> List<Text> {
+  :figured(found) = pair_up(accept(lines).herd, [bull], cows) else panic("it's small")
+  found.figures[0].map(figure => figure.percent())
+}
+
 // What the note says between its opening words and its advice.
 fn noted(copied: Str) -> Text? {
   "{(try copied.cut_text("Sires with no line of their own: ").1).cut_text(". Each was").0}"
@@ -44,6 +49,12 @@ test "the note names every sire, and five calves at most for each" {
   singles = List.filled_by(6, n => "“S{n + 1}” (sire of B{n + 1})").join(", ")
   expect noted(copied_plan("Al, ?, ?\n{lines.join("\n")}", "Al", cows.join("\n")))
     == "{singles}, “Old” (sire of A1, A2, A3, A4, A5 and 2 more)"
+}
+
+test "a daughter under a second heading is left out" {
+  lines = "Bull,Sire,Dam,Born,Weight\nDuke,Chief,Rose,2018,82\nHeifer,Born,Weight,Sire,Dam\nBess,2022,71,Duke,Lily"
+  expect figures(lines, "Duke", ["Bess"]) == ["25%"]
+  expect copied_plan(lines, "Duke", "Bess").ends_with("over the ceiling\n- Bess")
 }
 
 // The note as the rules give it. Each listed animal comes with its sire as he was written.

@@ -118,6 +118,63 @@ test "a later heading sets the columns for the lines under it" {
   expect cut("X, Calf, D\nCalf, Sire, Dam") == ["X/Calf/D", "Calf/Sire/Dam"]
 }
 
+const bull_sheet = "Bull,Sire,Dam,Born,Weight\nDuke,Chief,Rose,2018,82"
+
+test "a later heading needs no title that the first wouldn't" {
+  heifers = "{each("Heifer", "Offspring")},Born,Weight,Sire,Dam\nBess,2022,71,Duke,Lily"
+  expect cut("{bull_sheet}\n{heifers}") == ["Duke/Chief/Rose", "Bess/Duke/Lily"]
+  expect cut("{heifers}\n{bull_sheet}") == ["Bess/Duke/Lily", "Duke/Chief/Rose"]
+}
+
+test "and it's refused if the first would be" {
+  expect cut("{bull_sheet}\nHeifer,Color,Sire,Dam\nBess,red,Duke,Lily")
+    == ["Duke/Chief/Rose", "bad 3"]
+}
+
+test "a title isn't an animal because a parent is described by it, or is blank" {
+  (title, dam) = each(("Cow", "cow"), ("Heifer", "heifer"), ("", ""))
+  for sheet in ["{title},Dam,Sire\nBess,Lily,Duke", "{title},Sire,Dam\nBess,Duke,Lily"] {
+    expect cut("Bull,Sire,Dam\nDuke,Chief,{dam}\n{sheet}") == ["Duke/Chief/{dam}", "Bess/Duke/Lily"]
+  }
+}
+
+test "nor is a heading an animal's line because another column says Sire" {
+  expect cut("Bull,Sire,Dam,Role\nDuke,Chief,Rose,Sire\nYearling,Sire,Dam\nBess,Duke,Lily")
+    == ["Duke/Chief/Rose", "Bess/Duke/Lily"]
+}
+
+test "a later heading may have the separator of the one above in a title" {
+  expect cut("{bull_sheet}\nHeifer;Born (d,m,y);Sire;Dam\nBess;3,5,22;Duke;Lily")
+    == ["Duke/Chief/Rose", "Bess/Duke/Lily"]
+  expect cut("Animal,Sire,Dam,Notes\nX,S,D,check; sire; dam") == ["X/S/D"]
+}
+
+test "a textbook's animals stay animals, with a heading or without" {
+  family = each(
+    "Sire/Chief/Rose Dam/Chief/Lily X/Sire/Dam",
+    "Z/X/Y X/Sire/Dam Y/Sire/Dam W/Z/Y",
+    "Z/X/D X/Sire/Dam Y/Sire/Dam D/A/B",
+    "Q/Sire/Rose X/Sire/Dam W/A/B",
+    "Q/A/B X/Sire/Dam Y/Sire/Dam",
+    "Q/A/B X/Sire/Dam Dam/Sire/Rose Y/X/Z",
+    "X/Sire/Dam Sire/Father/Mother Dam/Father/Rose",
+  )
+  layout = each("_A,_S,_D", "Animal,Sire,Dam,Sex\n_A,_S,_D,M", "Born,Dam,Sire,ID\n2020,_D,_S,_A")
+  var lines = layout.lines().map(line => "{line}")
+  pattern = lines.pop() else panic("it has one")
+  for animal in family.split(' ') {
+    parts = animal.split('/').list()
+    lines.push(pattern.replace("_A", parts[0]).replace("_S", parts[1]).replace("_D", parts[2]))
+  }
+
+  expect cut(lines.join("\n")).join(" ") == family
+}
+
+test "so do those called Bull and Cow" {
+  family = each("X/Bull/Cow Bull/Sire/Dam Cow/Sire/Dam", "Bull/Sire/Dam Cow/Sire/Dam X/Bull/Cow")
+  expect cut("Animal/Sire/Dam {family}".replace(" ", "\n").replace("/", ",")).join(" ") == family
+}
+
 test "a heading that doesn't name both parents is refused" {
   expect cut("{each("Animal, Sire, MGS", "Calf, Cow, Bull", "Tag, Dam, Born")}\nX, S, G")
     == ["bad 1"]
