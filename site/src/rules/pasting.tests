@@ -277,6 +277,48 @@ test "a heading that lacks a parent's column is refused, wherever it is" (seed: 
   }
 }
 
+// A sheet from some other program, whose titles may be on no list. Returns its lines, and whether
+// its heading leaves it clear which column is the animal's.
+fn foreign_sheet(edit rng: Rng, records: [Record]) -> (List<Text>, Bool) {
+  style = [Style.csv, :semicolons, :tabs][rng.below(3)]
+  own = one_of(edit rng, ["Animal", "Cow", "Heifer", "Offspring", "Critter", "Lot 4 yearlings"])
+  var columns: List<List<Text>> = [
+    [own] + records.map(record => cell(edit rng, style, record.animal)),
+    [title(edit rng, :sire)] + records.map(record => cell(edit rng, style, record.sire)),
+    [title(edit rng, :dam)] + records.map(record => cell(edit rng, style, record.dam)),
+  ]
+  for other in ["Born", "Weight"] {
+    if rng.below(2) == 0 { columns.push([other] + records.map(_ => "{rng.below(3)}")) }
+  }
+
+  has_role = rng.below(6) == 0
+  if has_role {
+    columns.push(["Role"] + records.map(_ => one_of(edit rng, ["Sire", "Dam", "Heifer"])))
+  }
+
+  if rng.below(2) == 0 { rng.shuffle(edit columns) }
+  lines = List.filled_by(records.size + 1, at => columns.map(it => copy it[at]).join(style.gap))
+  (lines, not has_role or own is "Animal" | "Cow")
+}
+
+test "the order of the sheets changes no parent, and no heading that's refused" (seed: u32) {
+  var rng = random.new(seed)
+  records = sound_records(edit rng)
+  var sheets = records.chunks(2 + rng.below(6)).list().map(part => foreign_sheet(edit rng, part))
+  for _ in 0..4 {
+    rng.shuffle(edit sheets)
+    var lines = List<Text>(), unclear = List<Size>()
+    for (sheet, is_clear) in sheets {
+      if not is_clear { unclear.push(lines.size + 1) }
+      lines.extend(sheet)
+    }
+
+    reading = read(lines.join("\n"))
+    expect reading.faulty_lines() == unclear
+    if unclear.is_empty() { expect_herd(reading, records) }
+  }
+}
+
 // A herd book has a name and a number for each animal and each parent, in any order. Its other
 // columns have any title, and hold names or numbers that may well be some parent's.
 fn herd_book(edit rng: Rng, records: [Record]) -> List<List<Text>> {
