@@ -32,6 +32,7 @@ Give each animal a line, in any order, with its name, its sire and its dam. You 
 6. A pair's figure is exactly what a line for its calf would give.
 7. A cow with a chosen bull never goes to another bull, and choosing one changes no pair's figure.
 8. A listed animal's known sire has a line, is listed, or is in the plan's note.
+9. The order in which sheets are pasted, each under its own heading, changes no animal's parents.
 
 ### The mating plan
 
@@ -64,6 +65,8 @@ Give each animal a line, in any order, with its name, its sire and its dam. You 
 - **What only looks like a mark** stays if the heading has a column for it: a dash under Sire or Dam, or `1.` under `No.`. That goes by counting cells, so between tabs it can be wrong if every line has one fewer than its heading. If every line has only blank cells too many, it's read the way that gives more parents a line. In a tie, numbers stay under a title such as `No.`, `#` or `Row`.
 - **A comment** begins with `#` and a space. But `# 12, Duke, Rose` is an animal's line, since its first word has a digit and it has a separator.
 - **A heading** such as `ID, Dam, Sire` sets the columns until the next one, and others such as `Sex` or `MGS` are ignored. It's refused if it lacks Sire or Dam, as `Animal, Sire, MGS` does, or leaves it unclear which column is the animal's. The titles are in site/src/rules/headings.stet.
+- **A line with titles for both parents** is read or refused as a heading wherever it stands, whatever its other titles. So `Heifer, Born, Sire, Dam` is read, and `Heifer, Color, Sire, Dam` is refused as unclear.
+- **A textbook's animals** may be called Sire and Dam. Below the top, `X, Sire, Dam` is an animal's line if it fits the columns above it, and either another animal's line names one of the three or it has no line under it. At the top, it takes a line for Sire or Dam. So where animals really have those names, rule 9 has a limit: a heading with them in the same columns may be taken for an animal.
 - **If an ignored column has more of the different parents' names** than the animal's column does, a warning names both, and says how to have the other read. Any ignored column counts, even `Sex`, but a parent's own second column doesn't. A wrong column that has as many gets no warning.
 - **If parents have both names and numbers,** the sire's first column decides which are read. A line is refused if that one is blank and the other isn't, or if names are read and the numbers contradict them.
 - **Unknown** is a blank, `?`, `-`, `0`, `-1`, `N/A`, `#REF!`, `none 2`, `commercial cow`, or any name with a word or phrase such as `unknown`, `unregistered`, `not listed` or `no papers`. There's a warning if it also has a name or a number, as `Unknown 1` and `Duke (no papers)` do. `No Doubt` and `No. 12` are names. The lists are in site/src/rules/names.stet.
@@ -122,7 +125,7 @@ The search for a plan isn't proved. Each plan is checked before it's shown, and 
 
 ## What's only tested
 
-- **Cutting the text into rows.** Generated pedigrees are written in any order, with each separator, with no heading or several, with or without marks, and with notes and other animals in further columns, and are read back. With stray quotes in their notes, they have to be refused or lose no animal. Headings are known by a list of titles, and one that has too few of them is read as an animal. The wrong column can still be taken for the animal's, if an `ID` only numbers the rows, or if parents are named as in a column whose title isn't on the list. Generated sheets check the warning for that, and that its advice works.
+- **Cutting the text into rows.** Generated pedigrees are written in any order, with each separator, with no heading or several, with or without marks, and with notes and other animals in further columns, and are read back. With stray quotes in their notes, they have to be refused or lose no animal. For rule 9, sheets with unusual titles are pasted in several orders. Headings are known by a list of titles, and one that lacks a parent's and has too few others is read as an animal. The wrong column can still be taken for the animal's, if an `ID` only numbers the rows, or if parents are named as in a column whose title isn't on the list. Generated sheets check the warning for that, and that its advice works.
 - **Which words mean unknown, and which names match.** Rule 3 rests on this, and no list of words is complete. Each tested phrase is run through to the coefficient, as are real names that resemble them.
 - **That a good pedigree is accepted,** and that a circle is shown and not just refused. Generated text with slips in it is compared with a plain model.
 - **The limits,** at 2,500 and 2,501 animals, and at 100 and 101 generations.

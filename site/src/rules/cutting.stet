@@ -95,11 +95,15 @@ fn Cutter.separators(self, bare: Str) -> (csv.Separator?, csv.Separator?) {
   own: csv.Separator? = if is_one_cell { '\t' } else { separator(bare) }
 
   // A note may have any punctuation, so a heading's separator comes before all but a tab.
-  if own != '\t' and @heading_mark is some(usual) and own != usual and has_two(bare, usual) {
-    (usual, own)
-  } else {
-    (own, none)
-  }
+  usual = @heading_mark else return (own, none)
+  if own == '\t' or own == usual or not has_two(bare, usual) { return (own, none) }
+  if own is some(mark) and is_next_heading(bare, mark, usual) { (own, none) } else { (usual, own) }
+}
+
+// A title may have punctuation too, as "Born (d,m,y)" does.
+fn is_next_heading(line: Str, own: csv.Separator, usual: csv.Separator) -> Bool {
+  cells = line.split(own).list().map(names.tidy)
+  cells.size > line.split(usual).list().size and parent_columns(cells) is not none
 }
 
 // The first line without what's quoted. Until its separator is known, a quote may follow any. But

@@ -7,6 +7,9 @@ const animal_titles: List<Text> = [
   "reg", "registration", "registeredname", "herdbook", "herdid", "herdno", "herdnumber",
 ]
 
+// These don't settle which column is the animal's, but are seldom an animal's name.
+const young_stock: List<Text> = ["heifer", "offspring", "progeny"]
+
 // A title may end with any of these, in this order, as "Sire's Reg No" does.
 const title_endings: List<Text> = ["s", "registration", "reg", "tag", "id", "name", "number", "no"]
 
@@ -31,13 +34,10 @@ const owners: List<Text> = [
   "animal", "individual", "calf", "bull", "cow", "sire", "father", "dam", "mother",
 ]
 
-// A title or two isn't enough below the top, since an animal's line may go on to say that it's a
+// Without both parents it takes three titles, since an animal's line may go on to say that it's a
 // Bull or a Calf.
-pub fn looks_like_heading(cells: [Text], top: [Text]) -> Bool {
-  if parent_columns(cells) is not none {
-    return cells == top or cells.any(cell => is_animal_title(cell))
-  }
-
+pub fn looks_like_heading(cells: [Text]) -> Bool {
+  if parent_columns(cells) is not none { return true }
   titled = positions(cells).filter(at => is_title(cells[at], all_titles))
   titled.size >= 3 and titled[1] < 3 and cells.any(cell => is_animal_title(cell))
 }
@@ -81,6 +81,8 @@ pub fn is_about_something_else(title: Str) -> Bool {
 }
 
 pub fn is_animal_title(title: Str) -> Bool { is_title(title, animal_titles) }
+
+pub fn sounds_like_title(name: Str) -> Bool { is_title(name, animal_titles + young_stock) }
 
 pub fn is_numbering_title(title: Str) -> Bool {
   names.outline(title).is_empty() or is_title(title, numbering_titles)

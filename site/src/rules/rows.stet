@@ -1,7 +1,7 @@
 // Cuts pasted text into rows of animal, sire and dam.
 import ./headings {
   columns_for, is_about_something_else, is_animal_title, label, looks_like_heading, naming,
-  parent_columns, positions,
+  parent_columns, positions, sounds_like_title,
 }
 import ./herd { Role }
 import ./cutting { Line, Problem, RunOn, cut_lines, misplaced_quote }
@@ -179,7 +179,15 @@ fn Columns.fit(self, cells: [Text]) -> Bool {
 
 // Each heading begins a sheet.
 fn sheets(lines: [Line]) -> List<Sheet> {
-  has_titles = lines.map(line => looks_like_heading(line.cells, lines[0].cells))
+  looks = lines.map(line => looks_like_heading(line.cells))
+  is_stranger = strangers(lines, looks)
+
+  // A textbook's line needs more than its parents' titles to be in any doubt.
+  has_titles = List.filled_by(lines.size, at => {
+    cells = lines[at].cells
+    looks[at] and (is_stranger[at] or cells == lines[0].cells or cells.any(is_animal_title))
+  })
+
   var animals = Set<Text>(), parents = Set<Text>()
   for at, line in lines {
     if has_titles[at] or not Columns {}.fit(line.cells) { continue }
@@ -190,10 +198,12 @@ fn sheets(lines: [Line]) -> List<Sheet> {
   var found: List<Sheet> = [Sheet {}]
   for at, line in lines {
     // A textbook's animals may be called Calf, Sire and Dam, and then other lines name them too.
-    is_family = Columns {}.fit(line.cells)
-      and (line.cells[1..3].any(parent => animals.has(names.key(parent)))
-        or (at > 0 and parents.has(names.key(line.cells[0]))))
+    fits = has_titles[at] and Columns {}.fit(line.cells)
+    is_calf = fits and line.cells[1..3].any(parent => animals.has(names.key(parent)))
+    is_parent = fits and at > 0 and parents.has(names.key(line.cells[0]))
 
+    // Until there's a heading, a calf of Sire or Dam is known just as it is on the top line.
+    is_family = if is_stranger[at] { is_calf and found.size == 1 } else { is_calf or is_parent }
     if has_titles[at] and not is_family {
       found.push(Sheet { heading: line })
     } else {
@@ -202,6 +212,62 @@ fn sheets(lines: [Line]) -> List<Sheet> {
   }
 
   found
+}
+
+// Which lines have titles for both parents, and can't be taken for a textbook's animals where they
+// stand. One such animal may vouch for another above it, so this goes round until no more are
+// found.
+fn strangers(lines: [Line], looks: [Bool]) -> List<Bool> {
+  var found =
+    List.filled_by(lines.size, at => looks[at] and parent_columns(lines[at].cells) is not none)
+
+  // Most texts have none below the top, and needn't be gone through again.
+  if found.find_last_where(it => it) is none | some(0) { return found }
+
+  var named = Set<Text>()
+  loop {
+    count = named.size
+    var columns = Columns {}, is_headed = false
+    for at, line in lines {
+      heads_lines = looks.get(at + 1) == false
+      if found[at] and not columns.may_be_textbook(line, named, heads_lines, is_headed or at == 0) {
+        // A heading that's unclear is refused later.
+        columns = Sheet { heading: line }.columns() catch _ { columns }
+        is_headed = true
+        continue
+      }
+
+      found[at] = false
+      for name in columns.names_in(line) { _ = named.add(names.key(name)) }
+    }
+
+    if named.size == count { return found }
+  }
+}
+
+// `named` has the animals that other lines name.
+fn Columns.may_be_textbook(
+  self,
+  line: Line,
+  named: Set<Text>,
+  heads_lines: Bool,
+  is_headed: Bool,
+) -> Bool {
+  (sire, dam) = parent_columns(line.cells) else return false
+  are_in_place = [@animal, @sire].has(sire) and [@animal, @dam].has(dam)
+  if not (are_in_place and @fit(line.cells)) or line.known_key(@animal) is none { return false }
+
+  written = @names_in(line).filter(name => not names.is_unknown(name))
+  if not heads_lines and not written.any(sounds_like_title) { return true }
+
+  // A parent that's only described as a cow doesn't make an animal of the next sheet's title.
+  written.any(name => {
+    named.has(names.key(name)) and not (is_headed and heads_lines and sounds_like_title(name))
+  })
+}
+
+fn Columns.names_in(self, line: Line) -> List<Text> {
+  [@animal, @sire, @dam].filter_map(at => line.cells.get(at).map(cell => copy cell))
 }
 
 fn Sheet.columns(self) -> Columns {

@@ -138,6 +138,11 @@ test "a title isn't an animal because a parent is described by it, or is blank" 
   }
 }
 
+test "nor does such a title at the top make animals of Sire and Dam" {
+  expect cut("Cow,Sire,Dam\nRose,Chief,cow\nHeifer,Sire,Dam\nBess,Duke,Lily")
+    == ["Rose/Chief/cow", "Bess/Duke/Lily"]
+}
+
 test "nor is a heading an animal's line because another column says Sire" {
   expect cut("Bull,Sire,Dam,Role\nDuke,Chief,Rose,Sire\nYearling,Sire,Dam\nBess,Duke,Lily")
     == ["Duke/Chief/Rose", "Bess/Duke/Lily"]
