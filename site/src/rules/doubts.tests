@@ -138,3 +138,7 @@ test "a numbered sheet is read rightly though only its heading lacks a trailing 
 test "a textbook's Sire and Dam have their calf's figure" {
   expect findings("Sire, Chief, Rose\nDam, Chief, Lily\nX, Sire, Dam") == ("X 12.5%", [])
 }
+
+test "parents may be given by their numbers alone" {
+  expect findings("Animal,Sire #,Dam #\n5,3,4\n3,1,2\n4,1,6") == ("5 12.5%", [])
+}

@@ -45,6 +45,20 @@ test "names that nearly match are pointed out, and kept apart" {
   expect accepted("X, S, D\nS, Duke 12, ?\nD, Duke-12, ?").lookalikes == [("Duke 12", "Duke-12")]
 }
 
+const registered = """
+  Animal,Reg #,Sire,Sire #,Dam,Dam #
+  Duke,101,Chief,1,Fern,2
+  Rose,7,Duke,101,Lily,3
+  Bess,8,Big Duke,101,Pearl,4
+  """
+
+test "a number under Sire # can't have two names, or share one with another number" {
+  expect problems_in(registered)
+    == ["4: “Sire” and “Sire #” disagree on whether this is the sire on line 3."]
+  lines = "Rex,Max,3,Bess,4\nMax,Duke,101,Rose,201\nBess,Duke,102,Lily,202"
+  expect read("Animal,Sire,Sire #,Dam,Dam #\n{lines}").faulty_lines() == [4]
+}
+
 const with_notes = """
   Animal,Sire,Dam,Notes
   Rusty,Boone,Hazel,"calm

@@ -57,6 +57,12 @@ test "a daughter under a second heading is left out" {
   expect copied_plan(lines, "Duke", "Bess").ends_with("over the ceiling\n- Bess")
 }
 
+test "both daughters of a sire with one name and number are his" {
+  lines = "Duke,101,Chief,1,Fern,2\nRose,7,Duke,101,Lily,3\nBess,8,Duke,101,Pearl,4"
+  expect figures("Animal,Reg #,Sire,Sire #,Dam,Dam #\n{lines}", "Duke", ["Rose", "Bess"])
+    == ["25%", "25%"]
+}
+
 // The note as the rules give it. Each listed animal comes with its sire as he was written.
 fn expected_note(listed: [(Text, Text)], bulls: [Text], with_lines: [Text]) -> Text? {
   var entries = List<Text>()

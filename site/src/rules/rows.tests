@@ -205,6 +205,11 @@ test "the sire, the dam and the animal are all read by name, or all by number" {
   expect cut("ID,Tag,Sire Tag,Dam Tag\n1,9,1,5\n2,5,1,2") == ["9/1/5", "5/1/2"]
 }
 
+test "a # after the animal's title goes with the parents' columns, with a # or without" {
+  ending = each("", " #")
+  expect cut("Name,Calf #,Sire{ending},Dam{ending}\nRex,5,3,4") == ["5/3/4"]
+}
+
 test "a heading is refused if either of two columns could be the animal's" {
   expect cut("ID,Tag,Sire,Dam\n1,9,1,5\n2,5,1,2") == ["bad 1"]
   expect cut("No.,Name,Sire,Dam\n1,Max,0,0\n3,Rex,1,2") == ["bad 1"]
