@@ -386,6 +386,33 @@ test "two sires that share a name in a herd book are never joined" (seed: u32) {
   if reading is :accepted(_) { expect_herd(reading, records) }
 }
 
+// Its numbers' titles end in the given way, and one of its cells may be another animal's.
+fn slipped_book(seed: u32, ending: Str) -> Text {
+  var rng = random.new(seed)
+  records = sound_records(edit rng)
+  var columns = herd_book(edit rng, records)
+  slipped = one_of(edit rng, ["Sire Name", "Sire ID", "Dam Name", "Dam ID", "none"])
+  (to, from) = (1 + rng.below(records.size), 1 + rng.below(records.size))
+  name_ending = one_of(edit rng, ["", " Name"])
+  for edit column in columns {
+    if column[0] == slipped { column[to] = copy column[from] }
+    column[0] = column[0].replace(" ID", ending).replace(" Name", name_ending)
+  }
+
+  as_csv(columns)
+}
+
+test "a herd book is read or refused alike, however its titles say number" (seed: u32) {
+  plain = read(slipped_book(seed, " No."))
+  for ending in [" #", "#", "'s #", " Number"].map(it => "{it}") {
+    reading = read(slipped_book(seed, ending))
+    expect reading.faulty_lines() == plain.faulty_lines()
+    if reading is :accepted(found) and plain is :accepted(wanted) {
+      expect found.herd == wanted.herd
+    }
+  }
+}
+
 test "stray quotes in notes never make an animal's line vanish" (seed: u32) {
   var rng = random.new(seed)
   records = sound_records(edit rng)
