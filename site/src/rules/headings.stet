@@ -67,12 +67,17 @@ pub fn label(titles: [Text], at: Size) -> Text {
   if is_clear { "“{titles[at]}”" } else { "column {at + 1}" }
 }
 
-// It's "id" for both "ID" and "Sire's ID".
+// It's "id" for both "ID" and "Sire's ID", and "no" for both "Sire No." and "Sire #".
 pub fn naming(title: Str) -> Text {
   outline = names.outline(title)
   owner = owners.first_where(it => outline.starts_with(it)) else return outline
-  rest = outline[owner.size..]
-  rest.strip_prefix("s") else rest
+  rest = outline[owner.size..].strip_prefix("s") else outline[owner.size..]
+  if rest.is_empty() and title.find_last('#') is some(at) and at > 0 { "no" } else { rest }
+}
+
+// A plain "Sire" may have numbers, so "Calf #" goes with that too.
+pub fn goes_with(title: Str, parent_title: Str) -> Bool {
+  naming(parent_title) == naming(title) or naming(parent_title) == naming(title.replace("#", ""))
 }
 
 pub fn is_about_something_else(title: Str) -> Bool {

@@ -1,7 +1,7 @@
 // Cuts pasted text into rows of animal, sire and dam.
 import ./headings {
-  columns_for, is_about_something_else, is_animal_title, label, looks_like_heading, naming,
-  parent_columns, positions, sounds_like_title,
+  columns_for, goes_with, is_about_something_else, is_animal_title, label, looks_like_heading,
+  naming, parent_columns, positions, sounds_like_title,
 }
 import ./herd { Role }
 import ./cutting { Line, Problem, RunOn, cut_lines, misplaced_quote }
@@ -297,7 +297,7 @@ fn Sheet.animal_column(self, titles: [Text], sire: Size, dam: Size) -> Size? {
   if likely.size == 1 { return likely[0] }
 
   choices = if likely.is_empty() { titled } else { likely }
-  alike = choices.filter(at => naming(titles[at]) == naming(titles[sire]))
+  alike = choices.filter(at => goes_with(titles[at], titles[sire]))
   if alike.size == 1 { return alike[0] }
 
   plain = choices.first_where(at => names.outline(titles[at]) == "animal")
