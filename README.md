@@ -66,7 +66,7 @@ Give each animal a line, in any order, with its name, its sire and its dam. You 
 - **A comment** begins with `#` and a space. But `# 12, Duke, Rose` is an animal's line, since its first word has a digit and it has a separator.
 - **A heading** such as `ID, Dam, Sire` sets the columns until the next one, and others such as `Sex` or `MGS` are ignored. It's refused if it lacks Sire or Dam, as `Animal, Sire, MGS` does, or leaves it unclear which column is the animal's. The titles are in site/src/rules/headings.stet.
 - **A line with titles for both parents** is read or refused as a heading wherever it stands, whatever its other titles. So `Heifer, Born, Sire, Dam` is read, and `Heifer, Color, Sire, Dam` is refused as unclear.
-- **A textbook's animals** may be called Sire and Dam. Below the top, `X, Sire, Dam` is an animal's line if it fits the columns above it, and either another animal's line names one of the three or it has no line under it. At the top, it takes a line for Sire or Dam. So where animals really have those names, rule 9 has a limit: a heading with them in the same columns may be taken for an animal.
+- **A textbook's animals** may be called Sire and Dam. Below the top, `X, Sire, Dam` is an animal's line if it fits the columns above it, has no further title such as Born, and either another animal's line names one of the three or it has no line under it. At the top, it takes a line for Sire or Dam. So rule 9 has a limit: where a column that's read says Sire or Dam on an animal's line, a heading of that shape may be taken for an animal.
 - **If an ignored column has more of the different parents' names** than the animal's column does, a warning names both, and says how to have the other read. Any ignored column counts, even `Sex`, but a parent's own second column doesn't. A wrong column that has as many gets no warning.
 - **If parents have both names and numbers,** the sire's first column decides which are read. A line is refused if that one is blank and the other isn't, or if names are read and the numbers contradict them. `Sire #` and `Dam #` mean just what `Sire No.` and `Dam No.` do.
 - **Unknown** is a blank, `?`, `-`, `0`, `-1`, `N/A`, `#REF!`, `none 2`, `commercial cow`, or any name with a word or phrase such as `unknown`, `unregistered`, `not listed` or `no papers`. There's a warning if it also has a name or a number, as `Unknown 1` and `Duke (no papers)` do. `No Doubt` and `No. 12` are names. The lists are in site/src/rules/names.stet.

@@ -86,7 +86,7 @@ pub fn is_about_something_else(title: Str) -> Bool {
 }
 
 pub fn is_animal_title(title: Str) -> Bool { is_title(title, animal_titles) }
-
+pub fn is_trait_title(title: Str) -> Bool { is_title(title, traits) }
 pub fn sounds_like_title(name: Str) -> Bool { is_title(name, animal_titles + young_stock) }
 
 pub fn is_numbering_title(title: Str) -> Bool {

@@ -293,7 +293,10 @@ fn foreign_sheet(edit rng: Rng, records: [Record]) -> (List<Text>, Bool) {
 
   has_role = rng.below(6) == 0
   if has_role {
-    columns.push(["Role"] + records.map(_ => one_of(edit rng, ["Sire", "Dam", "Heifer"])))
+    // With no other title, "Role,Sire,Dam,Critter" over "Sire,A,B,X" is just a textbook's lines.
+    is_textbook = own is "Critter" | "Lot 4 yearlings" and columns.size == 3
+    roles: List<Text> = if is_textbook { ["Heifer"] } else { ["Sire", "Dam", "Heifer"] }
+    columns.push(["Role"] + records.map(_ => one_of(edit rng, roles)))
   }
 
   if rng.below(2) == 0 { rng.shuffle(edit columns) }

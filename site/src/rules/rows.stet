@@ -1,7 +1,7 @@
 // Cuts pasted text into rows of animal, sire and dam.
 import ./headings {
-  columns_for, goes_with, is_about_something_else, is_animal_title, label, looks_like_heading,
-  naming, parent_columns, positions, sounds_like_title,
+  columns_for, goes_with, is_about_something_else, is_animal_title, is_trait_title, label,
+  looks_like_heading, naming, parent_columns, positions, sounds_like_title,
 }
 import ./herd { Role }
 import ./cutting { Line, Problem, RunOn, cut_lines, misplaced_quote }
@@ -227,36 +227,47 @@ fn strangers(lines: [Line], looks: [Bool]) -> List<Bool> {
   var named = Set<Text>()
   loop {
     count = named.size
-    var columns = Columns {}, is_headed = false
+    var current: Columns? = Columns {}, is_headed = false
     for at, line in lines {
-      heads_lines = looks.get(at + 1) == false
-      if found[at] and not columns.may_be_textbook(line, named, heads_lines, is_headed or at == 0) {
-        // A heading that's unclear is refused later.
-        columns = Sheet { heading: line }.columns() catch _ { columns }
-        is_headed = true
-        continue
+      if found[at] {
+        heads_lines = looks.get(at + 1) == false
+        fitted = if current?.has_place_for(line) == true { current } else { none }
+        if fitted?.is_textbook(line, named, heads_lines, is_headed or at == 0) != true {
+          // A line that's no clear heading may yet be tied to the animals below it.
+          current = (some(Sheet { heading: line }.columns())) catch _ { fitted }
+          is_headed = true
+          continue
+        }
+
+        found[at] = false
       }
 
-      found[at] = false
-      for name in columns.names_in(line) { _ = named.add(names.key(name)) }
+      for name in current?.names_in(line) else [] { _ = named.add(names.key(name)) }
     }
 
     if named.size == count { return found }
   }
 }
 
+// Whether the line reads as an animal's, with no Dam for its sire and no further title.
+fn Columns.has_place_for(self, line: Line) -> Bool {
+  (sire, dam) = parent_columns(line.cells) else return false
+  [@animal, @sire].has(sire)
+    and [@animal, @dam].has(dam)
+    and @fit(line.cells)
+    and line.known_key(@animal) is not none
+    and not line.cells.any(is_trait_title)
+    and positions(line.cells).all(at => @has_name(at) or not sounds_like_title(line.cells[at]))
+}
+
 // `named` has the animals that other lines name.
-fn Columns.may_be_textbook(
+fn Columns.is_textbook(
   self,
   line: Line,
   named: Set<Text>,
   heads_lines: Bool,
   is_headed: Bool,
 ) -> Bool {
-  (sire, dam) = parent_columns(line.cells) else return false
-  are_in_place = [@animal, @sire].has(sire) and [@animal, @dam].has(dam)
-  if not (are_in_place and @fit(line.cells)) or line.known_key(@animal) is none { return false }
-
   written = @names_in(line).filter(name => not names.is_unknown(name))
   if not heads_lines and not written.any(sounds_like_title) { return true }
 

@@ -148,6 +148,21 @@ test "nor is a heading an animal's line because another column says Sire" {
     == ["Duke/Chief/Rose", "Bess/Duke/Lily"]
 }
 
+test "or because one says so under a heading that's refused" {
+  expect cut("Cow,Sire,Dam\nA,B,C\nSire,Critter,Dam\nS,X,D\nRole,Heifer,Sire,Dam\nSire,Y,S,D")
+    == ["A/B/C", "X/S/D", "bad 5"]
+}
+
+test "or under the very line that's in doubt" {
+  expect cut("Cow,Sire,Dam,Notes\nA,B,C,calm\nRole,Sire,Dam,Heifer\nSire,S,D,X")
+    == ["A/B/C", "bad 3"]
+}
+
+test "a title such as Born makes a heading even among a textbook's animals" {
+  expect cut("ID,Sire,Dam,Sex\nX,Sire,Dam,M\nSire,A,B,M\nCritter,Sire,Dam,Born\nY,A,B,2020")
+    == ["X/Sire/Dam", "Sire/A/B", "Y/A/B"]
+}
+
 test "a later heading may have the separator of the one above in a title" {
   expect cut("{bull_sheet}\nHeifer;Born (d,m,y);Sire;Dam\nBess;3,5,22;Duke;Lily")
     == ["Duke/Chief/Rose", "Bess/Duke/Lily"]
