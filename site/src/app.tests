@@ -43,6 +43,14 @@ test "a half-written line takes the figure away, and says what's missing" {
   expect tab.has_text(css(".faults"), "Line 4 This has 2 parts, and needs 3.")
 }
 
+test "a parent that contradicts its own line takes the figure away" {
+  tab = open_with("Name,ID,Sire,Sire ID,Dam,Dam ID\nDuke,3,Chief,1,Rose,2\nIvy,7,Big Duke,3,Lily,6")
+  expect figure(tab).is_empty()
+  expect tab.texts(css(".faults li")) == [
+    "Line 3 The sire is Big Duke, with 3 under “Sire ID”, but line 2 has Duke with 3 under “ID”.",
+  ]
+}
+
 test "an empty box says how to begin" {
   tab = open_with("")
   expect tab.is_visible("Paste a pedigree to begin") and figure(tab).is_empty()

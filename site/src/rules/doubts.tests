@@ -142,3 +142,11 @@ test "a textbook's Sire and Dam have their calf's figure" {
 test "parents may be given by their numbers alone" {
   expect findings("Animal,Sire #,Dam #\n5,3,4\n3,1,2\n4,1,6") == ("5 12.5%", [])
 }
+
+test "a bull and a cow may share a tag, and a # may only number the rows" {
+  text = each(
+    "Name,Tag,Sire,Sire Tag,Dam,Dam Tag\nRex,9,Max,3,Bess,3\nMax,3,Chief,1,Rose,2\nBess,3,Chief,1,Lily,6",
+    "#,Animal,Sire,Sire #,Dam,Dam #\n1,Rex,Max,30,Bess,40\n2,Max,Chief,10,Rose,20\n3,Bess,Chief,10,Lily,60",
+  )
+  expect findings(text) == ("Rex 12.5%", [])
+}

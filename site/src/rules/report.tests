@@ -63,6 +63,11 @@ test "both daughters of a sire with one name and number are his" {
     == ["25%", "25%"]
 }
 
+test "so is one whose line has his own number, or none" {
+  lines = "Duke,3,Chief,1,Rose,2\nIvy,7,Duke,{each("3", "", "unknown")},Lily,6"
+  expect figures("Name,ID,Sire,Sire ID,Dam,Dam ID\n{lines}", "Duke", ["Ivy"]) == ["25%"]
+}
+
 // The note as the rules give it. Each listed animal comes with its sire as he was written.
 fn expected_note(listed: [(Text, Text)], bulls: [Text], with_lines: [Text]) -> Text? {
   var entries = List<Text>()
