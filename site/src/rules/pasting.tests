@@ -530,3 +530,94 @@ test "a slip is refused just when it makes a circle or a contradiction" (seed: u
     }
   }
 }
+
+// A record with the numbers of its animal, its sire and its dam.
+data Numbered { record: Record, numbers: List<Int?> }
+
+fn Numbered.animals(self) -> List<Int?> { [@record.animal, @record.sire, @record.dam] }
+
+// Each animal that has a number in this place on a line, with that number.
+fn numbers_at(lines: [Numbered], place: Int) -> List<(Int, Int)> {
+  lines.filter_map(line => (try line.animals()[place], try line.numbers[place]))
+}
+
+fn contradict(lines: [Numbered]) -> Bool {
+  own = numbers_at(lines, 0)
+  [1, 2].any(place => {
+    parents = numbers_at(lines, place)
+    parents.any(((name, number)) => {
+      parents.any(it => (it.0 == name) != (it.1 == number))
+        or own.any(it => it.0 == name and it.1 != number)
+        or (own.any(it => it.1 == number) and not own.has((name, number)))
+    })
+  })
+}
+
+// A bull and a cow may share a number. A slip is a wrong or blank number, or a parent's other name.
+fn numbered_lines(edit rng: Rng) -> List<Numbered> {
+  share = 1 + rng.below(2)
+  var lines = sound_records(edit rng).map(record => {
+    animals: List<Int?> = [record.animal, record.sire, record.dam]
+    Numbered { record, numbers: animals.map(animal => animal.map(it => 500 + it / share)) }
+  })
+
+  for _ in 0..rng.below(3) {
+    edit line = lines[rng.below(lines.size)]
+    place = rng.below(3)
+    match rng.below(4) {
+      0 => line.record.sire = line.record.sire.map(it => 100 + it)
+      1 => line.record.dam = line.record.dam.map(it => 100 + it)
+      else => if line.animals()[place] is not none {
+        line.numbers[place] = usually(edit rng, 500 + rng.below(20))
+      }
+    }
+  }
+
+  lines
+}
+
+// The sire's name comes before his number, so names are read.
+fn numbered_sheet(edit rng: Rng, lines: [Numbered], ending: Str) -> Text {
+  var columns = List<List<Text>>()
+  for place, whose in ["Animal", "Sire", "Dam"].map(it => "{it}") {
+    columns.push(
+      [whose] + lines.map(line => match line.animals()[place] {
+        some(alias) if alias >= 100 => "R{alias}"
+        else => cell(edit rng, :csv, line.animals()[place])
+      })
+    )
+  }
+
+  for place, whose in ["Animal", "Sire", "Dam"].map(it => "{it}") {
+    numbers =
+      lines.map(line => line.numbers[place].map(it => "{it}") else unknown_cell(edit rng, :csv))
+    columns.insert(2 + rng.below(columns.size - 1), ["{whose} {ending}"] + numbers)
+  }
+
+  if rng.below(2) == 0 {
+    columns.insert(0, ["#"] + List.filled_by(lines.size, at => "{500 + at}"))
+  }
+
+  as_csv(columns)
+}
+
+test "names and numbers give no figure just when they contradict, wherever they stand" (seed: u32) {
+  var rng = random.new(seed), lines = numbered_lines(edit rng)
+  records = lines.map(line => line.record)
+  kinds: List<List<Text>> = [["ID"], ["#", "No.", "Number"], ["Reg #", "Reg No", "Registration"]]
+  endings = kinds[rng.below(kinds.size)]
+  for _ in 0..3 {
+    rng.shuffle(edit lines)
+    sheets = lines.chunks(1 + rng.below(lines.size)).list().map(part => {
+      ending = one_of(edit rng, endings)
+      numbered_sheet(edit rng, part, ending)
+    })
+
+    reading = read(sheets.join("\n"))
+    if contradict(lines) or disagree(records) {
+      expect reading is :unreadable(_)
+    } else {
+      expect_herd(reading, records)
+    }
+  }
+}
