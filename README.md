@@ -33,6 +33,7 @@ Give each animal a line, in any order, with its name, its sire and its dam. You 
 7. A cow with a chosen bull never goes to another bull, and choosing one changes no pair's figure.
 8. A listed animal's known sire has a line, is listed, or is in the plan's note.
 9. The order in which sheets are pasted, each under its own heading, changes no animal's parents.
+10. Names and numbers that contradict each other, in columns that are compared, give no figure, wherever their lines stand.
 
 ### The mating plan
 
@@ -69,6 +70,9 @@ Give each animal a line, in any order, with its name, its sire and its dam. You 
 - **A textbook's animals** may be called Sire and Dam. Below the top, `X, Sire, Dam` is an animal's line if it fits the columns above it, has no further title such as Born, and either another animal's line names one of the three or it has no line under it. At the top, it takes a line for Sire or Dam. So rule 9 has a limit: where a column that's read says Sire or Dam on an animal's line, a heading of that shape may be taken for an animal.
 - **If an ignored column has more of the different parents' names** than the animal's column does, a warning names both, and says how to have the other read. Any ignored column counts, even `Sex`, but a parent's own second column doesn't. A wrong column that has as many gets no warning.
 - **If parents have both names and numbers,** the sire's first column decides which are read. A line is refused if that one is blank and the other isn't, or if names are read and the numbers contradict them. `Sire #` and `Dam #` mean just what `Sire No.` and `Dam No.` do.
+- **Where names are read, a parent is checked against the animals' own lines.** Its calf's line is refused if a line with that name has another number, or if that number is on some line and on none with that name. The refusal gives both lines and both columns. So a bull and a cow may share a tag if both have lines with it. A blank or unknown number contradicts nothing, and `7` and `007` are two numbers.
+- **The animal's number** is in the column that's titled like the parent's: `ID` or `Animal ID` for `Sire ID`, `Reg #` or `Reg No` for `Sire Reg #`, and `Animal #` for `Sire #`. A bare `No.` or `#` may only number the rows, so it isn't compared. Nor is `Tag` with `Sire ID`, or a mate's `Bull ID`. An animal's lines aren't compared with each other, only with those that give it a number as a parent.
+- **Numbers are compared across sheets,** so two that each count their own `ID` from 1 are refused together. An `ID` that only numbers the rows is compared too. Give such a column another title.
 - **Unknown** is a blank, `?`, `-`, `0`, `-1`, `N/A`, `#REF!`, `none 2`, `commercial cow`, or any name with a word or phrase such as `unknown`, `unregistered`, `not listed` or `no papers`. There's a warning if it also has a name or a number, as `Unknown 1` and `Duke (no papers)` do. `No Doubt` and `No. 12` are names. The lists are in site/src/rules/names.stet.
 - **Any other description,** such as `red bull`, is taken for one animal's name. There's a warning if it has several calves in the pedigree, no known parents, no digits, and a word such as `bull`, `not`, `Angus` or `purchased`.
 - **A note by the figure** names the common ancestors that have no line of their own, largest share first, each with its share. Each was taken for one animal by its name alone, though `U` or `9999` may have meant unknown. Any line for it, even `Chief, ?, ?`, takes it out of the note.
@@ -126,6 +130,7 @@ The search for a plan isn't proved. Each plan is checked before it's shown, and 
 ## What's only tested
 
 - **Cutting the text into rows.** Generated pedigrees are written in any order, with each separator, with no heading or several, with or without marks, and with notes and other animals in further columns, and are read back. With stray quotes in their notes, they have to be refused or lose no animal. For rule 9, sheets with unusual titles are pasted in several orders. Headings are known by a list of titles, and one that lacks a parent's and has too few others is read as an animal. The wrong column can still be taken for the animal's, if an `ID` only numbers the rows, or if parents are named as in a column whose title isn't on the list. Generated sheets check the warning for that, and that its advice works.
+- **Checking names against numbers,** which is rule 10. Generated lines with slips are shuffled and cut into sheets, and have to be refused just when a plain model finds a contradiction.
 - **Which words mean unknown, and which names match.** Rule 3 rests on this, and no list of words is complete. Each tested phrase is run through to the coefficient, as are real names that resemble them.
 - **That a good pedigree is accepted,** and that a circle is shown and not just refused. Generated text with slips in it is compared with a plain model.
 - **The limits,** at 2,500 and 2,501 animals, and at 100 and 101 generations.

@@ -70,9 +70,43 @@ pub fn label(titles: [Text], at: Size) -> Text {
 // It's "id" for both "ID" and "Sire's ID", and "no" for both "Sire No." and "Sire #".
 pub fn naming(title: Str) -> Text {
   outline = names.outline(title)
-  owner = owners.first_where(it => outline.starts_with(it)) else return outline
+  owner = owner_of(title) else return outline
   rest = outline[owner.size..].strip_prefix("s") else outline[owner.size..]
   if rest.is_empty() and title.find_last('#') is some(at) and at > 0 { "no" } else { rest }
+}
+
+fn owner_of(title: Str) -> Text? {
+  outline = names.outline(title)
+  owners.first_where(it => outline.starts_with(it))
+}
+
+// It's "reg" for both "Reg #" and "Sire's Registration Number", and "name" for a plain "Sire".
+pub fn kind_of(title: Str) -> Text {
+  short = naming(title).replace("registration", "reg").replace("number", "no")
+  if short.is_empty() or short.ends_with("name") { return "name" }
+  if short == "no" { short } else { short.strip_suffix("no") else short }
+}
+
+// The column with the animal's own name or number of this kind. A bare "No." is no title for an
+// animal, and "Bull ID" beside "Cow" is her mate's.
+pub fn own_column(titles: [Text], animal: Size, kind: Str) -> Size? {
+  titled = positions(titles).filter(at => is_animal_title(titles[at]))
+  alike = titled.filter(at => kind_of(titles[at]) == kind)
+  whose = owner_of(titles[animal])
+  owned: List<Text?> = [whose else "animal", "animal", "individual", none]
+  for owner in owned {
+    if alike.first_where(at => owner_of(titles[at]) == owner) is some(at) { return at }
+  }
+
+  // Beside "Name", a "Calf ID" is the animal's unless the calf has a column of its own.
+  if whose is not none { return none }
+  alike.first_where(at => titled.count(other => owner_of(titles[other]) == owner_of(titles[at])) == 1)
+}
+
+// Where an animal is read by its number, its name may be in another column.
+pub fn name_column(titles: [Text], animal: Size) -> Size {
+  if kind_of(titles[animal]) == "name" { return animal }
+  own_column(titles, animal, "name") else animal
 }
 
 // A plain "Sire" may have numbers, so "Calf #" goes with that too.

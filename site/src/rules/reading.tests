@@ -114,6 +114,13 @@ test "a heading between two lines doesn't hide their contradiction" {
     == ["2: The sire is Big Duke, with 3 under “Sire ID”, but line 4 has Duke with 3 under “ID”."]
 }
 
+test "nor does a sheet whose animals are read by number" {
+  calf = "Animal,Sire,Sire ID,Dam\nIvy,Duke,3,Lily"
+  expect read("{calf}\nID,Name,Sire,Dam\n4,Duke,Chief,Rose").faulty_lines() == [2]
+  expect read("{calf}\nID,Sire ID,Dam ID\n3,1,2").faulty_lines() == [2]
+  expect read("{calf}\nID,Name,Sire ID,Dam ID\n3,Duke,1,2") is :accepted(_)
+}
+
 const with_notes = """
   Animal,Sire,Dam,Notes
   Rusty,Boone,Hazel,"calm

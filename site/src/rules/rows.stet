@@ -7,6 +7,7 @@ import ./herd { Role }
 import ./cutting { Line, Problem, RunOn, cut_lines, misplaced_quote }
 import ./list_marks
 import ./names
+import ./numbers { Table, contradictions }
 
 pub data Row { line: Size, animal: Text, sire: Text, dam: Text }
 
@@ -25,7 +26,7 @@ type Sheet { heading: Line? = none, lines: List<Line> = [] }
 type Columns { animal: Size = 0, sire: Size = 1, dam: Size = 2, count: Size = 3 }
 
 pub fn read(text: Str) -> (List<Row>, List<Problem>, List<LikelierColumn>) {
-  var rows = List<Row>(), problems = List<Problem>(), wide = List<(Sheet, Columns)>()
+  var rows = List<Row>(), problems = List<Problem>(), headed = List<(Sheet, Columns)>()
   for sheet in take sheets(cut_lines(without_marks(text.lines()), edit problems)) {
     columns = sheet.columns() catch problem {
       problems.push(problem)
@@ -36,8 +37,6 @@ pub fn read(text: Str) -> (List<Row>, List<Problem>, List<LikelierColumn>) {
       problems.push(problem)
     }
 
-    problems.extend(sheet.disagreements(:sire, columns.sire))
-    problems.extend(sheet.disagreements(:dam, columns.dam))
     for line in sheet.lines {
       row = columns.row(line) catch problem {
         problems.push(problem)
@@ -47,16 +46,27 @@ pub fn read(text: Str) -> (List<Row>, List<Problem>, List<LikelierColumn>) {
       rows.push(row)
     }
 
-    if columns.count > 3 { wide.push((sheet, columns)) }
+    if sheet.heading is not none { headed.push((sheet, columns)) }
   }
 
-  if wide.is_empty() { return (rows, problems, []) }
+  problems.extend(contradictions(headed.filter_map(((sheet, columns)) => sheet.table(columns))))
+  if headed.all(((_, columns)) => columns.count == 3) { return (rows, problems, []) }
   parents = parent_keys(rows)
   (
     rows,
     problems,
-    wide.flat_map(((sheet, columns)) => sheet.likelier_than(columns.animal, parents)),
+    headed.flat_map(((sheet, columns)) => sheet.likelier_than(columns.animal, parents)),
   )
+}
+
+fn Sheet.table(self, columns: Columns) -> Table? {
+  Table {
+    titles: (try @heading).cells,
+    lines: @lines,
+    animal: columns.animal,
+    sire: columns.sire,
+    dam: columns.dam,
+  }
 }
 
 // Takes off the marks of an email or a list, if every animal's line has one. That needs a first
@@ -351,40 +361,4 @@ fn Sheet.count_in(self, at: Size, keys: Set<Text>) -> Int {
   }
 
   found.size
-}
-
-// Only one of a parent's columns is read, so no other may know better.
-fn Sheet.disagreements(self, role: Role, chosen: Size) -> List<Problem> {
-  titles = @heading?.cells else return []
-  var found = List<Problem>()
-  for other in columns_for(titles, role).filter(at => at != chosen) {
-    // The line on which each column first has each parent.
-    var by_chosen = Map<Text, Size>(), by_other = Map<Text, Size>()
-    for line in @lines {
-      other_key = line.known_key(other) else continue
-      chosen_key = line.known_key(chosen) else {
-        found.push(
-          line.problem(
-            "The {role.name}, {line.cells[other]}, is missing from “{titles[chosen]}”, which is the column that’s read."
-          )
-        )
-        continue
-      }
-
-      // A name may be shared or misspelled, so it can't overrule a number.
-      if naming(titles[other]) is "" | "name" { continue }
-      first_by_chosen = by_chosen.get_or_insert(chosen_key, line.number)
-      first_by_other = by_other.get_or_insert(other_key, line.number)
-      if first_by_chosen != first_by_other {
-        earlier = min(first_by_chosen, first_by_other)
-        found.push(
-          line.problem(
-            "“{titles[chosen]}” and “{titles[other]}” disagree on whether this is the {role.name} on line {earlier}."
-          )
-        )
-      }
-    }
-  }
-
-  found
 }
