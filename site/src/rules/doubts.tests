@@ -150,3 +150,15 @@ test "a bull and a cow may share a tag, and a # may only number the rows" {
   )
   expect findings(text) == ("Rex 12.5%", [])
 }
+
+test "a column of mates isn't read, though it's pointed out if it has more of the parents" {
+  (figure, warned) = findings("Animal,Sire,Dam,Bull\nIvy,Boone,Pearl,Duke\nJune,Duke,Pearl,Tex")
+  expect figure == "Ivy 0%" and warned[0].contains("“Bull” has more than “Animal” (line 1)")
+}
+
+test "a number is still read beside Animal, and a Calf without it" {
+  expect findings("Animal,Reg No,Sire,Dam\nRex,105,103,104\nMax,103,101,201\nBess,104,101,202")
+    == ("105 12.5%", [])
+  expect findings("Sire,Dam,Calf\nMax,Bess,Rex\nChief,Rose,Max\nChief,Lily,Bess")
+    == ("Rex 12.5%", [])
+}

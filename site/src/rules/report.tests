@@ -68,6 +68,13 @@ test "so is one whose line has his own number, or none" {
   expect figures("Name,ID,Sire,Sire ID,Dam,Dam ID\n{lines}", "Duke", ["Ivy"]) == ["25%"]
 }
 
+test "a column of mates doesn't keep the cows out of the plan" {
+  lines = "Animal,Sire,Dam,Bull\nIvy,Boone,Pearl,Duke\nJune,Duke,Pearl,Tex"
+  expect figures(lines, "Duke", ["Ivy", "June"]) == ["0%", "25%"]
+  copied = copied_plan(lines, "Duke", "Ivy\nJune")
+  expect copied.contains("Duke has 1 cow\n- Ivy: 0%") and copied.contains("the ceiling\n- June")
+}
+
 // The note as the rules give it. Each listed animal comes with its sire as he was written.
 fn expected_note(listed: [(Text, Text)], bulls: [Text], with_lines: [Text]) -> Text? {
   var entries = List<Text>()

@@ -214,6 +214,14 @@ test "row numbers, lots and mates aren't taken for the animal" {
   expect cut("Animal,Sire,Dam,Bred to\nD,S,C,A\nE,A,C,S") == ["D/S/C", "E/A/C"]
 }
 
+test "nor is a bull, a cow or a calf beside Animal" {
+  expect cut(
+    "Animal,Sire,Dam,{each("Bull", "Bull ID")}\nIvy,Boone,Pearl,Duke\nJune,Duke,Fern,Boone"
+  ) == ["Ivy/Boone/Pearl", "June/Duke/Fern"]
+  expect cut("Animal,Sire,Dam,{each("Calf", "Cow")}\nIvy,Boone,Pearl,Opal\nJune,Duke,Opal,Kate")
+    == ["Ivy/Boone/Pearl", "June/Duke/Opal"]
+}
+
 test "the sire, the dam and the animal are all read by name, or all by number" {
   expect cut("ID,Name,Sire ID,Sire Name,Dam Name,Dam ID\n1,X,2,S,D,3\n3,D,2,S,C,6")
     == ["1/2/3", "3/2/6"]
