@@ -355,6 +355,28 @@ test "a herd book's other columns never change who is whose parent" (seed: u32) 
   expect_herd(read(as_csv(herd_book(edit rng, records))), records)
 }
 
+// The mates and calves are any animals at all, so they may have more of the parents' names.
+test "beside Animal, a bull, a cow or a calf is ignored just as Bred to is" (seed: u32) {
+  var rng = random.new(seed)
+  var records = sound_records(edit rng)
+  records.truncate(1 + rng.below(records.size))
+  endings: List<Text> = ["", " ID", " Name", " Tag", " #", "'s Reg No"]
+  (ending, theirs) = (one_of(edit rng, endings), one_of(edit rng, endings))
+  title = "{one_of(edit rng, ["Bull", "Cow", "Calf"])}{theirs}"
+  var columns: List<List<Text>> = [
+    ["Animal"] + records.map(record => cell(edit rng, :csv, record.animal)),
+    ["Sire{ending}"] + records.map(record => cell(edit rng, :csv, record.sire)),
+    ["Dam{ending}"] + records.map(record => cell(edit rng, :csv, record.dam)),
+    [title] + records.map(_ => cell(edit rng, :csv, some(rng.below(cattle.size)))),
+  ]
+  rng.shuffle(edit columns)
+
+  text = as_csv(columns)
+  expect_herd(read(text), records)
+  expect warnings_on(read(text))
+    == warnings_on(read(text.replace(title, "Bred to"))).replace("Bred to", title)
+}
+
 test "a parent that a herd book gives by only its name or its number is never lost" (seed: u32) {
   var rng = random.new(seed)
   records = sound_records(edit rng)
