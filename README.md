@@ -66,6 +66,7 @@ Give each animal a line, in any order, with its name, its sire and its dam. You 
 - **What only looks like a mark** stays if the heading has a column for it: a dash under Sire or Dam, or `1.` under `No.`. That goes by counting cells, so between tabs it can be wrong if every line has one fewer than its heading. If every line has only blank cells too many, it's read the way that gives more parents a line. In a tie, numbers stay under a title such as `No.`, `#` or `Row`.
 - **A comment** begins with `#` and a space. But `# 12, Duke, Rose` is an animal's line, since its first word has a digit and it has a separator.
 - **A heading** such as `ID, Dam, Sire` sets the columns until the next one, and others such as `Sex` or `MGS` are ignored. It's refused if it lacks Sire or Dam, as `Animal, Sire, MGS` does, or leaves it unclear which column is the animal's. The titles are in site/src/rules/headings.stet.
+- **Beside a column titled Animal,** one titled Bull, Cow or Calf is ignored just as `Bred to` is, even with an ending such as ID. `Animal ID` or `Name` doesn't have that effect.
 - **A line with titles for both parents** is read or refused as a heading wherever it stands, whatever its other titles. So `Heifer, Born, Sire, Dam` is read, and `Heifer, Color, Sire, Dam` is refused as unclear.
 - **A textbook's animals** may be called Sire and Dam. Below the top, `X, Sire, Dam` is an animal's line if it fits the columns above it, has no further title such as Born, and either another animal's line names one of the three or it has no line under it. At the top, it takes a line for Sire or Dam. So rule 9 has a limit: where a column that's read says Sire or Dam on an animal's line, a heading of that shape may be taken for an animal.
 - **If an ignored column has more of the different parents' names** than the animal's column does, a warning names both, and says how to have the other read. Any ignored column counts, even `Sex`, but a parent's own second column doesn't. A wrong column that has as many gets no warning.
@@ -129,7 +130,7 @@ The search for a plan isn't proved. Each plan is checked before it's shown, and 
 
 ## What's only tested
 
-- **Cutting the text into rows.** Generated pedigrees are written in any order, with each separator, with no heading or several, with or without marks, and with notes and other animals in further columns, and are read back. With stray quotes in their notes, they have to be refused or lose no animal. For rule 9, sheets with unusual titles are pasted in several orders. Headings are known by a list of titles, and one that lacks a parent's and has too few others is read as an animal. The wrong column can still be taken for the animal's, if an `ID` only numbers the rows, or if parents are named as in a column whose title isn't on the list. Generated sheets check the warning for that, and that its advice works.
+- **Cutting the text into rows.** Generated pedigrees are written in any order, with each separator, with no heading or several, with or without marks, and with notes and other animals in further columns, and are read back. With stray quotes in their notes, they have to be refused or lose no animal. For rule 9, sheets with unusual titles are pasted in several orders. Headings are known by a list of titles, and one that lacks a parent's and has too few others is read as an animal. The wrong column can still be taken for the animal's, if an `ID` only numbers the rows, if mates are under `Bull` and no column is titled Animal, or if parents are named as in a column whose title isn't on the list. Generated sheets check the warning about an ignored column, and that its advice works. Others check that mates are ignored beside Animal.
 - **Checking names against numbers,** which is rule 10. Generated lines with slips are shuffled and cut into sheets, and have to be refused just when a plain model finds a contradiction.
 - **Which words mean unknown, and which names match.** Rule 3 rests on this, and no list of words is complete. Each tested phrase is run through to the coefficient, as are real names that resemble them.
 - **That a good pedigree is accepted,** and that a circle is shown and not just refused. Generated text with slips in it is compared with a plain model.

@@ -64,7 +64,7 @@ These follow README.md, or it's silent on them. Each was seen, and could hurt a 
 5. **Should marks that stay in the names be pointed out?** `1. Rex, Max, Bess / 2. Max, Chief, Rose / Bess, Chief, Lily` gives "1. Rex" 0% in place of 12.5%, with only the advice to check the spelling. A bullet that's counted as a cell also gives 0%, though with the warning about columns: `Sire→Dam→Animal→Notes / -→Max→Bess→Rex / -→Chief→Rose→Max / -→Chief→Lily→Bess`.
 6. **Should replaced lines outlast their tab?** Open an example over your own lines, and close the tab. The next visit has the example, and nothing to bring back.
 7. **Should a chosen animal last while its ancestors are added?** In the ticket's herd, choose Tex and add `Duke, Old, Maud` for his sire. The page turns to Nan, who now has the longest line.
-8. **Should a chosen bull override the ceiling or his limit?** The ticket says that the plan puts her with him, and rule 5 that it never exceeds them. In the ticket's herd, `Ivy, Rusty` leaves Ivy out, and the plan says why.
+8. **Should a chosen bull override the ceiling or his limit?** The ticket says that the plan puts her with him, and rule 5 that it never exceeds them. In the ticket's herd, `Ivy, Rusty` leaves Ivy out, and the plan says why. *The owner has since decided that he doesn't.*
 
 ## 2027-01-08, second review, at 4ce055f
 

@@ -59,6 +59,13 @@ pub fn columns_for(titles: [Text], role: Role) -> List<Size> {
   positions(titles).filter(at => is_title(titles[at], words))
 }
 
+// Those whose titles could be the animal's. Beside Animal, a Bull, Cow or Calf is a mate or a calf.
+pub fn animal_columns(titles: [Text]) -> List<Size> {
+  titled = positions(titles).filter(at => is_animal_title(titles[at]))
+  if not titles.any(is_plain_animal) { return titled }
+  titled.filter(at => not is_title(titles[at], ["bull", "cow", "calf"]))
+}
+
 pub fn positions(titles: [Text]) -> List<Size> { List.filled_by(titles.size, at => at) }
 
 // What a message calls the column.
@@ -90,7 +97,7 @@ pub fn kind_of(title: Str) -> Text {
 // The column with the animal's own name or number of this kind. A bare "No." is no title for an
 // animal, and "Bull ID" beside "Cow" is her mate's.
 pub fn own_column(titles: [Text], animal: Size, kind: Str) -> Size? {
-  titled = positions(titles).filter(at => is_animal_title(titles[at]))
+  titled = animal_columns(titles)
   alike = titled.filter(at => kind_of(titles[at]) == kind)
   whose = owner_of(titles[animal])
   owned: List<Text?> = [whose else "animal", "animal", "individual", none]
@@ -120,6 +127,7 @@ pub fn is_about_something_else(title: Str) -> Bool {
 }
 
 pub fn is_animal_title(title: Str) -> Bool { is_title(title, animal_titles) }
+pub fn is_plain_animal(title: Str) -> Bool { names.outline(title) == "animal" }
 pub fn is_trait_title(title: Str) -> Bool { is_title(title, traits) }
 pub fn sounds_like_title(name: Str) -> Bool { is_title(name, animal_titles + young_stock) }
 

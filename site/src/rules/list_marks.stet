@@ -1,7 +1,7 @@
 // The marks that an email or a list puts before a line, as in "> 1. ".
 import unicode
 import ./cutting { Line, cut_at_spaces }
-import ./headings { is_animal_title, is_numbering_title, parent_columns, positions }
+import ./headings { animal_columns, is_numbering_title, parent_columns, positions }
 import ./names
 
 // A line such as "3. 1. 2." may be an animal's, so it isn't made a blank one.
@@ -65,7 +65,7 @@ fn can_have(titles: [Text], at: Size, mark: Str) -> Bool {
     return mark == "-"
   }
 
-  mark != ">" and positions(titles).filter(other => is_animal_title(titles[other])) != [at]
+  mark != ">" and animal_columns(titles) != [at]
 }
 
 // With any other separator, the blank after a mark doesn't end a cell.

@@ -1,7 +1,7 @@
 // Cuts pasted text into rows of animal, sire and dam.
 import ./headings {
-  columns_for, goes_with, is_about_something_else, is_animal_title, is_trait_title, label,
-  looks_like_heading, naming, parent_columns, positions, sounds_like_title,
+  animal_columns, columns_for, goes_with, is_about_something_else, is_animal_title, is_plain_animal,
+  is_trait_title, label, looks_like_heading, naming, parent_columns, positions, sounds_like_title,
 }
 import ./herd { Role }
 import ./cutting { Line, Problem, RunOn, cut_lines, misplaced_quote }
@@ -313,7 +313,7 @@ fn Sheet.animal_column(self, titles: [Text], sire: Size, dam: Size) -> Size? {
     @lines.any(line => line.known_key(at) is some(name) and parents.has(name))
   })
 
-  titled = others.filter(at => is_animal_title(titles[at]))
+  titled = animal_columns(titles).filter(at => others.has(at))
   likely = titled.filter(at => with_parents.has(at))
   if likely.size == 1 { return likely[0] }
 
@@ -321,7 +321,7 @@ fn Sheet.animal_column(self, titles: [Text], sire: Size, dam: Size) -> Size? {
   alike = choices.filter(at => goes_with(titles[at], titles[sire]))
   if alike.size == 1 { return alike[0] }
 
-  plain = choices.first_where(at => names.outline(titles[at]) == "animal")
+  plain = choices.first_where(at => is_plain_animal(titles[at]))
 
   // If no parent has a line, any of the animal's names will do.
   if plain is none and with_parents.is_empty() { titled.first() } else { plain }
