@@ -209,7 +209,11 @@ fn sheets(lines: [Line]) -> List<Sheet> {
   for at, line in lines {
     // A textbook's animals may be called Calf, Sire and Dam, and then other lines name them too.
     fits = has_titles[at] and Columns {}.fit(line.cells)
-    is_calf = fits and line.cells[1..3].any(parent => animals.has(names.key(parent)))
+    is_calf = fits and line.cells[1..3].any(parent => {
+      is_vague = is_stranger[at] and (names.is_unknown(parent) or sounds_like_title(parent))
+      animals.has(names.key(parent)) and not is_vague
+    })
+
     is_parent = fits and at > 0 and parents.has(names.key(line.cells[0]))
 
     // Until there's a heading, a calf of Sire or Dam is known just as it is on the top line.

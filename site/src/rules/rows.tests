@@ -143,6 +143,13 @@ test "nor does such a title at the top make animals of Sire and Dam" {
     == ["Rose/Chief/cow", "Bess/Duke/Lily"]
 }
 
+test "nor is the top line an animal's because a dam in the first column is written as its title" {
+  (title, dam) = each(("Heifer", "heifer"), ("", ""))
+  sheet = "Dam,Sire,{title}\n{dam},Duke,Bess"
+  expect cut("{sheet}\n{bull_sheet}") == ["Bess/Duke/{dam}", "Duke/Chief/Rose"]
+  expect cut("{bull_sheet}\n{sheet}") == ["Duke/Chief/Rose", "Bess/Duke/{dam}"]
+}
+
 test "nor is a heading an animal's line because another column says Sire" {
   expect cut("Bull,Sire,Dam,Role\nDuke,Chief,Rose,Sire\nYearling,Sire,Dam\nBess,Duke,Lily")
     == ["Duke/Chief/Rose", "Bess/Duke/Lily"]
