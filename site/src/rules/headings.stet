@@ -107,7 +107,9 @@ pub fn own_column(titles: [Text], animal: Size, kind: Str) -> Size? {
 
   // Beside "Name", a "Calf ID" is the animal's unless the calf has a column of its own.
   if whose is not none { return none }
-  alike.first_where(at => titled.count(other => owner_of(titles[other]) == owner_of(titles[at])) == 1)
+  alike.first_where(
+    at => titled.count(other => owner_of(titles[other]) == owner_of(titles[at])) == 1
+  )
 }
 
 // Where an animal is read by its number, its name may be in another column.

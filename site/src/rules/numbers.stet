@@ -75,7 +75,13 @@ fn Parents.add(edit self, sheet: Table, role: Role, chosen: Size) {
       }
 
       if chosen_kind == "name" and kind != "name" {
-        entry = Entry { line: line.number, name: line.cells[chosen], number: line.cells[other], column }
+        entry = Entry {
+          line: line.number,
+          name: line.cells[chosen],
+          number: line.cells[other],
+          column,
+        }
+
         @by_name.push((role, Keys { kind, name: chosen_key, number: other_key }, entry))
       }
     }
@@ -104,7 +110,9 @@ fn Register.add(edit self, sheet: Table, kind: Text) {
       _ = @written.add(Keys { kind, name: key, number })
 
       // A name that's read from a column titled ID isn't its own number.
-      if place != at { _ = @by_name.get_or_insert((kind, key), Map()).get_or_insert(number, entry) }
+      if place != at {
+        _ = @by_name.get_or_insert((kind, key), Map()).get_or_insert(number, entry)
+      }
     }
   }
 }

@@ -14,6 +14,7 @@ pub fn unrecorded_sires(herd: Herd, bulls: [Text], cows: [Text]) -> List<Sire> {
         or any sire in result { sire.name == name and sire.calves.has(calf) }
     }
   }
+
   claim every sire in result { not herd.records.has(sire.name) and not bulls.has(sire.name) }
 
   listed = bulls + cows
