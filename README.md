@@ -68,10 +68,10 @@ Give each animal a line, in any order, with its name, its sire and its dam. You 
 - **A heading** such as `ID, Dam, Sire` sets the columns until the next one, and others such as `Sex` or `MGS` are ignored. It's refused if it lacks Sire or Dam, as `Animal, Sire, MGS` does, or leaves it unclear which column is the animal's. The titles are in site/src/rules/headings.stet.
 - **Beside a column titled Animal,** one titled Bull, Cow or Calf is ignored just as `Bred to` is, even with an ending such as ID. `Animal ID` or `Name` doesn't have that effect.
 - **A line with titles for both parents** is read or refused as a heading wherever it stands, whatever its other titles. So `Heifer, Born, Sire, Dam` is read, and `Heifer, Color, Sire, Dam` is refused as unclear.
-- **A textbook's animals** may be called Sire and Dam. Below the top, `X, Sire, Dam` is an animal's line if it fits the columns above it, has no further title such as Born, and either another animal's line names one of the three or it has no line under it. At the top, it takes a line for Sire or Dam. So rule 9 has a limit: where a column that's read says Sire or Dam on an animal's line, a heading of that shape may be taken for an animal.
+- **A textbook's animals** may be called Sire and Dam. Below the top, `X, Sire, Dam` is an animal's line if it fits the columns above it, has no further title such as Born, and either another animal's line names one of the three or it has no line under it. If X is itself a title, such as Calf or Heifer, that may not be enough. At the top, it takes a line for Sire or Dam. So rule 9 has a limit: where a column that's read says Sire or Dam on an animal's line, a heading of that shape may be taken for an animal.
 - **If an ignored column has more of the different parents' names** than the animal's column does, a warning names both, and says how to have the other read. Any ignored column counts, even `Sex`, but a parent's own second column doesn't. A wrong column that has as many gets no warning.
 - **If parents have both names and numbers,** the sire's first column decides which are read. A line is refused if that one is blank and the other isn't, or if names are read and the numbers contradict them. `Sire #` and `Dam #` mean just what `Sire No.` and `Dam No.` do.
-- **Where names are read, a parent is checked against the animals' own lines.** Its calf's line is refused if a line with that name has another number, or if that number is on some line and on none with that name. The refusal gives both lines and both columns. So a bull and a cow may share a tag if both have lines with it. A blank or unknown number contradicts nothing, and `7` and `007` are two numbers.
+- **Where names are read, a parent is checked against the animals' own lines.** Its calf's line is refused if a line with that name has another number, or if that number is on some line and on none with that name. The refusal gives both lines and both columns. So a bull and a cow may share a tag, but if one has a line with it, the other needs one too. A blank or unknown number contradicts nothing, and `7` and `007` are two numbers.
 - **The animal's number** is in the column that's titled like the parent's: `ID` or `Animal ID` for `Sire ID`, `Reg #` or `Reg No` for `Sire Reg #`, and `Animal #` for `Sire #`. A bare `No.` or `#` may only number the rows, so it isn't compared. Nor is `Tag` with `Sire ID`, or a mate's `Bull ID`. An animal's lines aren't compared with each other, only with those that give it a number as a parent.
 - **Numbers are compared across sheets,** so two that each count their own `ID` from 1 are refused together. An `ID` that only numbers the rows is compared too. Give such a column another title.
 - **Unknown** is a blank, `?`, `-`, `0`, `-1`, `N/A`, `#REF!`, `none 2`, `commercial cow`, or any name with a word or phrase such as `unknown`, `unregistered`, `not listed` or `no papers`. There's a warning if it also has a name or a number, as `Unknown 1` and `Duke (no papers)` do. `No Doubt` and `No. 12` are names. The lists are in site/src/rules/names.stet.
@@ -126,7 +126,7 @@ The search for a plan isn't proved. Each plan is checked before it's shown, and 
 
 **The sires for the plan's note**
 
-- Each listed animal's known sire has a line, is a listed bull, or is among those found for the note, with that calf. None of those has a line or is a listed bull. Putting them in order and into words, which is the rest of rule 8, is only tested.
+- Each listed animal's known sire has a line, is a listed bull, or is among those found for the note, with that calf. None of those has a line or is a listed bull. The rest of rule 8 is only tested: handing over the lists, and putting what's found in order and into words.
 
 ## What's only tested
 
