@@ -73,8 +73,8 @@ Give each animal a line, in any order, with its name, its sire and its dam. You 
 - **If parents have both names and numbers,** the sire's first column decides which are read. A line is refused if that one is blank and the other isn't, or if names are read and the numbers contradict them. `Sire #` and `Dam #` mean just what `Sire No.` and `Dam No.` do.
 - **Where names are read, a parent is checked against the animals' own lines.** Its calf's line is refused if a line with that name has another number, or if that number is on some line and on none with that name. The refusal gives both lines and both columns. So a bull and a cow may share a tag, but if one has a line with it, the other needs one too. A blank or unknown number contradicts nothing, and `7` and `007` are two numbers.
 - **The animal's number** is in the column that's titled like the parent's: `ID` or `Animal ID` for `Sire ID`, `Reg #` or `Reg No` for `Sire Reg #`, and `Animal #` for `Sire #`. A bare `No.` or `#` may only number the rows, so it isn't compared. Nor is `Tag` with `Sire ID`, or a mate's `Bull ID`. An animal's lines aren't compared with each other, only with those that give it a number as a parent.
-- **Numbers are compared across sheets,** so two that each count their own `ID` from 1 are refused together. An `ID` that only numbers the rows is compared too. Give such a column another title.
-- **Unknown** is a blank, `?`, `-`, `0`, `-1`, `N/A`, `#REF!`, `none 2`, `commercial cow`, or any name with a word or phrase such as `unknown`, `unregistered`, `not listed` or `no papers`. There's a warning if it also has a name or a number, as `Unknown 1` and `Duke (no papers)` do. `No Doubt` and `No. 12` are names. The lists are in site/src/rules/names.stet.
+- **Numbers are compared across sheets,** so two that each count their own `ID` from 1 are refused together if that makes a parent's name and number contradict another line, and are accepted otherwise. An `ID` that only numbers the rows is compared too. Give such a column another title.
+- **Unknown** is a blank, `?`, `-`, `0`, any negative whole number, `N/A`, `#REF!`, `none 2`, `commercial cow`, or any name with a word or phrase such as `unknown`, `unregistered`, `not listed` or `no papers`. There's a warning if it also has a name or a number, as `Unknown 1` and `Duke (no papers)` do. `No Doubt` and `No. 12` are names. The lists are in site/src/rules/names.stet.
 - **Any other description,** such as `red bull`, is taken for one animal's name. There's a warning if it has several calves in the pedigree, no known parents, no digits, and a word such as `bull`, `not`, `Angus` or `purchased`.
 - **A note by the figure** names the common ancestors that have no line of their own, largest share first, each with its share. Each was taken for one animal by its name alone, though `U` or `9999` may have meant unknown. Any line for it, even `Chief, ?, ?`, takes it out of the note.
 - **Names** match whatever their case or extra blanks. Others stay two animals, but get the warning "Spelled nearly alike" if they differ:
