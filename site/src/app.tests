@@ -18,6 +18,16 @@ test "a pasted pedigree gets its own figure" {
   expect figure(tab) == ["46.88%", "15/32"]
 }
 
+test "a figure is compared with that of first cousins" {
+  cousins = "X, S, D\nS, P, E\nD, Q, F\nP, A, B\nQ, A, B"
+  tab = open_with(cousins)
+  expect figure(tab) == ["6.25%", "1/16"]
+  expect tab.is_visible("The same as for a calf of first cousins (6.25%).")
+  enter(tab, "{cousins}\nA, G, H\nH, G, ?")
+  expect figure(tab) == ["7.03%", "9/128"] and tab.texts(css("#loops b")) == ["5/128", "1/32"]
+  expect tab.is_visible("More than for a calf of first cousins (6.25%).")
+}
+
 test "two sires who are both written as unknown aren't one bull" {
   tab = open_with(Example.patchy.text)
   expect figure(tab) == ["0%"]
@@ -41,6 +51,16 @@ test "a half-written line takes the figure away, and says what's missing" {
   tab = open_with("{Example.half_siblings.text}\nChief, Max")
   expect figure(tab).is_empty()
   expect tab.has_text(css(".faults"), "Line 4 This has 2 parts, and needs 3.")
+}
+
+test "the faults of twelve lines are shown, and any others are counted" {
+  lines = List.filled_by(14, n => "A{n + 1}, B")
+  first_twelve = List.filled_by(12, n => "Line {n + 1}")
+  tab = open_with(lines.join("\n"))
+  expect tab.texts(css(".faults .badge")) == first_twelve and tab.is_visible("And 2 more.")
+  enter(tab, lines[..12].join("\n"))
+  expect tab.texts(css(".faults .badge")) == first_twelve
+  expect not tab.has_text(css(".refused"), "more.")
 }
 
 test "a parent that contradicts its own line takes the figure away" {

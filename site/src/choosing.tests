@@ -123,6 +123,24 @@ test "a choice can't pass the ceiling or a limit, so she's left out and the plan
   expect lots(tab).starts_with("Rusty has 2 cows / Ivy 15.63% chosen / Meg 6.25% / Tex")
 }
 
+test "a pair's marks are the same in the table, the plan and its copy" {
+  set_time_limit(120s)
+  explained = "“Thin records” means"
+  tab = open_ranch(bulls: "Tex", cows: "Ivy, Tex", lines: "Tex, Chief, ?\nIvy, Tex, Pearl")
+  tab.click("Copy plan")
+  expect table_rows(tab) == ["Cow | Tex", "Ivy | 25% over chosen thin records"]
+  expect tab.is_visible("Tex with Ivy: 25%, over, chosen, thin records")
+  expect lots(tab)
+    == "Tex has 0 cows / Left out, because the chosen bull is over the ceiling / Ivy Tex was chosen"
+  expect not tab.has_text(css(".plan"), explained) and tab.copied()?.contains(explained) == false
+
+  fill(tab, "Ceiling", "25")
+  tab.click("Copy plan")
+  expect lots(tab) == "Tex has 1 cow / Ivy 25% chosen thin records"
+  expect tab.copied()?.contains("\n- Ivy: 25%, chosen, thin records\n") == true
+  expect tab.has_text(css(".plan"), explained) and tab.copied()?.contains(explained) == true
+}
+
 test "of 1,000 cows and 30 bulls, none that has a chosen bull goes to another" {
   set_time_limit(300s)
   bulls = List.filled_by(30, n => "G15N{2 * n}")

@@ -40,6 +40,14 @@ test "a fault takes the plan away, says where it is, and leaves the rest of the 
   expect figure(tab) == ["12.5%", "1/8"] and tab.count(css(".animal")) == 6
 }
 
+test "the faults of twelve cows are shown, and any others are counted" {
+  cows = List.filled_by(14, n => "C{n + 1}")
+  tab = open_ranch(bulls: "Tex", cows: cows.join("\n"), lines: "Tex, Chief, Hazel")
+  expect verdict(tab)
+    == List.filled_by(12, n => "Cows, line {n + 1} “C{n + 1}” isn’t in the pedigree.")
+  expect tab.is_visible("And 2 more.")
+}
+
 test "the hint shows how to choose a bull, and he has to be in the list" {
   tab = open_ranch(cows: "{ranch_cows}, Tex")
   expect tab.has_text(css(".plan-lists"), "“Nan, Tex” chooses Tex as her bull.")

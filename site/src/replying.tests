@@ -118,3 +118,26 @@ test "a slip in a name is pointed out on the page and in the report" {
   expect figure(tab) == ["0%"] and tab.texts(css(".alert.warning")) == [warning]
   expect tab.copied() is some(report) and report.contains(warning)
 }
+
+test "the page and its report have each kind of warning, in the same order" {
+  tab = open_with("""
+    Animal,AAA,Sire,Dam
+    X,red bull,S,D
+    S,Cheif,red bull,M
+    D,Chief,red bull,N
+    M,Pearl,Chief,Pearl
+    N,,Cheif,Bess (no papers)
+    Z,S,?,?
+    """)
+  tab.click("Copy report")
+  shown = tab.texts(css(".alert.warning"))
+  expect figure(tab) == ["12.5%", "1/8"]
+  expect shown.map(warning => "{warning.cut('.').0}") == [
+    "An ignored column has more of the parents’ names than the animal’s column: “AAA” has more than “Animal” (line 1)",
+    "Spelled nearly alike, but counted as different animals: “Chief” and “Cheif”",
+    "Counted as the same animal each time: “red bull”",
+    "Counted as unknown: “Bess (no papers)”",
+    "Not among X’s ancestors, so not counted: Z",
+  ]
+  expect tab.copied()?.contains("\n\n{shown.join("\n")}\n\n") == true
+}

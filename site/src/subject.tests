@@ -78,3 +78,11 @@ test "the picker finds a name however the pedigree's lines could write it" {
   choose(tab, each("big  timber", "Big\u{a0}Timber", "Big Timber\u{200b}"))
   expect tab.is_visible("Inbreeding coefficient of Big Timber")
 }
+
+test "the picker offers an exact match first" {
+  tab = open_with("112, ?, ?\n120, ?, ?\n12, 112, ?\n5, 12, ?")
+  tab.type("Choose another animal", "12")
+  expect tab.texts(css("[role=option]")) == ["12", "112", "120"]
+  tab.press("enter")
+  expect tab.is_visible("Inbreeding coefficient of 12") and tab.is_visible("Back to 5")
+}
