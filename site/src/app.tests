@@ -1,5 +1,6 @@
 import test_tabs { css, open_tab }
 import ./examples { Example }
+import ./rules/samples { male_line, tree_of_2500, tree_of_2501 }
 import ./visit { enter, figure, open_with }
 
 with test_tabs
@@ -76,10 +77,6 @@ test "an empty box says how to begin" {
   expect tab.is_visible("Paste a pedigree to begin") and figure(tab).is_empty()
 }
 
-fn male_line(generations: Int) -> Text {
-  List.filled_by(generations, n => "B{n}, B{n + 1}, ?").join("\n")
-}
-
 test "a pedigree past the limit is refused, and one at the limit isn't" {
   tab = open_with(male_line(101))
   expect tab.is_visible("This pedigree is too large") and figure(tab).is_empty()
@@ -89,10 +86,9 @@ test "a pedigree past the limit is refused, and one at the limit isn't" {
 
 test "the page takes 2,500 animals, and refuses one more" {
   set_time_limit(300s)
-  tree = List.filled_by(1249, at => "{at + 1}, {2 * at + 2}, {2 * at + 3}").join("\n")
-  tab = open_with("{tree}\n1250, 2500, 2501")
+  tab = open_with(tree_of_2501())
   expect tab.is_visible("This pedigree is too large") and figure(tab).is_empty()
-  enter(tab, "{tree}\n1250, 2500, 2047")
+  enter(tab, tree_of_2500())
   expect figure(tab) == ["<0.01%", "1/1048576"] and tab.count(css(".animal")) == 2500
 }
 

@@ -1,5 +1,5 @@
 import test_tabs { BrowserTab, css }
-import ./rules/samples { closed_herd, ranch, ranch_cows }
+import ./rules/samples { large_ranch, large_ranch_bulls, large_ranch_cows, ranch, ranch_cows }
 import ./visit { figure, fill, lots, open_ranch, table_rows }
 
 with test_tabs
@@ -143,15 +143,15 @@ test "a pair's marks are the same in the table, the plan and its copy" {
 
 test "of 1,000 cows and 30 bulls, none that has a chosen bull goes to another" {
   set_time_limit(300s)
-  bulls = List.filled_by(30, n => "G15N{2 * n}")
-  cows = List.filled_by(1000, n => "G{15 - n / 83}N{2 * (n % 83) + 1}")
+  bulls = large_ranch_bulls()
+  cows = large_ranch_cows()
 
   // Every third cow chooses one of ten bulls, which is more than they have room for.
   choices = List.filled_by(1000, n => if n % 3 == 0 { copy bulls[n % 10] } else { "" })
   tab = open_ranch(
     bulls: bulls.map(bull => "{bull}, 30").join("\n"),
     cows: List.filled_by(1000, n => "{cows[n]}, {choices[n]}").join("\n"),
-    lines: closed_herd(1, 15, 166),
+    lines: large_ranch(),
   )
   tab.click("Copy plan")
   var title = "", named = List<Text>(), met = 0

@@ -1,6 +1,6 @@
 import test_tabs { BrowserTab, css, open_tab, wait }
 import ./examples { Example }
-import ./rules/samples { ranch, ranch_bulls, ranch_cows }
+import ./rules/samples { male_line, ranch, ranch_bulls, ranch_cows }
 import ./visit { figure, fill, open_ranch }
 
 with test_tabs
@@ -63,7 +63,7 @@ test "there's no plan while the pedigree is refused" {
 }
 
 test "a calf past the limits stops the plan, but another animal that's past them doesn't" {
-  lines = List.filled_by(101, n => "B{n}, B{n + 1}, ?\n").join("") + "Ivy, ?, ?"
+  lines = "{male_line(101)}\nIvy, ?, ?"
   tab = open_ranch(bulls: "B2\nB1", cows: "\n\nIvy", lines: lines)
   expect verdict(tab) == [
     "Cows, line 3 Ivy’s calf by B1, on line 2 of the bulls, would have a pedigree of over 2,500 animals or 100 generations.",

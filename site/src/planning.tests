@@ -1,5 +1,5 @@
 import test_tabs { BrowserTab, css }
-import ./rules/samples { closed_herd, ranch }
+import ./rules/samples { large_ranch, large_ranch_bulls, large_ranch_cows, ranch }
 import ./visit { enter, fill, lots, open_ranch, table_rows }
 
 with test_tabs
@@ -114,9 +114,9 @@ test "a printout has the plan if there is one, without its boxes" {
 
 test "30 bulls and 1,000 cows are planned, and the page and the copy name each cow once" {
   set_time_limit(300s)
-  bulls = List.filled_by(30, n => "G15N{2 * n}, 30")
-  cows = List.filled_by(1000, n => "G{15 - n / 83}N{2 * (n % 83) + 1}")
-  tab = open_ranch(bulls: bulls.join("\n"), cows: cows.join("\n"), lines: closed_herd(1, 15, 166))
+  bulls = large_ranch_bulls().map(bull => "{bull}, 30")
+  cows = large_ranch_cows()
+  tab = open_ranch(bulls: bulls.join("\n"), cows: cows.join("\n"), lines: large_ranch())
   expect tab.texts(css(".placed"))[0].starts_with("900 of 1,000 cows placed")
   expect tab.texts(css(".lot h3")).count(it => it.ends_with("has 30 cows (limit 30)")) == 30
 

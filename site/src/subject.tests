@@ -1,5 +1,6 @@
 import test_tabs { BrowserTab, css, open_tab }
 import ./examples { Example }
+import ./rules/samples { male_line, tree_of_2501 }
 import ./visit { enter, figure, open_with }
 
 with test_tabs
@@ -38,11 +39,7 @@ test "a chosen animal lasts through an edit, but not into another bull's pedigre
 }
 
 // Deep has the longest line, and Wide's pedigree has 2,502 animals.
-fn lopsided_herd() -> Text {
-  deep = List.filled_by(14, n => "B{n}, B{n + 1}, ?")
-  wide = List.filled_by(1250, at => "{at + 1}, {2 * at + 2}, {2 * at + 3}")
-  "Deep, B0, ?\nWide, ?, 1\n{(deep + wide).join("\n")}"
-}
+fn lopsided_herd() -> Text { "Deep, B0, ?\nWide, ?, 1\n{male_line(14)}\n{tree_of_2501()}" }
 
 fn choose(tab: BrowserTab, name: Str) {
   tab.type("Choose another animal", name)
@@ -61,7 +58,7 @@ test "any animal can be chosen next, whatever the page shows for the last" {
   set_time_limit(120s)
 
   // B0 and B1 are past the limit on generations.
-  tab = open_with(List.filled_by(102, n => "B{n}, B{n + 1}, ?").join("\n"))
+  tab = open_with(male_line(102))
   for from in [0, 1, 2, 101] {
     for to in [0, 1, 2, 101] {
       for n in [from, to] {

@@ -1,11 +1,7 @@
 import ./analysis { analyze }
-import ./reading
-import ./samples { pedigree_of }
+import ./samples { accept, pedigree_of }
 
-fn questioned(text: Str) -> List<Text> {
-  :accepted(found) = reading.read(text) else panic("it was refused")
-  shared_descriptions(pedigree_of(found.herd, "X"))
-}
+fn questioned(text: Str) -> List<Text> { shared_descriptions(pedigree_of(accept(text).herd, "X")) }
 
 test "a description is questioned if it joins two animals" {
   name = each("red bull", "neighbor's bull", "not written down", "can't know", "purchased")
@@ -27,8 +23,7 @@ test "a breed, or a word that might be a name, is questioned too" {
 
 // Returns whether X is inbred if both grandsires are written so, and the warnings.
 fn with_grandsires(written: Str) -> (Bool, List<Text>) {
-  :accepted(found) =
-    reading.read("X, S, D\nS, {written}, ?\nD, {written}, ?") else panic("it was refused")
+  found = accept("X, S, D\nS, {written}, ?\nD, {written}, ?")
   taken_apart = analyze(found.herd, "X") else panic("it's small")
   (not taken_apart.breakdown.coefficient.is_zero(), warnings(found, taken_apart))
 }
@@ -61,13 +56,13 @@ test "a parent that's plainly unknown gets no warning" {
 
 test "a name that's set aside only matters where it leaves a gap in this pedigree" {
   text = "X, S, D\ns, Duke (unreg), ?\nZ, Max (unreg), ?\nD, Tex (unreg), ?\nD, Tex, ?"
-  :accepted(found) = reading.read(text) else panic("it was refused")
+  found = accept(text)
   expect set_aside_in(found, pedigree_of(found.herd, "X")) == ["Duke (unreg)"]
 }
 
 // Returns the subject with its figure, and the warnings.
 fn findings(text: Str) -> (Text, List<Text>) {
-  :accepted(found) = reading.read(text) else panic("it was refused")
+  found = accept(text)
   taken_apart = analyze(found.herd, found.likely_subject) else panic("it's small")
   figure = "{found.likely_subject} {taken_apart.breakdown.coefficient.percent()}"
   (figure, warnings(found, taken_apart))
@@ -113,7 +108,7 @@ test "the note has the largest shares first, and is cut short" {
     }
   }
 
-  :accepted(found) = reading.read(lines.join("\n")) else panic("it was refused")
+  found = accept(lines.join("\n"))
   noted = note(found, analyze(found.herd, "X") else panic("it's small")) else ""
   expect noted.contains(": “Top” (12.5%), “F") and noted.contains("(0.2%) and 4 more. Each")
 }

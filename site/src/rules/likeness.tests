@@ -1,10 +1,7 @@
 import random
-import ./reading
+import ./samples { accept }
 
-fn pairs_in(text: Str) -> List<(Text, Text)> {
-  :accepted(found) = reading.read(text) else panic("it was refused")
-  found.lookalikes
-}
+fn pairs_in(text: Str) -> List<(Text, Text)> { accept(text).lookalikes }
 
 fn are_alike(one: Str, other: Str) -> Bool {
   not pairs_in("X, S, D\nS, {one}, M1\nD, {other}, M2").is_empty()

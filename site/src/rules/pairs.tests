@@ -1,5 +1,5 @@
 import random
-import ./samples { accept, closed_herd, herd_of }
+import ./samples { accept, closed_herd, herd_of, tree_of_2500, tree_of_2501 }
 
 fn figured(herd: Herd, bulls: [Text], cows: [Text]) -> Pairs {
   :figured(pairs) = pair_up(herd, bulls, cows) else panic("it's too large")
@@ -47,14 +47,9 @@ test "a calf may have 100 generations on either side, and no more" {
   expect analyze_calf(herd, "B1", "C1") is not none and analyze_calf(herd, "B0", "C1") is none
 }
 
-test "it may have 2,500 animals, however many the lists have between them" {
-  var herd = Herd {}
-  for n in 2..=1250 {
-    herd.records["{n}"] = Parents { sire: "{2 * n}", dam: "{2 * n + 1}" }
-  }
-
-  expect pair_up(herd, ["Al", "2"], ["Bea", "3"]) == :too_large([Pair { bull: 1, cow: 1 }])
-
-  herd.records["1250"].dam = "2047"
-  expect figured(herd, ["Al", "2"], ["Bea", "3"]).figures[1][1].text() == "1/1048576"
+test "a calf may have 2,500 animals, however many the lists have between them" {
+  expect pair_up(accept(tree_of_2501()).herd, ["Al", "2"], ["Bea", "3"])
+    == :too_large([Pair { bull: 1, cow: 1 }])
+  expect figured(accept(tree_of_2500()).herd, ["Al", "2"], ["Bea", "3"]).figures[1][1].text()
+    == "1/1048576"
 }

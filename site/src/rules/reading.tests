@@ -1,7 +1,4 @@
-fn accepted(text: Str) -> Accepted {
-  :accepted(found) = read(text) else panic("it was refused")
-  found
-}
+import ./samples { accept }
 
 fn problems_in(text: Str) -> List<Text> {
   :unreadable(problems) = read(text) else return []
@@ -11,16 +8,16 @@ fn problems_in(text: Str) -> List<Text> {
 expect read(each("", " \n", "# Nothing yet", "animal, sire, dam")) is :blank
 
 test "case, spacing and curled apostrophes don't make a second animal" {
-  herd = accepted("S, Ed's Duke, ?\nD, ED’S  duke, unknown").herd
+  herd = accept("S, Ed's Duke, ?\nD, ED’S  duke, unknown").herd
   expect herd.records.values() == [Parents { sire: "Ed's Duke" }, Parents { sire: "Ed's Duke" }]
 }
 
 test "the subject has the longest ancestry, wherever its line is" {
-  expect accepted("Z, A, ?\nS, A, B\nX, S, D\nD, A, C").likely_subject == "X"
+  expect accept("Z, A, ?\nS, A, B\nX, S, D\nD, A, C").likely_subject == "X"
 }
 
 test "a repeated line may fill a gap, but not contradict" {
-  expect accepted("X, S, ?\nX, S, D\nX, ?, ?").herd.records["X"] == Parents { sire: "S", dam: "D" }
+  expect accept("X, S, ?\nX, S, D\nX, ?, ?").herd.records["X"] == Parents { sire: "S", dam: "D" }
   expect problems_in("X, S, D\n\nX, T, D") == ["3: X’s sire is T here, but S on line 1."]
 }
 
@@ -42,7 +39,7 @@ test "a circle comes with its lines, ahead of any other problem" {
 }
 
 test "names that nearly match are pointed out, and kept apart" {
-  expect accepted("X, S, D\nS, Duke 12, ?\nD, Duke-12, ?").lookalikes == [("Duke 12", "Duke-12")]
+  expect accept("X, S, D\nS, Duke 12, ?\nD, Duke-12, ?").lookalikes == [("Duke 12", "Duke-12")]
 }
 
 const registered = """
@@ -130,8 +127,8 @@ const with_notes = """
   """
 
 test "a note may have an inch mark, or a line break between quotes" {
-  expect accepted(with_notes).herd
-    == accepted("Rusty,Boone,Hazel\nBoone,Chief,Dolly\nHazel,Chief,?").herd
+  expect accept(with_notes).herd
+    == accept("Rusty,Boone,Hazel\nBoone,Chief,Dolly\nHazel,Chief,?").herd
 }
 
 test "lines keep their numbers below such a note" {

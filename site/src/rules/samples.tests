@@ -95,3 +95,26 @@ pub fn closed_herd(seed: u32, generations: Size, width: Size) -> Text {
 
   lines.join("\n")
 }
+
+// A ranch at a plan's limits, with 30 bulls and 1,000 cows to put to them.
+pub fn large_ranch() -> Text { closed_herd(1, 15, 166) }
+pub fn large_ranch_bulls() -> List<Text> { List.filled_by(30, n => "G15N{2 * n}") }
+
+pub fn large_ranch_cows() -> List<Text> {
+  List.filled_by(1000, n => "G{15 - n / 83}N{2 * (n % 83) + 1}")
+}
+
+// The pedigree of 1, which has one animal too many. The parents of each animal up to 1,250 are
+// twice its number, and one more.
+pub fn tree_of_2501() -> Text {
+  List.filled_by(1250, at => "{at + 1}, {2 * at + 2}, {2 * at + 3}").join("\n")
+}
+
+// Here 2,047 is in the last animal's place too. That makes one loop, which has ten animals from 2
+// to 1,250, and ten from 2,047 down to 3.
+pub fn tree_of_2500() -> Text { tree_of_2501().replace("2501", "2047") }
+
+// The pedigree of B0, which has only sires.
+pub fn male_line(generations: Int) -> Text {
+  List.filled_by(generations, n => "B{n}, B{n + 1}, ?").join("\n")
+}
