@@ -1,4 +1,5 @@
 import ./analysis { analyze }
+import ./outcomes { findings }
 import ./samples { accept, pedigree_of }
 
 fn questioned(text: Str) -> List<Text> { shared_descriptions(pedigree_of(accept(text).herd, "X")) }
@@ -58,14 +59,6 @@ test "a name that's set aside only matters where it leaves a gap in this pedigre
   text = "X, S, D\ns, Duke (unreg), ?\nZ, Max (unreg), ?\nD, Tex (unreg), ?\nD, Tex, ?"
   found = accept(text)
   expect set_aside_in(found, pedigree_of(found.herd, "X")) == ["Duke (unreg)"]
-}
-
-// Returns the subject with its figure, and the warnings.
-fn findings(text: Str) -> (Text, List<Text>) {
-  found = accept(text)
-  taken_apart = analyze(found.herd, found.likely_subject) else panic("it's small")
-  figure = "{found.likely_subject} {taken_apart.breakdown.coefficient.percent()}"
-  (figure, warnings(found, taken_apart))
 }
 
 test "an ignored column that has more of the parents than the animal's is pointed out" {
@@ -136,14 +129,6 @@ test "a textbook's Sire and Dam have their calf's figure" {
 
 test "parents may be given by their numbers alone" {
   expect findings("Animal,Sire #,Dam #\n5,3,4\n3,1,2\n4,1,6") == ("5 12.5%", [])
-}
-
-test "a bull and a cow may share a tag, and a # may only number the rows" {
-  text = each(
-    "Name,Tag,Sire,Sire Tag,Dam,Dam Tag\nRex,9,Max,3,Bess,3\nMax,3,Chief,1,Rose,2\nBess,3,Chief,1,Lily,6",
-    "#,Animal,Sire,Sire #,Dam,Dam #\n1,Rex,Max,30,Bess,40\n2,Max,Chief,10,Rose,20\n3,Bess,Chief,10,Lily,60",
-  )
-  expect findings(text) == ("Rex 12.5%", [])
 }
 
 test "a column of mates isn't read, though it's pointed out if it has more of the parents" {

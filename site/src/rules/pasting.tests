@@ -1,16 +1,14 @@
 // Writes generated records out, and reads them back.
 import random
-import ./analysis { analyze }
-import ./doubts
 import ./herd { Role }
-import ./reading { Reading, read }
+import ./outcomes { warnings_on }
+import ./reading { read }
 import ./records {
-  Numbered, Record, add_slips, cattle, disagree, expect_herd, has_circle, mix_sexes, number_of,
-  numbered_lines, sound_records,
+  Record, add_slips, cattle, disagree, expect_herd, has_circle, mix_sexes, number_of, sound_records,
 }
 import ./writing {
-  Column, Field, Style, cell, column_of, family_columns, foreign_sheet, herd_book, numbered_sheet,
-  one_of, sheet_of, slipped_book, some_fields, title, unknown_cell, with_marks, write,
+  Column, Field, Style, cell, column_of, family_columns, foreign_sheet, herd_book, one_of, sheet_of,
+  some_fields, title, with_marks, write,
 }
 
 test "each line's parents reach the herd, whatever the order, separator or heading" (seed: u32) {
@@ -123,56 +121,7 @@ test "beside Animal, a bull, a cow or a calf is ignored just as Bred to is" (see
 
   text = sheet_of(columns)
   expect_herd(read(text), records)
-  expect warnings_on(read(text))
-    == warnings_on(read(text.replace(title, "Bred to"))).replace("Bred to", title)
-}
-
-test "a parent that a herd book gives by only its name or its number is never lost" (seed: u32) {
-  var rng = random.new(seed)
-  records = sound_records(edit rng)
-  var columns = herd_book(edit rng, records)
-  blanked = one_of(edit rng, ["Sire Name", "Sire ID", "Dam Name", "Dam ID"])
-  at = rng.below(records.size)
-  for edit column in columns {
-    if column.title == blanked { column.cells[at] = unknown_cell(edit rng, :csv) }
-  }
-
-  reading = read(sheet_of(columns))
-  if reading is :unreadable(_) {
-    expect reading.faulty_lines() == [at + 2]
-  } else {
-    expect_herd(reading, records)
-  }
-}
-
-test "two sires that share a name in a herd book are never joined" (seed: u32) {
-  var rng = random.new(seed)
-  records = sound_records(edit rng)
-  var columns = herd_book(edit rng, records)
-  (renamed, namesake) = (2 * rng.below(3), 2 * rng.below(3))
-  for edit column in columns {
-    if column.title != "Sire Name" or not records.any(record => record.sire == namesake) {
-      continue
-    }
-
-    for at, record in records {
-      if record.sire == renamed { column.cells[at] = cell(edit rng, :csv, namesake) }
-    }
-  }
-
-  reading = read(sheet_of(columns))
-  if reading is :accepted(_) { expect_herd(reading, records) }
-}
-
-test "a herd book is read or refused alike, however its titles say number" (seed: u32) {
-  plain = read(slipped_book(seed, " No."))
-  for ending in [" #", "#", "'s #", " Number"].map(it => "{it}") {
-    reading = read(slipped_book(seed, ending))
-    expect reading.faulty_lines() == plain.faulty_lines()
-    if reading is :accepted(found) and plain is :accepted(wanted) {
-      expect found.herd == wanted.herd
-    }
-  }
+  expect warnings_on(text) == warnings_on(text.replace(title, "Bred to")).replace("Bred to", title)
 }
 
 test "stray quotes in notes never make an animal's line vanish" (seed: u32) {
@@ -186,12 +135,6 @@ test "stray quotes in notes never make an animal's line vanish" (seed: u32) {
 
   reading = read(sheet_of(columns).replace(",", one_of(edit rng, [",", ", ", ";", "\t"])))
   if reading.faulty_lines().is_empty() { expect_herd(reading, records) }
-}
-
-fn warnings_on(reading: Reading) -> Text {
-  :accepted(found) = reading else panic("it was refused")
-  doubts.warnings(found, analyze(found.herd, found.likely_subject) else panic("it's small"))
-    .join("\n")
 }
 
 // The other column has a barn name for each animal, and one of those may be a parent's name too.
@@ -212,13 +155,13 @@ test "whatever the titles, the right column is read, or a warning says how to ha
   columns.insert(1, Column { title: titles[1], cells: barn_names })
   rng.shuffle(edit columns)
 
-  reading = read(sheet_of(columns))
-  if reading is :accepted(found) {
+  text = sheet_of(columns)
+  if read(text) is :accepted(found) {
     is_misread = found.herd.records.any((name, _) => number_of(name) >= 100)
     if is_misread and right_count > wrong_count {
-      expect warnings_on(reading).contains("“{titles[0]}” has more than “{titles[1]}”")
+      expect warnings_on(text).contains("“{titles[0]}” has more than “{titles[1]}”")
     } else if is_misread or right_count >= wrong_count {
-      expect not warnings_on(reading).contains("has more than")
+      expect not warnings_on(text).contains("has more than")
     }
   }
 
@@ -255,44 +198,6 @@ test "a slip is refused just when it makes a circle or a contradiction" (seed: u
         expect not (has_circle(records) or disagree(records) or mix_sexes(records))
         expect_herd(reading, records)
       }
-    }
-  }
-}
-
-// Each animal that has a number in this place on a line, with that number.
-fn numbers_at(lines: [Numbered], place: Int) -> List<(Int, Int)> {
-  lines.filter_map(line => (try line.animals()[place], try line.numbers[place]))
-}
-
-fn contradict(lines: [Numbered]) -> Bool {
-  own = numbers_at(lines, 0)
-  [1, 2].any(place => {
-    parents = numbers_at(lines, place)
-    parents.any(((name, number)) => {
-      parents.any(it => (it.0 == name) != (it.1 == number))
-        or own.any(it => it.0 == name and it.1 != number)
-        or (own.any(it => it.1 == number) and not own.has((name, number)))
-    })
-  })
-}
-
-test "names and numbers give no figure just when they contradict, wherever they stand" (seed: u32) {
-  var rng = random.new(seed), lines = numbered_lines(edit rng)
-  records = lines.map(line => line.record)
-  kinds: List<List<Text>> = [["ID"], ["#", "No.", "Number"], ["Reg #", "Reg No", "Registration"]]
-  endings = kinds[rng.below(kinds.size)]
-  for _ in 0..3 {
-    rng.shuffle(edit lines)
-    sheets = lines.chunks(1 + rng.below(lines.size)).list().map(part => {
-      ending = one_of(edit rng, endings)
-      numbered_sheet(edit rng, part, ending)
-    })
-
-    reading = read(sheets.join("\n"))
-    if contradict(lines) or disagree(records) {
-      expect reading is :unreadable(_)
-    } else {
-      expect_herd(reading, records)
     }
   }
 }

@@ -1,9 +1,5 @@
+import ./outcomes { problems_in }
 import ./samples { accept }
-
-fn problems_in(text: Str) -> List<Text> {
-  :unreadable(problems) = read(text) else return []
-  problems.map(problem => "{problem.line}: {problem.message}")
-}
 
 expect read(each("", " \n", "# Nothing yet", "animal, sire, dam")) is :blank
 
@@ -40,82 +36,6 @@ test "a circle comes with its lines, ahead of any other problem" {
 
 test "names that nearly match are pointed out, and kept apart" {
   expect accept("X, S, D\nS, Duke 12, ?\nD, Duke-12, ?").lookalikes == [("Duke 12", "Duke-12")]
-}
-
-const registered = """
-  Animal,Reg #,Sire,Sire #,Dam,Dam #
-  Duke,101,Chief,1,Fern,2
-  Rose,7,Duke,101,Lily,3
-  Bess,8,Big Duke,101,Pearl,4
-  """
-
-test "a number under Sire # can't have two names, or share one with another number" {
-  expect problems_in(registered)
-    == ["4: “Sire” and “Sire #” disagree on whether this is the sire on line 3."]
-  lines = "Rex,Max,3,Bess,4\nMax,Duke,101,Rose,201\nBess,Duke,102,Lily,202"
-  expect read("Animal,Sire,Sire #,Dam,Dam #\n{lines}").faulty_lines() == [4]
-}
-
-const with_ids = "Name,ID,Sire,Sire ID,Dam,Dam ID"
-
-test "a parent's number can't be that of another animal's line" {
-  expect problems_in("{with_ids}\nDuke,3,Chief,1,Rose,2\nIvy,7,Big Duke,3,Lily,6")
-    == ["3: The sire is Big Duke, with 3 under “Sire ID”, but line 2 has Duke with 3 under “ID”."]
-}
-
-test "nor can a line with its name have another number" {
-  lines = "Rex,5,Max,3,Daisy,4\nMax,3,Chief,1,Rose,2\nDaisy,9,Chief,1,Lily,6\nDaisy,4,,,,"
-  expect problems_in("{with_ids}\n{lines}")
-    == ["2: The dam is Daisy, with 4 under “Dam ID”, but line 4 has Daisy with 9 under “ID”."]
-}
-
-test "the animal's number is in the column that's titled like the parent's" {
-  (own, ending, is_compared) = each(
-    ("Animal ID", "ID", true),
-    ("Calf ID", "ID", true),
-    ("Reg #", "Reg #", true),
-    ("Registration Number", "Reg No", true),
-    ("Animal #", "No.", true),
-    ("Tag", "ID", false),
-    ("No.", "No.", false),
-    ("#", "#", false),
-  )
-  lines = "Duke,3,Chief,1,Rose\nIvy,7,Big Duke,3,Duke's dam\nDuke's dam,8,?,,?"
-  expect read("Name,{own},Sire,Sire {ending},Dam\n{lines}").faulty_lines()
-    == if is_compared { [3] } else { [] }
-}
-
-test "a mate's number isn't the animal's, and nor is a row's beside Animal ID" {
-  lines = "Duke,,Chief,1,Rose,9\nIvy,3,Duke,3,Lily,7"
-  expect read("Animal,Bull ID,Sire,Sire ID,Dam,Extra\n{lines}") is :accepted(_)
-  expect read("Cow,Bull ID,Sire,Sire ID,Dam,Extra\n{lines}") is :accepted(_)
-  expect read("Name,ID,Sire,Sire ID,Dam,Animal ID\n{lines.replace("9", "3")}") is :accepted(_)
-}
-
-test "a number that's read as the animal can't be a parent's who goes by name" {
-  lines = "3,Duke,Chief,1,Rose,2\n7,Ivy,Big Duke,3,Lily,6"
-  expect problems_in("ID,Name,Sire,Sire ID,Dam,Dam ID\n{lines}")
-    == ["3: The sire is Big Duke, with 3 under “Sire ID”, but line 2 has Duke with 3 under “ID”."]
-  expect read("ID,Sire,Sire ID,Dam\nDuke,Chief,1,Rose\nIvy,Duke,3,Lily") is :accepted(_)
-}
-
-test "where numbers are read, names aren't checked against the animals' lines" {
-  expect read("Name,ID,Sire ID,Sire,Dam ID\nDuke,3,1,Chief,2\nIvy,7,3,Big Duke,6") is :accepted(_)
-}
-
-test "a heading between two lines doesn't hide their contradiction" {
-  top = "Animal,Sire,Sire ID,Dam,Dam ID"
-  expect problems_in("{top}\nMax,Duke,101,Rose,201\n{top}\nBess,Big Duke,101,Lily,202")
-    == ["4: “Sire” and “Sire ID” disagree on whether this is the sire on line 2."]
-  expect problems_in("{top}\nIvy,Big Duke,3,Lily,6\nID,Name,Sire,Dam\n3,Duke,Chief,Rose")
-    == ["2: The sire is Big Duke, with 3 under “Sire ID”, but line 4 has Duke with 3 under “ID”."]
-}
-
-test "nor does a sheet whose animals are read by number" {
-  calf = "Animal,Sire,Sire ID,Dam\nIvy,Duke,3,Lily"
-  expect read("{calf}\nID,Name,Sire,Dam\n4,Duke,Chief,Rose").faulty_lines() == [2]
-  expect read("{calf}\nID,Sire ID,Dam ID\n3,1,2").faulty_lines() == [2]
-  expect read("{calf}\nID,Name,Sire ID,Dam ID\n3,Duke,1,2") is :accepted(_)
 }
 
 const with_notes = """

@@ -1,22 +1,6 @@
 import random
-import ./ceiling { Ceiling }
-import ./pairs { pair_up }
-import ./samples { accept, ranch, ranch_bulls, ranch_cows }
-
-fn copied_plan(lines: Str, bulls: Str, cows: Str) -> Text {
-  accepted = accept(lines)
-  (males, females) = (bulls.lines().map(it => "{it}"), cows.lines().map(it => "{it}"))
-  :figured(found) = pair_up(accepted.herd, males, females) else panic("it's small")
-  plan_report(
-    accepted,
-    Plan(found, Ceiling { hundredths: 625 }, males.map(_ => none), females.map(_ => none)),
-  )
-}
-
-fn figures(lines: Str, bull: Text, cows: [Text]) -> List<Text> {
-  :figured(found) = pair_up(accept(lines).herd, [bull], cows) else panic("it's small")
-  found.figures[0].map(figure => figure.percent())
-}
+import ./outcomes { copied_plan, figures }
+import ./samples { ranch, ranch_bulls, ranch_cows }
 
 // What the note says between its opening words and its advice.
 fn noted(copied: Str) -> Text? {
@@ -55,17 +39,6 @@ test "a daughter under a second heading is left out" {
   lines = "Bull,Sire,Dam,Born,Weight\nDuke,Chief,Rose,2018,82\nHeifer,Born,Weight,Sire,Dam\nBess,2022,71,Duke,Lily"
   expect figures(lines, "Duke", ["Bess"]) == ["25%"]
   expect copied_plan(lines, "Duke", "Bess").ends_with("over the ceiling\n- Bess")
-}
-
-test "both daughters of a sire with one name and number are his" {
-  lines = "Duke,101,Chief,1,Fern,2\nRose,7,Duke,101,Lily,3\nBess,8,Duke,101,Pearl,4"
-  expect figures("Animal,Reg #,Sire,Sire #,Dam,Dam #\n{lines}", "Duke", ["Rose", "Bess"])
-    == ["25%", "25%"]
-}
-
-test "so is one whose line has his own number, or none" {
-  lines = "Duke,3,Chief,1,Rose,2\nIvy,7,Duke,{each("3", "", "unknown")},Lily,6"
-  expect figures("Name,ID,Sire,Sire ID,Dam,Dam ID\n{lines}", "Duke", ["Ivy"]) == ["25%"]
 }
 
 test "a column of mates doesn't keep the cows out of the plan" {

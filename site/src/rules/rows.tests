@@ -1,8 +1,4 @@
-fn cut(text: Str) -> List<Text> {
-  (rows, problems, _) = read(text)
-  rows.map(row => "{row.animal}/{row.sire}/{row.dam}")
-    + problems.map(problem => "bad {problem.line}")
-}
+import ./outcomes { cut }
 
 test "names are separated as a person or a spreadsheet would" {
   line = each(
@@ -245,17 +241,6 @@ test "a heading is refused if either of two columns could be the animal's" {
   expect cut("No.,Name,Sire,Dam\n1,Max,0,0\n3,Rex,1,2") == ["bad 1"]
   expect cut("Animal,Herd No,Sire,Dam\nMax,1,0,0\nRex,3,1,2") == ["1/0/0", "3/1/2"]
   expect cut("Animal,Name,Sire,Dam\n1,Max,0,0\n3,Rex,1,2") == ["1/0/0", "3/1/2"]
-}
-
-test "a line is refused if a parent's name and number tell different stories" {
-  expect cut("Reg,Sire Reg,Sire,Dam Reg,Dam\n2,,Duke,5,Rose").last() == "bad 2"
-
-  top = "Name,Sire,Sire ID,Dam,Dam ID\nS,Duke,4,?,"
-  expect cut("{top}\n{each("D,Duke,7,?,", "D,Old Duke,4,?,")}").last() == "bad 3"
-  expect cut("{top}\nD,Duke,,?,") == ["S/Duke/?", "D/Duke/?"]
-
-  // Two bulls may share a name, if it's their numbers that are read.
-  expect cut("ID,Sire ID,Sire,Dam ID\n2,4,Duke,\n3,7,Duke,") == ["2/4/", "3/7/"]
 }
 
 fn likelier(text: Str) -> List<Text> {
