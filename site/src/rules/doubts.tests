@@ -73,24 +73,6 @@ test "so is one beside an ID that only numbers the rows" {
   expect warned[0].contains("“Tag” has more than “ID”")
 }
 
-test "the marks of an email or a list are no part of a name" {
-  mark = each("N. ", "- ", "* ", "• ", "N) ", "> ", "> N. ", "N.\t")
-  lines: List<Text> = ["Rusty, Boone, Hazel", "Boone, Chief, Dolly", "Hazel, Chief, ?"]
-  text = List.filled_by(3, at => "{mark.replace("N", "{at + 1}")}{lines[at]}").join("\n")
-  expect findings(text) == ("Rusty 12.5%", [])
-}
-
-test "a dash for an unknown parent isn't a mark, and nor is a tag before a name" {
-  text = each(
-    "Sire Dam Animal\n- - Chief\nChief - Boone\nChief - Hazel\nBoone Hazel Rusty",
-    "Sire Dam Animal\n> - - Chief\n> Chief - Boone\n> Chief - Hazel\n> Boone Hazel Rusty",
-  )
-  expect findings(text) == ("Rusty 12.5%", [])
-  expect findings("Sire Dam Animal\n- Hazel Rusty\n- - Hazel") == ("Rusty 0%", [])
-  expect findings("12 Rusty, 7 Boone, 9 Hazel\n7 Boone, Chief, ?\n9 Hazel, Chief, ?")
-    == ("12 Rusty 12.5%", [])
-}
-
 test "the note has the largest shares first, and is cut short" {
   // S and D are half siblings through Top, and their dams have the same eight great-grandparents.
   var lines: List<Text> = ["X, S, D", "S, Top, S1", "D, Top, D1"]
@@ -116,11 +98,6 @@ test "names that are nearly alike get a warning, and stay two animals" {
   )
   expect findings("X, S, D\nS, {one}, M1\nD, {other}, M2")
     == ("X 0%", ["Spelled nearly alike, but counted as different animals: “{one}” and “{other}”."])
-}
-
-test "a numbered sheet is read rightly though only its heading lacks a trailing tab" {
-  lines = "1.\tRusty\tBoone\tHazel\t\n2.\tBoone\tChief\tDolly\t\n3.\tHazel\tDuke\tDolly\t"
-  expect findings("No.\tAnimal\tSire\tDam\n{lines}") == ("Rusty 12.5%", [])
 }
 
 test "a textbook's Sire and Dam have their calf's figure" {

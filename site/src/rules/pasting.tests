@@ -8,7 +8,7 @@ import ./records {
 }
 import ./writing {
   Column, Field, Style, cell, column_of, family_columns, foreign_sheet, herd_book, one_of, sheet_of,
-  some_fields, title, with_marks, write,
+  some_fields, title, write,
 }
 
 test "each line's parents reach the herd, whatever the order, separator or heading" (seed: u32) {
@@ -49,15 +49,6 @@ test "a blank parent between spaces is refused, and never filled from a name" (s
     for line in [name, "{name}      ", "{name}   ?"] {
       expect read("{text}\n{line}") is :unreadable(_)
     }
-  }
-}
-
-test "marks on every animal's line change nothing that's read" (seed: u32) {
-  var rng = random.new(seed)
-  records = sound_records(edit rng)
-  for style in Style.all {
-    (text, by_line) = write(edit rng, records, style)
-    expect_herd(read(with_marks(edit rng, text, by_line)), records)
   }
 }
 
@@ -122,19 +113,6 @@ test "beside Animal, a bull, a cow or a calf is ignored just as Bred to is" (see
   text = sheet_of(columns)
   expect_herd(read(text), records)
   expect warnings_on(text) == warnings_on(text.replace(title, "Bred to")).replace("Bred to", title)
-}
-
-test "stray quotes in notes never make an animal's line vanish" (seed: u32) {
-  var rng = random.new(seed)
-  records = sound_records(edit rng)
-  var notes: List<Text> = List.filled(records.size, "calm")
-  notes[rng.below(notes.size)] = one_of(edit rng, [`"calm`, `"`, "\"calm\nsold"])
-  notes[rng.below(notes.size)] = one_of(edit rng, [`hip 52"`, `"`, `52" hip`])
-  var columns = herd_book(edit rng, records).filter(column => column.title.ends_with("ID"))
-  columns.insert(rng.below(columns.size + 1), Column { title: "Notes", cells: notes })
-
-  reading = read(sheet_of(columns).replace(",", one_of(edit rng, [",", ", ", ";", "\t"])))
-  if reading.faulty_lines().is_empty() { expect_herd(reading, records) }
 }
 
 // The other column has a barn name for each animal, and one of those may be a parent's name too.

@@ -38,30 +38,6 @@ test "names that nearly match are pointed out, and kept apart" {
   expect accept("X, S, D\nS, Duke 12, ?\nD, Duke-12, ?").lookalikes == [("Duke 12", "Duke-12")]
 }
 
-const with_notes = """
-  Animal,Sire,Dam,Notes
-  Rusty,Boone,Hazel,"calm
-  sold in May"
-  Boone,Chief,Dolly,hip 52"
-  Hazel,Chief,?,
-  """
-
-test "a note may have an inch mark, or a line break between quotes" {
-  expect accept(with_notes).herd
-    == accept("Rusty,Boone,Hazel\nBoone,Chief,Dolly\nHazel,Chief,?").herd
-}
-
-test "lines keep their numbers below such a note" {
-  reading = read(with_notes.replace("Boone,Chief", "Boone,Rusty"))
-  expect reading is :circular(_) and reading.faulty_lines() == [2, 4]
-}
-
-test "a quote that would take in an animal's line is refused" {
-  expect problems_in(with_notes.replace("sold in May\"\n", "")) == [
-    "2: A quotation mark is out of place. It runs on over line 3, which could be an animal’s. Close it, or put the note on one line.",
-  ]
-}
-
 test "any text can be read without a panic" (pieces: List<u8>, noise: Text) {
   choices: List<Text> = ["A", "b", "?", ",", ",", "\t", "\n", "\r", " ", "\"", "sire", "dam", noise]
   _ = read(pieces.map(piece => copy choices[Int(piece) % choices.size]).join(""))

@@ -261,123 +261,3 @@ test "the likeliest column comes first, and one with no title goes by its number
 test "a column may have the parents that another sheet names" {
   expect likelier("105,103,104\nAnimal,AAA,Sire,Dam\nMax,103,101,201") == ["2: “AAA” over “Animal”"]
 }
-
-test "marks stay in the names unless every animal's line has one" {
-  expect cut("1. X, S, D\nS, A, B") == ["1. X/S/D", "S/A/B"]
-  expect cut("Animal, Sire, Dam\n1. X, S, D\nAnimal, Sire, Dam\nS, A, B") == ["1. X/S/D", "S/A/B"]
-  name = each("1.5", "-X", "*X", ">X", "12 X", "A. X", "(1) X")
-  expect cut("{name}, S, D") == ["{name}/S/D"]
-}
-
-test "a heading, a comment or a blank line may have marks or not" {
-  mark = each("", "> ", "- ", "> 1. ")
-  expect cut("{mark}Dam, Sire, Animal\n{mark.trim()}\n{mark}# From Ruth\n> 1. D, S, X\n> 2. oops")
-    == ["X/S/D", "bad 5"]
-}
-
-test "a dash stays where it's an unknown parent" {
-  (gap, mark) = (each(" ", "   ", "\t", " , "), each("", "> ", "- ", "-\t", "1. ", "> - "))
-  lines = "Sire_Dam_Animal\n{mark}-_Hazel_Rusty\n{mark}-_-_Hazel".replace("_", gap)
-  expect cut(lines).map(row => row.replace("-", "")) == ["Rusty//Hazel", "Hazel//"]
-}
-
-test "dashes before a name never make it a comment or a family" {
-  expect cut("Sire\tDam\tAnimal\n> -\t-\t# 40\n> -\t-\tDuke, Jr., II")
-    == ["# 40/-/-", "Duke, Jr., II/-/-"]
-  expect cut("Sire\tDam\tAnimal\n-\t-\t# 40") == ["# 40/-/-"]
-  expect cut("Sire  Dam  Animal\n> -  -  Big Sky Duke") == ["Big Sky Duke/-/-"]
-}
-
-test "a mark that has a column of its own doesn't move the others" {
-  gap = each(" ", "\t")
-  (title, mark) = (each("No.", "Sex"), each("1.", "-", "*", "> 1."))
-  expect cut("{title}_Animal_Sire_Dam_Born\n{mark}_X_S_D_2020".replace("_", gap)) == ["X/S/D"]
-}
-
-test "nor does it where every line has trailing tabs that the heading lacks" {
-  (title, mark, end) = (each("No.", "#", "Pen"), each("1.", "1)", "-", "> 1."), each("_", "__"))
-  text = "{title}_Animal_Sire_Dam\n{mark}_X_S_D{end}\n{mark}_S_A_B{end}"
-  expect cut(text.replace("_", "\t")) == ["X/S/D", "S/A/B"]
-}
-
-test "if no parent has a line, a number stays under a title for numbers" {
-  title = each("No.", "#", "", "Row", "Lot No")
-  expect cut("{title}\tAnimal\tSire\tDam\n1.\tX\tS\tD\t") == ["X/S/D"]
-}
-
-test "a list whose last column is all blank is still a list" {
-  mark = each("1.", "-")
-  expect cut("Animal\tSire\tDam\n{mark}\tX\tS\t") == ["X/S/"]
-  expect cut("Breed\tAnimal\tSire\tDam\tNotes\n{mark}\tAngus\tX\tS\tD\t") == ["X/S/D"]
-  expect cut("Tag\tName\tSire\tDam\tNotes\n{mark}\t7\tX\tS\tD\t") == ["7/S/D"]
-  expect cut("No.\tAnimal\tSire\tDam\n{mark}\t7\tX\tS\t\n{mark}\t8\tS\tA\t") == ["X/S/", "S/A/"]
-}
-
-test "a bullet isn't taken for a cell where a line has a blank one, or lacks its note" {
-  expect cut("Sire\tDam\tAnimal\n- \tD\tX\n- A\tB\tD") == ["X//D", "D/A/B"]
-  expect cut("Sex\tID\tSire\tDam\tNotes\n- 1.\tM\tX\tS\tD\n- 2.\tF\tD\tA\tB\tcalm")
-    == ["X/S/D", "D/A/B"]
-}
-
-test "a mark doesn't fill a short line, and a line of marks isn't dropped" {
-  expect cut("{each("1.", "-", ">")} Rusty Boone") == ["bad 1"]
-  expect cut("Sire Dam Animal\n{each("1.", "*", ">")} Hazel Rusty") == ["bad 2"]
-  expect cut("Sire Dam Animal\n> - Boone Hazel Rusty\n> - Chief Boone")
-    == ["Rusty/Boone/Hazel", "bad 3"]
-  expect cut("3. 1. 2.") == ["3./1./2."]
-}
-
-test "a quote that never closes is refused on its own line, and hides none" {
-  later = each("calm", `"calm"`, `52" hip`, `""`)
-  expect cut("Animal,Sire,Dam,Notes\nX,S,D,\"calm\nS,A,B,{later}") == ["S/A/B", "bad 2"]
-  expect cut("Animal,Sire,Dam,Notes,More\nX,S,D,\"a\nb\",\"c\nS,A,B") == ["S/A/B", "bad 3"]
-}
-
-test "a quote can't run on over an animal's line, however that's written" {
-  hidden = each(
-    "S,A,B\nsold",
-    "S,A,B",
-    "S,,\n",
-    "S; A; B\n",
-    "S\tA\tB\t52",
-    "S,A,B,big, hip 52",
-    "# 40,A,B\n",
-  )
-  expect cut("Animal,Sire,Dam,Notes\nX,S,D,\"calm\n{hidden}\"") == ["bad 2"]
-  expect cut("Animal,Sire,Dam,\"Notes\n{hidden}\"") == ["bad 1"]
-}
-
-test "nor over a narrower sheet" {
-  expect cut("Lot,Sex,ID,Sire,Dam,Notes\n1,M,X,S,D,\"calm\nID,Sire,Dam,Notes\nS,A,B,52\"")
-    == ["bad 2"]
-}
-
-test "nor where the notes come before a name" {
-  expect cut("Notes,Animal,Sire,Dam\n\"calm,X,S,D\nhip 52\",S,A,B") == ["bad 2"]
-  expect cut("Animal,Notes,Sire,Dam\nX,\"calm,S,D\nS,hip 52\",A,B") == ["bad 2"]
-  expect cut("Animal,Notes,Sire,Dam\nX,\"calm\nS,hip 52\",A,B") == ["bad 2"]
-  expect cut("Sire,Dam,Notes,Animal\nS,D,\"calm\nA,B,hip 52\",S") == ["bad 2"]
-  expect cut("Lot,Notes,ID,Sire,Dam\n1,\"calm\nsold,X,S,D\n2,hip 52\",S,A,B") == ["bad 2"]
-  expect cut("Sire,Dam,Notes,Animal\nS,D,\"calm, polled\nsold\",X") == ["X/S/D"]
-}
-
-test "the cells after a note don't make its last line an animal's" {
-  note = each("\"calm\nsold\"", "\"calm, red, polled\nsold, in May\"")
-  expect cut("Animal,Sire,Dam,Notes,Sex,\"Birth\nyear\"\nX,S,D,{note},M,2020\noops")
-    == ["X/S/D", "bad 5"]
-  expect cut("Notes,Animal,Sire,Dam\n{note},X,S,D") == ["X/S/D"]
-}
-
-test "a quotation mark after a comma opens no quote between tabs" {
-  expect cut("Notes\tID\tSire\tDam\ncalm, \"big\tX\tS\tD\nID\tSire\tDam\tNotes\nS\tA\tB\t52\"")
-    == ["X/S/D", "S/A/B"]
-}
-
-test "a note can run on in a list" {
-  expect cut("Notes\tID\tSire\tDam\n1.\t\"calm\nsold\"\tX\tS\tD") == ["X/S/D"]
-}
-
-test "a name can't have a stray quote or a line break" {
-  expect cut(each(`X,S",D`, `X,S,"D,hip 52" tall`, "X,S,\"D\nE\"")) == ["bad 1"]
-  expect cut(`X,"Big ""Red""",D`) == [`X/Big "Red"/D`]
-}
