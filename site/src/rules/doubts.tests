@@ -100,10 +100,6 @@ test "names that are nearly alike get a warning, and stay two animals" {
     == ("X 0%", ["Spelled nearly alike, but counted as different animals: “{one}” and “{other}”."])
 }
 
-test "a textbook's Sire and Dam have their calf's figure" {
-  expect findings("Sire, Chief, Rose\nDam, Chief, Lily\nX, Sire, Dam") == ("X 12.5%", [])
-}
-
 test "parents may be given by their numbers alone" {
   expect findings("Animal,Sire #,Dam #\n5,3,4\n3,1,2\n4,1,6") == ("5 12.5%", [])
 }

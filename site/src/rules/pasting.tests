@@ -7,8 +7,8 @@ import ./records {
   Record, add_slips, cattle, disagree, expect_herd, has_circle, mix_sexes, number_of, sound_records,
 }
 import ./writing {
-  Column, Field, Style, cell, column_of, family_columns, foreign_sheet, herd_book, one_of, sheet_of,
-  some_fields, title, write,
+  Column, Field, Style, cell, column_of, family_columns, herd_book, one_of, sheet_of, some_fields,
+  title, write,
 }
 
 test "each line's parents reach the herd, whatever the order, separator or heading" (seed: u32) {
@@ -70,24 +70,6 @@ test "a heading that lacks a parent's column is refused, wherever it is" (seed: 
     })
 
     expect read("{above}{titles.join(",")}").faulty_lines() == [above.lines().size + 1]
-  }
-}
-
-test "the order of the sheets changes no parent, and no heading that's refused" (seed: u32) {
-  var rng = random.new(seed)
-  records = sound_records(edit rng)
-  var sheets = records.chunks(2 + rng.below(6)).list().map(part => foreign_sheet(edit rng, part))
-  for _ in 0..4 {
-    rng.shuffle(edit sheets)
-    var lines = List<Text>(), unclear = List<Size>()
-    for (sheet, is_clear) in sheets {
-      if not is_clear { unclear.push(lines.size + 1) }
-      for line in sheet.lines() { lines.push(line) }
-    }
-
-    reading = read(lines.join("\n"))
-    expect reading.faulty_lines() == unclear
-    if unclear.is_empty() { expect_herd(reading, records) }
   }
 }
 

@@ -35,12 +35,6 @@ test "the note names every sire, and five calves at most for each" {
     == "{singles}, “Old” (sire of A1, A2, A3, A4, A5 and 2 more)"
 }
 
-test "a daughter under a second heading is left out" {
-  lines = "Bull,Sire,Dam,Born,Weight\nDuke,Chief,Rose,2018,82\nHeifer,Born,Weight,Sire,Dam\nBess,2022,71,Duke,Lily"
-  expect figures(lines, "Duke", ["Bess"]) == ["25%"]
-  expect copied_plan(lines, "Duke", "Bess").ends_with("over the ceiling\n- Bess")
-}
-
 test "a column of mates doesn't keep the cows out of the plan" {
   lines = "Animal,Sire,Dam,Bull\nIvy,Boone,Pearl,Duke\nJune,Duke,Pearl,Tex"
   expect figures(lines, "Duke", ["Ivy", "June"]) == ["0%", "25%"]

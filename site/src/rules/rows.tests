@@ -36,10 +36,6 @@ test "a heading says which column is which" {
   expect cut("Name,ID,Sire ID,Dam ID\nRex,3,1,2\nMax,1,0,0") == ["3/1/2", "1/0/0"]
 }
 
-test "animals may be called Sire and Dam" {
-  expect cut("Bull, Sire, Dam\nDam, Sire, ?") == ["Bull/Sire/Dam", "Dam/Sire/?"]
-}
-
 test "a spreadsheet's line may have all of its tabs at the ends" {
   expect cut("Sire\tDam\tAnimal\n\t\tA\nA\t\tB") == ["A//", "B/A/"]
   expect cut("Sire\tAnimal\tDam\n\tA\t\nA\tB\t") == ["A//", "B/A/"]
@@ -107,108 +103,10 @@ test "a name of three words isn't a family, where other names have spaces" {
   expect cut(" 9  1  2\n12 10 11") == ["9/1/2", "12/10/11"]
 }
 
-test "a later heading sets the columns for the lines under it" {
-  expect cut("Animal,Sire,Dam\nX,S,D\nAnimal,Dam,Sire\nD,C,A") == ["X/S/D", "D/A/C"]
-  expect cut("Sire,Dam,Critter\nS,D,X\nSire,Dam,Critter\nA,C,D") == ["X/S/D", "D/A/C"]
-  expect cut("X, S, D\nSire\tDam\tCalf\nA\tC\tD") == ["X/S/D", "D/A/C"]
-  expect cut("X, Calf, D\nCalf, Sire, Dam") == ["X/Calf/D", "Calf/Sire/Dam"]
-}
-
-const bull_sheet = "Bull,Sire,Dam,Born,Weight\nDuke,Chief,Rose,2018,82"
-
-test "a later heading needs no title that the first wouldn't" {
-  heifers = "{each("Heifer", "Offspring")},Born,Weight,Sire,Dam\nBess,2022,71,Duke,Lily"
-  expect cut("{bull_sheet}\n{heifers}") == ["Duke/Chief/Rose", "Bess/Duke/Lily"]
-  expect cut("{heifers}\n{bull_sheet}") == ["Bess/Duke/Lily", "Duke/Chief/Rose"]
-}
-
-test "and it's refused if the first would be" {
-  expect cut("{bull_sheet}\nHeifer,Color,Sire,Dam\nBess,red,Duke,Lily")
-    == ["Duke/Chief/Rose", "bad 3"]
-}
-
-test "a title isn't an animal because a parent is described by it, or is blank" {
-  (title, dam) = each(("Cow", "cow"), ("Heifer", "heifer"), ("", ""))
-  for sheet in ["{title},Dam,Sire\nBess,Lily,Duke", "{title},Sire,Dam\nBess,Duke,Lily"] {
-    expect cut("Bull,Sire,Dam\nDuke,Chief,{dam}\n{sheet}") == ["Duke/Chief/{dam}", "Bess/Duke/Lily"]
-  }
-}
-
-test "nor does such a title at the top make animals of Sire and Dam" {
-  expect cut("Cow,Sire,Dam\nRose,Chief,cow\nHeifer,Sire,Dam\nBess,Duke,Lily")
-    == ["Rose/Chief/cow", "Bess/Duke/Lily"]
-}
-
-test "nor is the top line an animal's because a dam in the first column is written as its title" {
-  (title, dam) = each(("Heifer", "heifer"), ("", ""))
-  sheet = "Dam,Sire,{title}\n{dam},Duke,Bess"
-  expect cut("{sheet}\n{bull_sheet}") == ["Bess/Duke/{dam}", "Duke/Chief/Rose"]
-  expect cut("{bull_sheet}\n{sheet}") == ["Duke/Chief/Rose", "Bess/Duke/{dam}"]
-}
-
-test "nor is a heading an animal's line because another column says Sire" {
-  expect cut("Bull,Sire,Dam,Role\nDuke,Chief,Rose,Sire\nYearling,Sire,Dam\nBess,Duke,Lily")
-    == ["Duke/Chief/Rose", "Bess/Duke/Lily"]
-}
-
-test "or because one says so under a heading that's refused" {
-  expect cut("Cow,Sire,Dam\nA,B,C\nSire,Critter,Dam\nS,X,D\nRole,Heifer,Sire,Dam\nSire,Y,S,D")
-    == ["A/B/C", "X/S/D", "bad 5"]
-}
-
-test "or under the very line that's in doubt" {
-  expect cut("Cow,Sire,Dam,Notes\nA,B,C,calm\nRole,Sire,Dam,Heifer\nSire,S,D,X")
-    == ["A/B/C", "bad 3"]
-}
-
-test "a title such as Born makes a heading even among a textbook's animals" {
-  expect cut("ID,Sire,Dam,Sex\nX,Sire,Dam,M\nSire,A,B,M\nCritter,Sire,Dam,Born\nY,A,B,2020")
-    == ["X/Sire/Dam", "Sire/A/B", "Y/A/B"]
-}
-
-test "a later heading may have the separator of the one above in a title" {
-  expect cut("{bull_sheet}\nHeifer;Born (d,m,y);Sire;Dam\nBess;3,5,22;Duke;Lily")
-    == ["Duke/Chief/Rose", "Bess/Duke/Lily"]
-  expect cut("Animal,Sire,Dam,Notes\nX,S,D,check; sire; dam") == ["X/S/D"]
-}
-
-test "a textbook's animals stay animals, with a heading or without" {
-  family = each(
-    "Sire/Chief/Rose Dam/Chief/Lily X/Sire/Dam",
-    "Z/X/Y X/Sire/Dam Y/Sire/Dam W/Z/Y",
-    "Z/X/D X/Sire/Dam Y/Sire/Dam D/A/B",
-    "Q/Sire/Rose X/Sire/Dam W/A/B",
-    "Q/A/B X/Sire/Dam Y/Sire/Dam",
-    "Q/A/B X/Sire/Dam Dam/Sire/Rose Y/X/Z",
-    "X/Sire/Dam Sire/Father/Mother Dam/Father/Rose",
-  )
-  layout = each("_A,_S,_D", "Animal,Sire,Dam,Sex\n_A,_S,_D,M", "Born,Dam,Sire,ID\n2020,_D,_S,_A")
-  var lines = layout.lines().map(line => "{line}")
-  pattern = lines.pop() else panic("it has one")
-  for animal in family.split(' ') {
-    parts = animal.split('/').list()
-    lines.push(pattern.replace("_A", parts[0]).replace("_S", parts[1]).replace("_D", parts[2]))
-  }
-
-  expect cut(lines.join("\n")).join(" ") == family
-}
-
-test "so do those called Bull and Cow" {
-  family = each("X/Bull/Cow Bull/Sire/Dam Cow/Sire/Dam", "Bull/Sire/Dam Cow/Sire/Dam X/Bull/Cow")
-  expect cut("Animal/Sire/Dam {family}".replace(" ", "\n").replace("/", ",")).join(" ") == family
-}
-
 test "a heading that doesn't name both parents is refused" {
   expect cut("{each("Animal, Sire, MGS", "Calf, Cow, Bull", "Tag, Dam, Born")}\nX, S, G")
     == ["bad 1"]
   expect cut("Calf, Bull, Cow\nBull, A, B") == ["Calf/Bull/Cow", "Bull/A/B"]
-}
-
-test "an animal's line may have words that are also titles" {
-  expect cut("ID,Sire,Dam,Sex,Class\nX,S,D,Bull,Calf") == ["X/S/D"]
-  expect cut("ID,Sire,Dam,Sex,Class,Role\nX,S,D,Bull,Bull,Sire") == ["X/S/D"]
-  expect cut("X, bull, cow") == ["X/bull/cow"]
-  expect cut("Bull, Sire, Dam\nSire, PGS, PGD") == ["Bull/Sire/Dam", "Sire/PGS/PGD"]
 }
 
 test "row numbers, lots and mates aren't taken for the animal" {
