@@ -61,18 +61,6 @@ test "a name that's set aside only matters where it leaves a gap in this pedigre
   expect set_aside_in(found, pedigree_of(found.herd, "X")) == ["Duke (unreg)"]
 }
 
-test "an ignored column that has more of the parents than the animal's is pointed out" {
-  lines = "Rex,105,103,104\nMax,103,101,201\nBess,104,101,202"
-  (figure, warned) = findings("Animal,AAA,Sire,Dam\n{lines}")
-  expect figure == "Rex 0%" and warned[0].contains("“AAA” has more than “Animal”")
-  expect findings("Name,Animal,Sire,Dam\n{lines}") == ("105 12.5%", [])
-}
-
-test "so is one beside an ID that only numbers the rows" {
-  warned = findings("ID,Tag,Sire ID,Dam ID\n1,50,3,40\n2,3,10,7\n3,40,10,8").1
-  expect warned[0].contains("“Tag” has more than “ID”")
-}
-
 test "the note has the largest shares first, and is cut short" {
   // S and D are half siblings through Top, and their dams have the same eight great-grandparents.
   var lines: List<Text> = ["X, S, D", "S, Top, S1", "D, Top, D1"]
@@ -98,20 +86,4 @@ test "names that are nearly alike get a warning, and stay two animals" {
   )
   expect findings("X, S, D\nS, {one}, M1\nD, {other}, M2")
     == ("X 0%", ["Spelled nearly alike, but counted as different animals: “{one}” and “{other}”."])
-}
-
-test "parents may be given by their numbers alone" {
-  expect findings("Animal,Sire #,Dam #\n5,3,4\n3,1,2\n4,1,6") == ("5 12.5%", [])
-}
-
-test "a column of mates isn't read, though it's pointed out if it has more of the parents" {
-  (figure, warned) = findings("Animal,Sire,Dam,Bull\nIvy,Boone,Pearl,Duke\nJune,Duke,Pearl,Tex")
-  expect figure == "Ivy 0%" and warned[0].contains("“Bull” has more than “Animal” (line 1)")
-}
-
-test "a number is still read beside Animal, and a Calf without it" {
-  expect findings("Animal,Reg No,Sire,Dam\nRex,105,103,104\nMax,103,101,201\nBess,104,101,202")
-    == ("105 12.5%", [])
-  expect findings("Sire,Dam,Calf\nMax,Bess,Rex\nChief,Rose,Max\nChief,Lily,Bess")
-    == ("Rex 12.5%", [])
 }

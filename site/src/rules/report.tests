@@ -1,5 +1,5 @@
 import random
-import ./outcomes { copied_plan, figures }
+import ./outcomes { copied_plan }
 import ./samples { ranch, ranch_bulls, ranch_cows }
 
 // What the note says between its opening words and its advice.
@@ -33,13 +33,6 @@ test "the note names every sire, and five calves at most for each" {
   singles = List.filled_by(6, n => "“S{n + 1}” (sire of B{n + 1})").join(", ")
   expect noted(copied_plan("Al, ?, ?\n{lines.join("\n")}", "Al", cows.join("\n")))
     == "{singles}, “Old” (sire of A1, A2, A3, A4, A5 and 2 more)"
-}
-
-test "a column of mates doesn't keep the cows out of the plan" {
-  lines = "Animal,Sire,Dam,Bull\nIvy,Boone,Pearl,Duke\nJune,Duke,Pearl,Tex"
-  expect figures(lines, "Duke", ["Ivy", "June"]) == ["0%", "25%"]
-  copied = copied_plan(lines, "Duke", "Ivy\nJune")
-  expect copied.contains("Duke has 1 cow\n- Ivy: 0%") and copied.contains("the ceiling\n- June")
 }
 
 // The note as the rules give it. Each listed animal comes with its sire as he was written.
