@@ -95,7 +95,7 @@ test "a comma in a cow's name doesn't choose a bull" {
   }
 }
 
-test "a choice can't pass the ceiling or a limit, so she's left out and the plan says why" {
+test "a choice can't pass the ceiling or a limit, and the plan says why its cow is left out" {
   tab = open_ranch(bulls: "Rusty\nTex, 1", cows: "Ivy, Rusty\nNan, Tex\nLulu, Tex\nMeg")
   expect chosen_cells(tab) == [
     "Ivy | 15.63% over chosen | 0%",

@@ -62,7 +62,7 @@ test "lines can be brought back even if the browser won't save them" {
   expect tab.value("Pedigree lines") == own_lines
 }
 
-test "whatever replaces them, it's the last lines of her own that come back" {
+test "whatever replaces the vet's lines, it's the last of her own that come back" {
   set_time_limit(120s)
   var rng = random.new(1), box: Text = "# 0", kept: Text? = none
   tab = open_with(box)

@@ -17,7 +17,7 @@ test "the table has every pair's figure and marks, whatever the limits" {
   ]
 }
 
-test "it follows the lists, in their order, and the ceiling" {
+test "the table follows the lists, in their order, and the ceiling" {
   tab = open_ranch()
   fill(tab, "Cows", "pearl\nHazel")
   fill(tab, "Bulls", "Tex\nRusty")

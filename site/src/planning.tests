@@ -62,7 +62,7 @@ test "the plan and its copy warn of a misspelled sire" {
   )
 }
 
-test "and of a wrong column" {
+test "the plan and its copy warn of a wrong column" {
   lines = "Animal,AAA,Sire,Dam\nRex,105,103,104\nMax,103,101,201\nBess,104,101,202"
   expect_warning(
     open_ranch(bulls: "Rex", cows: "Bess", lines: lines),
@@ -70,7 +70,7 @@ test "and of a wrong column" {
   )
 }
 
-test "they name every look-alike pair, where one animal's warning and report keep to five" {
+test "a plan names every look-alike pair, where one animal's warning and report keep to five" {
   bars = List.filled_by(6, n => "K{n + 1}, Bar {n + 1}, ?\nL{n + 1}, Bar-{n + 1}, ?")
   tab = open_ranch(lines: "{ranch}\n{bars.join("\n")}\nOlga, Rustty, Pearl")
   five = List.filled_by(5, n => "“Bar {n + 1}” and “Bar-{n + 1}”").join(", ")

@@ -4,7 +4,7 @@ test "a ceiling is a percentage from 0 to 100, with two decimals at most" {
     == ["6.25%", "12.5%", "0%", "100%", "0.5%", "3%", "3.05%"]
 }
 
-test "anything else is refused" {
+test "a ceiling that's out of range or badly written is refused" {
   expect Ceiling.read(each("101", "-1", "3.125", "low", "100.01", "9".repeat(30))) is none
   expect Ceiling.read(each("", ".", "%", "6,25", "1e1", "1.-5", "1..5", "1 5", "1_0")) is none
 }

@@ -27,7 +27,7 @@ test "no way of writing that a parent is unknown joins two families" {
 }
 
 // Taking a real bull for an unknown one would hide his loops.
-test "a name that only resembles those is still one animal" {
+test "a name that only resembles a word for unknown is still one animal" {
   real: List<Text> = [
     "No Doubt", "No. 12", "Tag No 7", "Reg No 4410", "Not Guilty", "Forget Me Not", "Nonesuch",
     "Notable", "Nordic", "Nostalgia", "Unanimous", "Uncle Sam", "Unkas", "Union", "Record",

@@ -29,7 +29,7 @@ test "unknown parents aren't the same animal, and make the records thin" {
   expect pairs.figure(pair).is_zero() and pairs.has_thin_records(pair)
 }
 
-test "either parent of either animal can make them thin, but a grandparent can't" {
+test "any unknown parent of a pair makes its records thin, but a grandparent doesn't" {
   shorthand = each("BSD CTE", "B?D CTE", "BS? CTE", "BSD C?E", "BSD CT?")
   pairs = figured(herd_of(shorthand), ["B"], ["C"])
   expect pairs.has_thin_records(Pair { bull: 0, cow: 0 }) == shorthand.has('?')

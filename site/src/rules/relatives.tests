@@ -12,7 +12,7 @@ test "each kinship is that of the proved table" (seed: u32, picks: List<u8>) {
   expect_as_in_full_table(pedigree, picks.map(pick => Int(pick) % pedigree.animals.size))
 }
 
-test "it's still exact after a hundred generations" {
+test "kinships are still exact after a hundred generations" {
   pedigree = sibling_matings(99)
   expect_as_in_full_table(pedigree, [pedigree.animals.size - 1, 0, 100])
 }

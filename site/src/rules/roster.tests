@@ -37,7 +37,7 @@ test "a chosen bull follows a comma or a tab, and matches as other names do" {
     == ["Rusty=4", "Tex", "Nan>Tex", "Ivy", "Lulu>Rusty"]
 }
 
-test "with nothing after it, she has none" {
+test "a cow with nothing after her comma or tab has no chosen bull" {
   expect listed("Tex", "Nan{each(",", "\t", " , ", ",\t", ",\u{a0}", `, ""`)}") == ["Tex", "Nan"]
 }
 
@@ -81,11 +81,11 @@ test "a chosen bull has to be in the list of bulls" {
     == ["Cows, line 6: Nan’s chosen bull, “{chosen}”, isn’t in the list of bulls."]
 }
 
-test "a fault on his own line isn't blamed on her" {
+test "a fault on a bull's own line isn't blamed on the cow that chose him" {
   expect listed("Texx", "Nan, Texx") == ["Bulls, line 1: “Texx” isn’t in the pedigree."]
 }
 
-test "she can't be listed again for another bull" {
+test "a cow can't be listed again for another bull" {
   expect listed(ranch_bulls, "{ranch_cows}, Tex\nNan, Rusty")
     == ["Cows, line 7: Nan is already listed, on line 6 of the cows."]
 }
@@ -105,7 +105,7 @@ test "a cow that's missing, unknown, listed twice or a sire is refused on her li
   expect listed(ranch_bulls, "{ranch_cows}\n{cow}") == ["Cows, line 7: {message}"]
 }
 
-test "so is a dam among the bulls, or a bad limit" {
+test "a dam among the bulls, or a bad limit, is refused on its line" {
   expect listed("Rusty\nTex\nHazel", ranch_cows)
     == ["Bulls, line 3: Hazel is a dam in the pedigree, so can’t be among the bulls."]
   limit = each("2.5", "-1", "+1", "two", "1,000", "2 3")

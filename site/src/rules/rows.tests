@@ -52,7 +52,7 @@ test "an ear tag with a space after its # isn't a comment" {
   expect cut("# 2026 calf crop\n# Duke,12,14\nA, B, C") == ["A/B/C"]
 }
 
-test "nor is one whose parents' cells are blank" {
+test "a tag such as # 40 isn't a comment where its parents' cells are blank" {
   expect cut("Sire\tAnimal\tDam\n\t# 40\t") == ["# 40//"]
   expect cut("# 40\t \t\nX\t# 40\t") == ["# 40//", "X/# 40/"]
 }

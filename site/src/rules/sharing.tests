@@ -88,7 +88,7 @@ fn Problem.best_by_flow(self) -> (Int, Int, Int) {
   (0, cows - flow.total, Int(flow.cost(costs)))
 }
 
-test "a larger one is as good as the graph library's" (seed: u32) {
+test "a sharing among 8 bulls and 30 cows is as good as the graph library's" (seed: u32) {
   var rng = random.new(seed)
   problem = some_problem(edit rng, 8, 30)
   expect problem.score(problem.solve()) == problem.best_by_flow()

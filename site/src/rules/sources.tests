@@ -97,7 +97,7 @@ test "each ancestor's figures are right where the loops are too many to list" (s
   }
 }
 
-test "most pedigrees of that size do have too many" {
+test "most of the large generated pedigrees have too many loops to list" {
   crowded = List.filled_by(10, seed => tangle(u32(seed), 150)).count(pedigree => {
     calf = pedigree.animals[pedigree.animals.size - 1]
     (some(sire), some(dam)) = (calf.sire, calf.dam) else return false
