@@ -24,7 +24,7 @@ test "a column of mates isn't read, though it's pointed out if it has more of th
 }
 
 fn likelier(text: Str) -> List<Text> {
-  rows.read(text).2.map(it => "{it.line}: {it.ignored} over {it.chosen}")
+  rows.read(text).likelier_columns.map(it => "{it.line}: {it.ignored} over {it.chosen}")
 }
 
 test "a column is likelier by its different parents, and not by repeats, unknowns or a tie" {

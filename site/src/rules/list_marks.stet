@@ -1,18 +1,67 @@
 // The marks that an email or a list puts before a line, as in "> 1. ".
 import unicode
-import ./cutting { Line, cut_at_spaces }
+import ./columns { Columns }
+import ./cutting { Line, Problem, cut_at_spaces, cut_lines }
 import ./headings { animal_columns, is_numbering_title, parent_columns, positions }
 import ./names
+import ./sheet { Sheet }
+import ./splitting { split_into_sheets }
+
+// Takes off the marks of an email or a list, if every animal's line has one. That needs a first
+// reading, to tell those lines from the headings.
+pub fn without_marks(written: [Str]) -> List<Str> {
+  var lines = written.map(without_any)
+  if lines == written { return lines }
+
+  // Any problems are found again in the second reading.
+  var problems = List<Problem>(), end = lines.size
+  for sheet in reverse split_into_sheets(cut_lines(lines, edit problems)) {
+    if sheet.heading is some(heading) {
+      // Where a note runs on, the line's later cells are below it.
+      unbroken = sheet.lines.map(line => {
+        var whole: Text = written[line.number - 1]
+        for below in lines[line.number..line.last_number()] { whole.add(below) }
+        whole
+      })
+
+      has_bullets = is_list(unbroken, heading, () => {
+        parents_with_lines(sheet) - parents_with_lines(moved_right(sheet))
+      })
+
+      for at in heading.number..end { lines[at] = without_spare(written[at], heading, has_bullets) }
+
+      end = heading.number - 1
+    }
+
+    if sheet.lines.any(line => lines[line.number - 1] == written[line.number - 1]) {
+      return written
+    }
+  }
+
+  lines
+}
+
+// The sheet as it would be if each line's mark had been its first cell.
+fn moved_right(sheet: Sheet) -> Sheet {
+  var moved = sheet
+  for edit line in moved.lines { line.cells.insert(0, "") }
+  moved
+}
+
+fn parents_with_lines(sheet: Sheet) -> Int {
+  columns = Columns.of(sheet) catch _ { return 0 }
+  sheet.count_in(columns.animal, sheet.parents_in(columns.sire, columns.dam))
+}
 
 // A line such as "3. 1. 2." may be an animal's, so it isn't made a blank one.
-pub fn without_any(line: Str) -> Str {
+fn without_any(line: Str) -> Str {
   (marks, rest) = split_marks(line)
   if rest.is_blank() and marks.count(mark => mark != ">") > 1 { line } else { rest }
 }
 
 // Between tabs or spaces, what looks like a mark may be a cell, such as a dash for an unknown sire.
 // It stays if the heading has a column for it, unless it's the bullet of a list.
-pub fn without_spare(line: Str, heading: Line, is_list: Bool) -> Str {
+fn without_spare(line: Str, heading: Line, is_list: Bool) -> Str {
   from line
 
   // A list's bullet takes up the line's first cell, so it's gone once there's a cell fewer.
@@ -31,7 +80,7 @@ pub fn without_spare(line: Str, heading: Line, is_list: Bool) -> Str {
 // Whether these lines all have a bullet, which is any mark but ">", and the heading has no room for
 // it. If the only cells too many are blank, they may be the last column's or just trailing tabs.
 // Then it goes by `gain`, which is how many more parents have a line if the bullet isn't a cell.
-pub fn is_list(lines: [Text], heading: Line, gain: fn() -> Int) -> Bool {
+fn is_list(lines: [Text], heading: Line, gain: fn() -> Int) -> Bool {
   if lines.is_empty() or lines.any(line => first_mark(without_reply_marks(line)) is none) {
     return false
   }

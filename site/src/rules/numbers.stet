@@ -1,11 +1,10 @@
 // Only one of a parent's columns is read, so no other may know better, on any sheet.
-import ./cutting { Line, Problem }
+import ./columns { Columns }
+import ./cutting { Problem }
 import ./headings { columns_for, kind_of, label, name_column, naming, own_column }
 import ./herd { Role }
 import ./names
-
-// The lines under a heading, and the columns that are read.
-pub data Table { titles: [Text], lines: [Line], animal: Size, sire: Size, dam: Size }
+import ./sheet { Sheet }
 
 // A name and a number as they're written on a line, with the label of the number's column.
 type Entry { line: Size, name: Text, number: Text, column: Text }
@@ -13,16 +12,16 @@ type Entry { line: Size, name: Text, number: Text, column: Text }
 // The keys of a name and a number, which are only compared with numbers of the same kind.
 type Keys { kind: Text, name: Text, number: Text }
 
-pub fn contradictions(tables: [Table]) -> List<Problem> {
+pub fn contradictions(sheets: [(Sheet, Columns)]) -> List<Problem> {
   var parents = Parents {}
-  for sheet in tables {
-    parents.add(sheet, :sire, sheet.sire)
-    parents.add(sheet, :dam, sheet.dam)
+  for (sheet, columns) in sheets {
+    parents.add(sheet, :sire, columns.sire)
+    parents.add(sheet, :dam, columns.dam)
   }
 
   var register = Register {}
   for kind in Set.of(parents.by_name.map(((_, keys, _)) => copy keys.kind)) {
-    for sheet in tables { register.add(sheet, kind) }
+    for (sheet, columns) in sheets { register.add(sheet, columns.animal, kind) }
   }
 
   parents.problems + parents.by_name.filter_map(((role, keys, parent)) => {
@@ -45,8 +44,8 @@ type Parents {
   problems: List<Problem> = [],
 }
 
-fn Parents.add(edit self, sheet: Table, role: Role, chosen: Size) {
-  titles = sheet.titles
+fn Parents.add(edit self, sheet: Sheet, role: Role, chosen: Size) {
+  titles = sheet.titles()
   for other in columns_for(titles, role).filter(at => at != chosen) {
     (chosen_kind, kind) = (kind_of(titles[chosen]), kind_of(titles[other]))
     (is_name, column) = (naming(titles[other]) is "" | "name", label(titles, other))
@@ -97,15 +96,15 @@ type Register {
   by_name: Map<(Text, Text), Map<Text, Entry>> = Map(),
 }
 
-fn Register.add(edit self, sheet: Table, kind: Text) {
-  at = own_column(sheet.titles, sheet.animal, kind) else return
-  (named_in, column) = (name_column(sheet.titles, sheet.animal), label(sheet.titles, at))
+fn Register.add(edit self, sheet: Sheet, animal: Size, kind: Text) {
+  at = own_column(sheet.titles(), animal, kind) else return
+  (named_in, column) = (name_column(sheet.titles(), animal), label(sheet.titles(), at))
   for line in sheet.lines {
     number = line.known_key(at) else continue
-    name = line.cells.get(named_in) else line.cells.get(sheet.animal) else continue
+    name = line.cells.get(named_in) else line.cells.get(animal) else continue
     entry = Entry { line: line.number, name, number: line.cells[at], column }
     _ = @by_number.get_or_insert((kind, number), entry)
-    for place in Set.of([sheet.animal, named_in]) {
+    for place in Set.of([animal, named_in]) {
       key = names.key(line.cells.get(place) else continue)
       _ = @written.add(Keys { kind, name: key, number })
 

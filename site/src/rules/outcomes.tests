@@ -11,9 +11,9 @@ import ./samples { accept }
 
 // Each row as "animal/sire/dam", and then each line that's refused.
 pub fn cut(text: Str) -> List<Text> {
-  (found, problems, _) = rows.read(text)
-  found.map(row => "{row.animal}/{row.sire}/{row.dam}")
-    + problems.map(problem => "bad {problem.line}")
+  extract = rows.read(text)
+  extract.rows.map(row => "{row.animal}/{row.sire}/{row.dam}")
+    + extract.problems.map(problem => "bad {problem.line}")
 }
 
 pub fn problems_in(text: Str) -> List<Text> {

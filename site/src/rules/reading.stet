@@ -1,10 +1,11 @@
 // Turns pasted text into a herd, or says why it's refused.
 import ./cutting { Problem }
 import ./herd { Herd, Parents, Role }
+import ./ignored_columns { LikelierColumn }
 import ./likeness { lookalikes }
 import ./names
 import ./pedigree { Circle, Pedigree, ancestry, has_no_circle, is_circle }
-import ./rows { LikelierColumn, Row }
+import ./rows { Row }
 
 part proofs/reading
 
@@ -78,8 +79,8 @@ spec fn is_ring(links: [Link]) -> Bool {
 }
 
 pub fn read(text: Str) -> Reading {
-  (found, problems, likelier_columns) = rows.read(text)
-  read_rows(found, problems, likelier_columns)
+  extract = rows.read(text)
+  read_rows(extract.rows, extract.problems, extract.likelier_columns)
 }
 
 fn read_rows(found: [Row], problems: [Problem], likelier_columns: [LikelierColumn]) -> Reading {
