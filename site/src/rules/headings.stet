@@ -34,10 +34,9 @@ const owners: List<Text> = [
   "animal", "individual", "calf", "bull", "cow", "sire", "father", "dam", "mother",
 ]
 
-// Without both parents it takes three titles, since an animal's line may go on to say that it's a
-// Bull or a Calf.
-pub fn looks_like_heading(cells: [Text]) -> Bool {
-  if parent_columns(cells) is not none { return true }
+// Enough for a heading that lacks a parent's. It takes three, since an animal's line may go on to
+// say that it's a Bull or a Calf.
+pub fn has_several_titles(cells: [Text]) -> Bool {
   titled = positions(cells).filter(at => is_title(cells[at], all_titles))
   titled.size >= 3 and titled[1] < 3 and cells.any(cell => is_animal_title(cell))
 }
