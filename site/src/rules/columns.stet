@@ -1,7 +1,8 @@
 // Chooses the columns of a sheet that are read.
 import ./headings {
-  animal_columns, goes_with, is_about_something_else, is_plain_animal, parent_columns, positions,
+  animal_columns, is_about_something_else, is_plain_animal, parent_columns, positions,
 }
+import ./naming { Naming }
 import ./sheet { Sheet }
 
 // The defaults are for a sheet with no heading. `count` includes the columns that aren't read.
@@ -36,7 +37,14 @@ fn animal_column(sheet: Sheet, sire: Size, dam: Size) -> Size? {
   if likely.size == 1 { return likely[0] }
 
   choices = if likely.is_empty() { titled } else { likely }
-  alike = choices.filter(at => goes_with(titles[at], titles[sire]))
+
+  // A plain "Sire" may have numbers, so "Calf #" goes with that as well as with "Sire #".
+  parent = Naming(titles[sire])
+  alike = choices.filter(at => {
+    parent.is_worded_like(Naming(titles[at]))
+      or parent.is_worded_like(Naming(titles[at].replace("#", "")))
+  })
+
   if alike.size == 1 { return alike[0] }
 
   plain = choices.first_where(at => is_plain_animal(titles[at]))

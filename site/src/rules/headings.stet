@@ -1,6 +1,7 @@
 // What the titles in a heading mean.
 import ./herd { Role }
 import ./names
+import ./naming { Kind, Naming, Owner }
 
 const animal_titles: List<Text> = [
   "animal", "name", "id", "tag", "individual", "calf", "bull", "cow", "eartag", "eid", "tattoo",
@@ -29,11 +30,6 @@ const numbering_titles: List<Text> = ["no", "nr", "num", "number", "row", "line"
 
 const all_titles: List<Text> = animal_titles + relatives + traits
 
-// What follows one of these in a title says how the column names its animals.
-const owners: List<Text> = [
-  "animal", "individual", "calf", "bull", "cow", "sire", "father", "dam", "mother",
-]
-
 // Enough for a heading that lacks a parent's. It takes three, since an animal's line may go on to
 // say that it's a Bull or a Calf.
 pub fn has_several_titles(cells: [Text]) -> Bool {
@@ -45,7 +41,8 @@ pub fn has_several_titles(cells: [Text]) -> Bool {
 pub fn parent_columns(titles: [Text]) -> (Size, Size)? {
   (sires, dams) = (columns_for(titles, :sire), columns_for(titles, :dam))
   for sire in sires {
-    if dams.first_where(at => naming(titles[at]) == naming(titles[sire])) is some(dam) {
+    if dams.first_where(at => Naming(titles[at]).is_worded_like(Naming(titles[sire])))
+        is some(dam) {
       return (sire, dam)
     }
   }
@@ -73,53 +70,29 @@ pub fn label(titles: [Text], at: Size) -> Text {
   if is_clear { "“{titles[at]}”" } else { "column {at + 1}" }
 }
 
-// It's "id" for both "ID" and "Sire's ID", and "no" for both "Sire No." and "Sire #".
-pub fn naming(title: Str) -> Text {
-  outline = names.outline(title)
-  owner = owner_of(title) else return outline
-  rest = outline[owner.size..].strip_prefix("s") else outline[owner.size..]
-  if rest.is_empty() and title.find_last('#') is some(at) and at > 0 { "no" } else { rest }
-}
-
-fn owner_of(title: Str) -> Text? {
-  outline = names.outline(title)
-  owners.first_where(it => outline.starts_with(it))
-}
-
-// It's "reg" for both "Reg #" and "Sire's Registration Number", and "name" for a plain "Sire".
-pub fn kind_of(title: Str) -> Text {
-  short = naming(title).replace("registration", "reg").replace("number", "no")
-  if short.is_empty() or short.ends_with("name") { return "name" }
-  if short == "no" { short } else { short.strip_suffix("no") else short }
-}
-
 // The column with the animal's own name or number of this kind. A bare "No." is no title for an
 // animal, and "Bull ID" beside "Cow" is her mate's.
-pub fn own_column(titles: [Text], animal: Size, kind: Str) -> Size? {
+pub fn own_column(titles: [Text], animal: Size, kind: Kind) -> Size? {
   titled = animal_columns(titles)
-  alike = titled.filter(at => kind_of(titles[at]) == kind)
-  whose = owner_of(titles[animal])
-  owned: List<Text?> = [whose else "animal", "animal", "individual", none]
-  for owner in owned {
-    if alike.first_where(at => owner_of(titles[at]) == owner) is some(at) { return at }
+  alike = titled.filter(at => Naming(titles[at]).kind() == kind)
+  whose = Naming(titles[animal]).owner
+  owners: List<Owner?> = [whose else Owner.animal, Owner.animal, Owner.individual, none]
+  for owner in owners {
+    if alike.first_where(at => Naming(titles[at]).owner == owner) is some(at) { return at }
   }
 
   // Beside "Name", a "Calf ID" is the animal's unless the calf has a column of its own.
   if whose is not none { return none }
-  alike.first_where(
-    at => titled.count(other => owner_of(titles[other]) == owner_of(titles[at])) == 1
-  )
+  alike.first_where(at => {
+    owner = Naming(titles[at]).owner
+    titled.count(other => Naming(titles[other]).owner == owner) == 1
+  })
 }
 
 // Where an animal is read by its number, its name may be in another column.
 pub fn name_column(titles: [Text], animal: Size) -> Size {
-  if kind_of(titles[animal]) == "name" { return animal }
-  own_column(titles, animal, "name") else animal
-}
-
-// A plain "Sire" may have numbers, so "Calf #" goes with that too.
-pub fn goes_with(title: Str, parent_title: Str) -> Bool {
-  naming(parent_title) == naming(title) or naming(parent_title) == naming(title.replace("#", ""))
+  if Naming(titles[animal]).kind() == :name { return animal }
+  own_column(titles, animal, :name) else animal
 }
 
 pub fn is_about_something_else(title: Str) -> Bool {

@@ -1,16 +1,17 @@
 // Only one of a parent's columns is read, so no other may know better, on any sheet.
 import ./columns { Columns }
 import ./cutting { Problem }
-import ./headings { columns_for, kind_of, label, name_column, naming, own_column }
+import ./headings { columns_for, label, name_column, own_column }
 import ./herd { Role }
 import ./names
+import ./naming { Kind, Naming }
 import ./sheet { Sheet }
 
 // A name and a number as they're written on a line, with the label of the number's column.
 type Entry { line: Size, name: Text, number: Text, column: Text }
 
 // The keys of a name and a number, which are only compared with numbers of the same kind.
-type Keys { kind: Text, name: Text, number: Text }
+type Keys { kind: Kind, name: Text, number: Text }
 
 pub fn contradictions(sheets: [(Sheet, Columns)]) -> List<Problem> {
   var parents = Parents {}
@@ -37,8 +38,8 @@ fn Entry.numbered(self) -> Text { "with {@number} under {@column}" }
 
 type Parents {
   // The line on which each column first has each parent, by the role and both columns' kinds.
-  by_chosen: Map<(Role, Text, Text, Text), Size> = Map(),
-  by_other: Map<(Role, Text, Text, Text), Size> = Map(),
+  by_chosen: Map<(Role, Kind, Kind, Text), Size> = Map(),
+  by_other: Map<(Role, Kind, Kind, Text), Size> = Map(),
   // Those that are read by name, and have a number too.
   by_name: List<(Role, Keys, Entry)> = [],
   problems: List<Problem> = [],
@@ -47,8 +48,8 @@ type Parents {
 fn Parents.add(edit self, sheet: Sheet, role: Role, chosen: Size) {
   titles = sheet.titles()
   for other in columns_for(titles, role).filter(at => at != chosen) {
-    (chosen_kind, kind) = (kind_of(titles[chosen]), kind_of(titles[other]))
-    (is_name, column) = (naming(titles[other]) is "" | "name", label(titles, other))
+    (chosen_kind, kind) = (Naming(titles[chosen]).kind(), Naming(titles[other]).kind())
+    (is_name, column) = (Naming(titles[other]).is_plain_name(), label(titles, other))
     for line in sheet.lines {
       other_key = line.known_key(other) else continue
       chosen_key = line.known_key(chosen) else {
@@ -73,7 +74,7 @@ fn Parents.add(edit self, sheet: Sheet, role: Role, chosen: Size) {
         )
       }
 
-      if chosen_kind == "name" and kind != "name" {
+      if chosen_kind == :name and kind != :name {
         entry = Entry {
           line: line.number,
           name: line.cells[chosen],
@@ -91,12 +92,12 @@ fn Parents.add(edit self, sheet: Sheet, role: Role, chosen: Size) {
 type Register {
   written: Set<Keys> = Set(),
   // The first line with each number, by its kind and key.
-  by_number: Map<(Text, Text), Entry> = Map(),
+  by_number: Map<(Kind, Text), Entry> = Map(),
   // The first line with each of a name's numbers, by their kind and the name's key.
-  by_name: Map<(Text, Text), Map<Text, Entry>> = Map(),
+  by_name: Map<(Kind, Text), Map<Text, Entry>> = Map(),
 }
 
-fn Register.add(edit self, sheet: Sheet, animal: Size, kind: Text) {
+fn Register.add(edit self, sheet: Sheet, animal: Size, kind: Kind) {
   at = own_column(sheet.titles(), animal, kind) else return
   (named_in, column) = (name_column(sheet.titles(), animal), label(sheet.titles(), at))
   for line in sheet.lines {
