@@ -8,6 +8,13 @@ import ./sharing { share_out }
 // A cow goes to a bull, or is left out. The last two reasons are for a cow with a chosen bull.
 pub type Lot = bull(Size) | all_over | all_full | chosen_over | chosen_full
 
+// What may be said beside a pair's figure, in this order.
+pub table Mark | words: Str {
+  over         | "over"
+  chosen       | "chosen"
+  thin         | "thin records"
+}
+
 // There's a limit for each bull. Each cow has a lot, and may have a chosen bull.
 pub type Plan {
   pub readonly pairs: Pairs,
@@ -144,8 +151,8 @@ fn suits_bull(
   }
 }
 
-// Each bull's, and then those for the cows that are left out.
-pub fn Plan.all_lots(self) -> List<Lot> {
+// Each bull's, even with no cows, and then those for which some cow is left out.
+pub fn Plan.shown_lots(self) -> List<Lot> {
   claim every lot in @lots { result.has(lot) }
   claim result.all_distinct(lot => lot)
 
@@ -155,7 +162,7 @@ pub fn Plan.all_lots(self) -> List<Lot> {
     if lot is :bull(bull) { all[bull] == lot }
   }
 
-  all
+  all.filter(lot => lot is :bull(_) or @lots.has(lot))
 }
 
 // Returns them in their list's order.
@@ -183,7 +190,14 @@ pub fn Plan.placed(self) -> List<Pair> {
   found
 }
 
-pub fn Plan.is_chosen(self, pair: Pair) -> Bool { @choices[pair.cow] == pair.bull }
+// No pair that's placed is over, so only the table shows that mark.
+pub fn Plan.marks(self, pair: Pair) -> List<Mark> {
+  Mark.all.filter(mark => match mark {
+    :over => not @ceiling.allows(@pairs.figure(pair))
+    :chosen => @choices[pair.cow] == pair.bull
+    :thin => @pairs.has_thin_records(pair)
+  })
+}
 
 pub fn Plan.has_thin_records(self) -> Bool { @placed().any(pair => @pairs.has_thin_records(pair)) }
 

@@ -25,7 +25,7 @@ fn ranch_plan(
 // Each lot that has any cows, by its bull or by the reason that they're left out.
 fn outline(plan: Plan) -> Text {
   var groups = List<Text>()
-  for lot in plan.all_lots() {
+  for lot in plan.shown_lots() {
     title = match lot {
       :bull(bull) => plan.pairs.bulls[bull].name[..]
       :chosen_over => "chosen over"

@@ -55,9 +55,8 @@ pub fn plan_report(accepted: Accepted, plan: Plan) -> Text {
     doubts.plan_warnings(accepted),
     if doubts.plan_note(accepted, plan.pairs) is some(note) { [note] } else { [] },
   ]
-  for lot in plan.all_lots() {
+  for lot in plan.shown_lots() {
     cows = plan.cows_in(lot)
-    if lot is not :bull(_) and cows.is_empty() { continue }
     paragraphs.push([wording.lot_title(plan, lot)] + cows.map(cow => cow_line(plan, lot, cow)))
   }
 
@@ -67,16 +66,10 @@ pub fn plan_report(accepted: Accepted, plan: Plan) -> Text {
 
 fn cow_line(plan: Plan, lot: Lot, cow: Size) -> Text {
   name = plan.pairs.cows[cow].name
-  :bull(bull) = lot else {
-    return if wording.unmet_choice(plan, cow) is some(choice) {
-      "- {name}: {choice}"
-    } else {
-      "- {name}"
-    }
+  if lot is :bull(bull) {
+    pair = Pair { bull, cow }
+    return "- {name}: {wording.marked(plan.pairs.figure(pair), plan.marks(pair))}"
   }
 
-  pair = Pair { bull, cow }
-  chosen = if plan.is_chosen(pair) { ", chosen" } else { "" }
-  thin = if plan.pairs.has_thin_records(pair) { ", thin records" } else { "" }
-  "- {name}: {plan.pairs.figure(pair).percent()}{chosen}{thin}"
+  if wording.unmet_choice(plan, cow) is some(choice) { "- {name}: {choice}" } else { "- {name}" }
 }

@@ -3,7 +3,7 @@ import big { Nat }
 import ./analysis { Analysis }
 import ./completeness { Completeness, Gap }
 import ./fraction { Fraction }
-import ./plan { Lot, Plan }
+import ./plan { Lot, Mark, Plan }
 
 // From the closest down. Each gives a calf a coefficient of one half to this power.
 table Mating    | halvings: Size | pair: Str {
@@ -74,6 +74,12 @@ pub fn placed(plan: Plan) -> Text {
   share = "{number.with_commas()} of {plan.pairs.cows.size.with_noun("cow", "cows")} placed"
   if number == 0 { return "{share}." }
   "{share}, with an average of {plan.total().percent(divided_by: number)}."
+}
+
+pub fn marked(figure: Fraction, marks: [Mark]) -> Text {
+  var text = figure.percent()
+  for mark in marks { text.add(", {mark.words}") }
+  text
 }
 
 // For a cow that's left out.

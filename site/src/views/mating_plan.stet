@@ -38,26 +38,23 @@ view Planned(accepted: Accepted, plan: Plan) {
   <p class="hint">{wording.ceiling(plan)}</p>
   for warning in doubts.plan_warnings(accepted) { <p class="alert warning">{warning}</p> }
   if doubts.plan_note(accepted, plan.pairs) is some(note) { <p class="hint" role="note">{note}</p> }
-  for at, lot in plan.all_lots() key at { <Cows plan={plan} lot={lot}/> }
+  for at, lot in plan.shown_lots() key at { <Cows plan={plan} lot={lot}/> }
   if plan.has_thin_records() { <p class="hint">{wording.thin_records}</p> }
 }
 
 view Cows(plan: Plan, lot: Lot) {
-  cows = plan.cows_in(lot)
-
-  if lot is not :bull(_) and cows.is_empty() { return }
-
   <div class="lot" class.left-out={lot is not :bull(_)}>
     <h3>{wording.lot_title(plan, lot)}</h3>
     <ul>
-      for cow in cows {
+      for cow in plan.cows_in(lot) {
         <li>
           <span>{plan.pairs.cows[cow].name}</span>
           if lot is :bull(bull) {
             pair = Pair { bull, cow }
             " " <b>{plan.pairs.figure(pair).percent()}</b>
-            if plan.is_chosen(pair) { " " <small class="chosen">"chosen"</small> }
-            if plan.pairs.has_thin_records(pair) { " " <small>"thin records"</small> }
+            for mark in plan.marks(pair) {
+              " " <small class.chosen={mark == :chosen}>{mark.words}</small>
+            }
           } else if wording.unmet_choice(plan, cow) is some(choice) {
             " " <small class="chosen">{choice}</small>
           }

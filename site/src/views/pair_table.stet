@@ -46,22 +46,14 @@ pub view PairTable(plan: Plan) {
 }
 
 view Cell(plan: Plan, pair: Pair) {
-  figure = plan.pairs.figure(pair)
-  is_over = not plan.ceiling.allows(figure)
   (bull, cow) = plan.pairs.names_of(pair)
-  is_thin = plan.pairs.has_thin_records(pair)
-  is_chosen = plan.is_chosen(pair)
-  marks = [
-    if is_over { ", over" } else { "" },
-    if is_chosen { ", chosen" } else { "" },
-    if is_thin { ", thin records" } else { "" },
-  ].join("")
+  (figure, marks) = (plan.pairs.figure(pair), plan.marks(pair))
 
   <button
     id="pair-{pair.bull}-{pair.cow}"
     class="plain pair"
-    class.over={is_over}
-    aria-label="{bull} with {cow}: {figure.percent()}{marks}"
+    class.over={marks.has(:over)}
+    aria-label="{bull} with {cow}: {wording.marked(figure, marks)}"
     aria-current={session.shown_pair == pair}
     on.click={
       session.choose_mates((bull, cow))
@@ -69,9 +61,14 @@ view Cell(plan: Plan, pair: Pair) {
     }
   >
     {figure.percent()}
-    if is_over { " " <strong>"over"</strong> }
-    if is_chosen { " " <small class="chosen">"chosen"</small> }
-    if is_thin { " " <small>"thin records"</small> }
+    for mark in marks {
+      " "
+      if mark == :over {
+        <strong>{mark.words}</strong>
+      } else {
+        <small class.chosen={mark == :chosen}>{mark.words}</small>
+      }
+    }
   </button>
 }
 
