@@ -3,19 +3,16 @@ import storage
 import ./rules/pairs { Pairing, pair_up }
 import ./rules/plan { Plan }
 import ./rules/roster { Fault, Listing, Lists }
+import ./saving { by_tab }
 import ./session
 
-live saved = storage.slot("lists", Lists {})
-live saved_in_tab = storage.slot("tab-lists", Lists {}, area: :session)
+live latest_lists = storage.slot("lists", Lists {})
+live own_lists = storage.slot("tab-lists", Lists {}, area: :session)
+live saved = by_tab(@latest_lists, @own_lists)
 
-// These are kept as the pedigree's lines are, in session.stet.
-pub var lists: Lists = @saved_in_tab.found else @saved.value
+pub var lists: Lists = @saved.restore()
 
-pub fn save(written: Lists) {
-  if @saved_in_tab.found == written { return }
-  @saved_in_tab.set(written)
-  @saved.set(written)
-}
+pub fn save(written: Lists) { @saved.save(written) }
 
 pub fn set_lists(written: Lists) { @lists = written }
 

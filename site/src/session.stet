@@ -6,19 +6,15 @@ import ./rules/analysis { Analysis, analyze }
 import ./rules/loops { Loop }
 import ./rules/pairs { Pair, analyze_calf }
 import ./rules/reading { Accepted, read }
+import ./saving { by_tab }
 
-live saved = storage.slot<Text>("pedigree", Example.linebred.text)
-live saved_in_tab = storage.slot<Text>("tab-pedigree", "", area: :session)
+live latest_text = storage.slot<Text>("pedigree", Example.linebred.text)
+live own_text = storage.slot<Text>("tab-pedigree", "", area: :session)
+live saved = by_tab(@latest_text, @own_text)
 
-// It's only read from storage as the page opens, so two tabs can show two bulls.
-pub var text: Text = @saved_in_tab.found else @saved.value
+pub var text: Text = @saved.restore()
 
-pub fn save(written: Str) {
-  // A reload changes nothing, so it leaves the latest text to the tab that wrote it.
-  if @saved_in_tab.found == written { return }
-  @saved_in_tab.set(written)
-  @saved.set(written)
-}
+pub fn save(written: Str) { @saved.save(written) }
 
 live saved_replaced = storage.slot<Text>("tab-replaced", "", area: :session)
 
