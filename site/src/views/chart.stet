@@ -23,7 +23,7 @@ pub view Chart(analysis: Analysis) {
   var frame = Point { x: 0.0, y: 0.0 }
   var wants_loop_alone = false
   live family = Layout(analysis.pedigree, analysis.subject, descents(analysis.pedigree))
-  live plan = if @wants_loop_alone and session.lit_loop is some(found) {
+  live layout = if @wants_loop_alone and session.lit_loop is some(found) {
     loop_alone(analysis, found)
   } else {
     @family
@@ -45,9 +45,9 @@ pub view Chart(analysis: Analysis) {
     >
       // A different drawing has a new key, and so starts afresh.
       <Zoomed
-        key={(analysis.name(analysis.subject), @plan.cards.size)}
+        key={(analysis.name(analysis.subject), @layout.cards.size)}
         analysis={analysis}
-        plan={@plan}
+        layout={@layout}
         frame={@frame}
       />
     </div>
@@ -56,8 +56,8 @@ pub view Chart(analysis: Analysis) {
 }
 
 // `frame` is the frame's size in pixels.
-view Zoomed(analysis: Analysis, plan: Layout, frame: Point) {
-  live best = readable_zoom(plan, frame, session.lit_loop?.ancestor() else analysis.subject)
+view Zoomed(analysis: Analysis, layout: Layout, frame: Point) {
+  live best = readable_zoom(layout, frame, session.lit_loop?.ancestor() else analysis.subject)
   var zoom = Zoom(), offered = Zoom()
 
   // The zoom follows the frame's size until the vet has changed it herself.
@@ -73,9 +73,9 @@ view Zoomed(analysis: Analysis, plan: Layout, frame: Point) {
     class.untouched={@zoom == @offered}
     fills={true}
     zoom={edit @zoom}
-    most={2.0 * max(@best.scale, plan.frame_width() / least_width)}
+    most={2.0 * max(@best.scale, layout.frame_width() / least_width)}
   >
-    <Drawing analysis={analysis} plan={plan}/>
+    <Drawing analysis={analysis} layout={layout}/>
   </Zoomable>
   if @zoom == @offered and @zoom.scale > 1.0 {
     <p class="hint screen-only">"Drag to see the rest"</p>
@@ -83,20 +83,20 @@ view Zoomed(analysis: Analysis, plan: Layout, frame: Point) {
 }
 
 // Shows the whole chart if its names can be read so, and otherwise the part round this animal.
-fn readable_zoom(plan: Layout, frame: Point, animal: Id) -> Zoom {
-  whole = min(frame.x / drawn_width(plan), frame.y / (plan.height + margin))
+fn readable_zoom(layout: Layout, frame: Point, animal: Id) -> Zoom {
+  whole = min(frame.x / drawn_width(layout), frame.y / (layout.height + margin))
   if whole == 0.0 or whole >= least_readable { return Zoom() }
 
   // How far the view can move from the chart's middle each way, in the chart's units.
-  across = max(0.0, plan.width + margin / 2.0 - frame.x / readable) / 2.0
-  down = max(0.0, plan.height + margin - frame.y / readable) / 2.0
-  at = plan.cards.first_where(card => card.animal == animal)?.at else panic("it's on the chart")
-  right = (at.x + (plan.shape.width() - plan.width) / 2.0).clamp(-across, across)
-  below = (at.y - plan.height / 2.0).clamp(-down, down)
+  across = max(0.0, layout.width + margin / 2.0 - frame.x / readable) / 2.0
+  down = max(0.0, layout.height + margin - frame.y / readable) / 2.0
+  at = layout.cards.first_where(card => card.animal == animal)?.at else panic("it's on the chart")
+  right = (at.x + (layout.shape.width() - layout.width) / 2.0).clamp(-across, across)
+  below = (at.y - layout.height / 2.0).clamp(-down, down)
   Zoom(scale: readable / whole, x: 0.5 + right * whole / frame.x, y: 0.5 + below * whole / frame.y)
 }
 
-fn drawn_width(plan: Layout) -> F64 { max(plan.width + 2.0 * margin, least_width) }
+fn drawn_width(layout: Layout) -> F64 { max(layout.width + 2.0 * margin, least_width) }
 
 fn loop_alone(analysis: Analysis, found: Loop) -> Layout {
   drawn = descents(analysis.pedigree).filter(it => it.is_on(analysis.subject, found.trail))
@@ -112,29 +112,29 @@ view Legend() {
   </ul>
 }
 
-view Drawing(analysis: Analysis, plan: Layout) {
-  width = drawn_width(plan)
+view Drawing(analysis: Analysis, layout: Layout) {
+  width = drawn_width(layout)
 
   <svg
     class.has-lit={session.lit_loop is not none}
-    viewBox="{(plan.width - width) / 2.0} {-margin / 2.0} {width} {plan.height + margin}"
+    viewBox="{(layout.width - width) / 2.0} {-margin / 2.0} {width} {layout.height + margin}"
     role="img"
     aria-label="The ancestors of {analysis.name(analysis.subject)}"
   >
-    for link in plan.links { <path class="descent" d={link.path()}/> }
+    for link in layout.links { <path class="descent" d={link.path()}/> }
     if session.lit_loop is some(found) {
-      <LitLinks analysis={analysis} plan={plan} found={found}/>
+      <LitLinks analysis={analysis} layout={layout} found={found}/>
     }
-    for card in plan.cards {
-      <AnimalCard analysis={analysis} card={card} shape={plan.shape}/>
+    for card in layout.cards {
+      <AnimalCard analysis={analysis} card={card} shape={layout.shape}/>
     }
   </svg>
 }
 
 // Beads run down both sides of the loop, as copies of the ancestor's gene would.
-view LitLinks(analysis: Analysis, plan: Layout, found: Loop) {
+view LitLinks(analysis: Analysis, layout: Layout, found: Loop) {
   <g class="kin-{hue_of(analysis, found.ancestor())}">
-    for link in plan.links.filter(it => it.descent.is_on(analysis.subject, found.trail)) {
+    for link in layout.links.filter(it => it.descent.is_on(analysis.subject, found.trail)) {
       <path class="glow" d={link.path()}/>
       <path class="beads" d={link.path()}/>
     }
