@@ -5,13 +5,11 @@ import widgets/menus
 import widgets/toasts
 import ../examples { Example }
 import ../session
+import ./typing { typing_pause }
 import ./wrapping_field { WrappingField }
-
-pub const typing_pause = 400ms
 
 var draft = session.text
 
-// The results wait for a pause, so that they don't flicker with every key.
 task follow_typing {
   restart on @draft
 

@@ -1,8 +1,8 @@
 // The page's title, and the tools for its results.
 import icons { Icon }
-import widgets/toasts
 import ../rules/report { report }
 import ../session
+import ./copying
 import ./subject_picker { SubjectPicker }
 
 pub view Masthead() {
@@ -21,7 +21,7 @@ pub view Masthead() {
           </button>
           <button
             class="primary"
-            on.click={copy_out("report", report(accepted, analysis, session.gauge_depth))}
+            on.click={copying.copy_out("report", report(accepted, analysis, session.gauge_depth))}
           >
             <Icon name={icons.clipboard}/>"Copy report"
           </button>
@@ -34,14 +34,4 @@ pub view Masthead() {
 fn go_to_plan() {
   Window.focus("plan-lists")
   Window.scroll_to("plan-lists")
-}
-
-pub action copy_out(what: Text, text: Text) {
-  restart if running
-
-  if await Clipboard.write(text) {
-    toasts.show("The {what} is copied, ready to paste into a message.", kind: :success)
-  } else {
-    toasts.show("This browser wouldn’t copy the {what}.", kind: :error)
-  }
 }

@@ -9,8 +9,8 @@ import ../rules/report { plan_report }
 import ../rules/roster { Fault }
 import ../rules/wording
 import ../session
-import ./masthead
-import ./refusals { most_problems_shown }
+import ./copying
+import ./short_list { ShortList }
 
 pub view MatingPlan() {
   <section class="panel plan" class.screen-only={planning.current is none}>
@@ -30,7 +30,7 @@ pub view MatingPlan() {
 view Planned(accepted: Accepted, plan: Plan) {
   <header>
     <h2>"Mating plan"</h2>
-    <button class="screen-only" on.click={masthead.copy_out("plan", plan_report(accepted, plan))}>
+    <button class="screen-only" on.click={copying.copy_out("plan", plan_report(accepted, plan))}>
       <Icon name={icons.clipboard}/>"Copy plan"
     </button>
   </header>
@@ -68,14 +68,13 @@ view Faults(faults: [Fault]) {
   <p class="hint">
     "The plan gives each cow a bull, and keeps every calf’s coefficient within the ceiling."
   </p>
-  <ul class="stoppers" aria-live="polite">
-    for at, fault in faults[..min(faults.size, most_problems_shown)] key at {
+  <ShortList items={faults} class="stoppers" aria-live="polite">
+    view row(fault) {
       // An empty list is where everyone starts, so it doesn't look like a mistake.
       <li>
         <span class="badge" class.danger={fault.place is not :list(_)}>{fault.place.text()}</span>
         " {fault.message}"
       </li>
     }
-  </ul>
-  if faults.size > most_problems_shown { <p>"And {faults.size - most_problems_shown} more."</p> }
+  </ShortList>
 }

@@ -2,7 +2,7 @@
 import extra/code_view { CodeField, Mark }
 import ../planning
 import ../rules/roster { Side }
-import ./editor { typing_pause }
+import ./typing { typing_pause }
 
 var draft = planning.lists
 

@@ -2,8 +2,7 @@
 import ../rules/analysis { most_animals, most_generations }
 import ../rules/reading { Link }
 import ../rules/cutting { Problem }
-
-pub const most_problems_shown = 12
+import ./short_list { ShortList }
 
 pub view Blank() {
   <section class="panel notice">
@@ -20,14 +19,9 @@ pub view Unreadable(problems: [Problem]) {
     <p>
       "A line that’s left out could hide a loop, so there’s no figure until they can all be read."
     </p>
-    <ul class="faults">
-      for at, problem in problems[..min(problems.size, most_problems_shown)] key at {
-        <Fault line={problem.line} message={problem.message}/>
-      }
-    </ul>
-    if problems.size > most_problems_shown {
-      <p>"And {problems.size - most_problems_shown} more."</p>
-    }
+    <ShortList items={problems} class="faults">
+      view row(problem) { <Fault line={problem.line} message={problem.message}/> }
+    </ShortList>
   </section>
 }
 
